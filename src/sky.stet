@@ -1,0 +1,64 @@
+// Geometry on the sky. Floats are in degrees, and Ints are in hundredths of a degree.
+import vectors { Vec3, vec3 }
+import ./mount { Position }
+
+pub const quarter_turn = 9000
+pub const half_turn = 18_000
+pub const full_turn = 36_000
+
+// A millionth of a degree, which is above the floats' rounding errors and far below a hundredth.
+const noise = 0.000_001
+
+// Where a satellite is: its compass bearing, and its height above the horizon.
+pub data Direction { bearing: F64, height: F64 }
+
+// x points north, y east and z up.
+fn Direction.vector(self) -> Vec3<F64> {
+  (bearing, height) = (@bearing.to_radians(), @height.to_radians())
+  vec3(height.cos() * bearing.cos(), height.cos() * bearing.sin(), height.sin())
+}
+
+fn direction_of(vector: Vec3<F64>) -> Direction {
+  Direction {
+    bearing: vector.y.atan2(vector.x).to_degrees(),
+    height: vector.z.atan2(vector.xy().length()).to_degrees(),
+  }
+}
+
+pub fn hundredths(degrees: F64) -> Int {
+  (degrees * 100.0).round().to_int() else panic("angles are checked as they're read")
+}
+
+// Straight up, the bearing means nothing.
+pub fn Direction.is_zenith(self) -> Bool { @height > 90.0 - noise }
+
+// Unlike the arc cosine of a dot product, this stays accurate for very small angles.
+pub fn separation(a: Direction, b: Direction) -> F64 {
+  (u, v) = (a.vector(), b.vector())
+  2.0 * (u - v).length().atan2((u + v).length()).to_degrees()
+}
+
+// No one arc is the shortest between opposite points, so `between` can't be used on them.
+pub fn are_opposite(a: Direction, b: Direction) -> Bool { separation(a, b) > 180.0 - noise }
+
+// Returns the point that's `fraction` of the way along the shortest arc from `a` to `b`. Blending
+// bearings and heights separately would instead send an overhead pass on a detour round the zenith.
+pub fn between(a: Direction, b: Direction, fraction: F64) -> Direction {
+  arc = separation(a, b)
+  if arc < noise { return a }
+
+  a_weight = (arc * (1.0 - fraction)).to_radians().sin()
+  b_weight = (arc * fraction).to_radians().sin()
+  direction_of(a.vector().scale(a_weight) + b.vector().scale(b_weight))
+}
+
+// How far a dish at `position` points from `target`. It's rounded up, so that no miss is hidden.
+pub fn pointing_error(position: Position, target: Direction) -> Int {
+  facing = Direction {
+    bearing: F64(position.azimuth.floor_mod(full_turn)) / 100.0,
+    height: F64(position.elevation) / 100.0,
+  }
+
+  ((separation(facing, target) - noise) * 100.0).ceil().to_int()
+    else panic("angles are checked as they're read")
+}
