@@ -1,0 +1,44 @@
+// Each row begins with its seconds after 10:00.
+fn parse_rows(rows: [Str]) -> Pass {
+  lines = rows.map(row => "2027-01-06T10:00:{row}\n").join("")
+  Pass.parse("test", "time,azimuth,elevation\n{lines}")
+}
+
+fn heights(pass: Pass) -> List<Int> { pass.path.map(point => sky.hundredths(point.height)) }
+
+test "uneven samples give one direction for each second" {
+  pass = parse_rows(["00Z,90,0", "02Z, 90, 1", "05Z,90,7"])
+  expect format_time(pass.start) == "2027-01-06T10:00:00Z"
+  expect format_time(pass.end()) == "2027-01-06T10:00:05Z"
+  expect heights(pass) == [0, 50, 100, 300, 500, 700]
+}
+
+test "a pass covers only the whole seconds between its first and last samples" {
+  pass = parse_rows(["00.5+01:00,90,-0.5", "00.75+01:00,90,0", "03.75+01:00,90,3"])
+  expect format_time(pass.start) == "2027-01-06T09:00:01Z"
+  expect heights(pass) == [25, 125, 225]
+}
+
+test "samples on either side of the zenith are joined over the top" {
+  expect heights(parse_rows(["00Z,90,88", "04Z,270,88"])) == [8800, 8900, 9000, 8900, 8800]
+}
+
+test "a pass with no clear path is refused" {
+  expect parse_rows([]) fails PassError.too_short
+  expect parse_rows(["00Z,0,0"]) fails PassError.too_short
+  expect parse_rows(["00.1Z,0,0", "00.9Z,0,0"]) fails PassError.too_short
+  expect parse_rows(["05Z,0,0", each("05Z,1,1", "04Z,1,1")]) fails PassError.out_of_order(3)
+  expect parse_rows(["00Z,10,0", "09Z,190,0"]) fails PassError.opposite(3)
+}
+
+test "a cell that's out of range or malformed is refused" {
+  row = each("01Z,360.1,0", "01Z,-1,0", "01Z,0,90.1", "01Z,NaN,0", "01Z,0,inf", "01Z,,0", "01,0,0")
+  expect parse_rows(["00Z,0,0", row]) fails csv.RecordError { line: 3, .. }
+}
+
+test "a bare number isn't taken for a time" {
+  expect Pass.parse("test", "time,azimuth,elevation\n0,0,0\n6000,1,1\n") fails csv.RecordError {
+    line: 2,
+    ..,
+  }
+}
