@@ -62,3 +62,10 @@ pub fn pointing_error(position: Position, target: Direction) -> Int {
   ((separation(facing, target) - noise) * 100.0).ceil().to_int()
     else panic("angles are checked as they're read")
 }
+
+// Adds whole turns to `azimuth`, to bring it within half a turn of `near`.
+pub fn nearest_turn(azimuth: Int, near: Int) -> Int {
+  claim (result - azimuth).floor_mod(36_000) == 0 and -18_000 <= result - near < 18_000
+
+  near + (azimuth - near + half_turn).floor_mod(full_turn) - half_turn
+}

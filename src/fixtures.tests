@@ -1,0 +1,35 @@
+// Mounts and passes that several modules' tests share. Whole numbers here are in degrees.
+import ./mount { Axis, Mount, Position }
+import ./pass { Pass }
+import ./sky { Direction }
+
+pub fn position(azimuth: Int, elevation: Int) -> Position {
+  Position { azimuth: azimuth * 100, elevation: elevation * 100 }
+}
+
+// Turns 6° a second between `low` and `high`, and tilts 3° a second, with a tolerance of 1°.
+pub fn mount_with(low: Int, high: Int, top: Int = 90) -> Mount {
+  Mount {
+    azimuth: Axis { low: low * 100, high: high * 100, speed: 600 },
+    elevation: Axis { low: 0, high: top * 100, speed: 300 },
+    tolerance: 100,
+  }
+}
+
+// Moves 1° of bearing a second, 10° above the horizon.
+pub fn sweep(from: Int, to: Int, start: Int = 1000) -> Pass {
+  path = List.filled_by((to - from).abs() + 1, at => Direction {
+    bearing: F64((from + at * (to - from).sign()).floor_mod(360)),
+    height: 10.0,
+  })
+
+  Pass { name: "sweep", start, path }
+}
+
+// Rises at the bearing `rise`, goes clockwise to `peak` after 180 s, and sets opposite.
+pub fn arch(rise: Int, peak: F64, start: Int = 1000) -> Pass {
+  first = Direction { bearing: F64(rise), height: 0.0 }
+  top = Direction { bearing: F64(rise + 90), height: peak }
+  path = List.filled_by(361, at => sky.between(first, top, F64(at) / 180.0))
+  Pass { name: "arch", start, path }
+}

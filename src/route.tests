@@ -1,0 +1,36 @@
+import ./fixtures { arch, mount_with, position, sweep }
+
+// Each route's first and last azimuths in degrees, and how often it unwinds.
+fn outlines(mount: Mount, pass: Pass, from: Int = 180) -> List<(Int, Int, Int)> {
+  routes(mount, pass, position(from, 0)).map(
+    route => (
+      route.aims[0].azimuth / 100,
+      route.aims[route.aims.size - 1].azimuth / 100,
+      route.unwinds_at.size,
+    )
+  )
+}
+
+test "a pass across the stop can be met there, left there or unwound" {
+  expect outlines(mount_with(0, 360), sweep(300, 420))
+    == [(-60, 60, 0), (300, 420, 0), (300, 60, 1)]
+  expect outlines(mount_with(0, 360), sweep(420, 300))
+    == [(60, -60, 0), (60, 300, 1), (420, 300, 0)]
+}
+
+test "a pass that circles twice unwinds twice" {
+  expect outlines(mount_with(0, 360), sweep(10, 800)).has((10, 80, 2))
+}
+
+test "a pass that only grazes the stop isn't unwound" {
+  expect outlines(mount_with(0, 360), sweep(300, 361)) == [(-60, 1, 0), (300, 361, 0)]
+}
+
+test "a pass through the zenith can swing either way" {
+  found = outlines(mount_with(0, 450), arch(260, 90.0))
+  expect found.has((260, 440, 0)) and found.has((260, 80, 0))
+}
+
+test "a mount with endless travel tries only the nearby turns" {
+  expect outlines(mount_with(-9_000_000, 9_000_000), sweep(10, 50)) == [(10, 50, 0), (370, 410, 0)]
+}
