@@ -1,0 +1,131 @@
+// Drives the mount along one route, and finds the seconds in which it's off target.
+import ./mount { Mount, Position, is_within_limits, is_within_travel }
+import ./pass { Pass }
+import ./route { Route }
+import ./sky { Direction, full_turn, half_turn }
+
+// Why a second is lost. `is_routes_fault` says whether another route might have saved it.
+pub table Cause | words: Str     | is_routes_fault: Bool {
+  out_of_reach  | "out of reach" | false
+  too_fast      | "too fast"     | false
+  at_stop       | "at a stop"    | true
+  unwinding     | "unwinding"    | true
+  late          | "arrived late" | true
+}
+
+// A second in which the dish points `error` away from the satellite, which is too far.
+pub data Miss { second: Int, error: Int, cause: Cause }
+
+// Where the dish is waiting, and the second of its last command, if it has had one.
+pub data Rest { position: Position, since: Int? = none }
+
+// `commands[n]` is for second `start + n`. The first `lead_in` of them come before the pass.
+pub data Track {
+  name: Text,
+  start: Int,
+  lead_in: Int,
+  commands: List<Position>,
+  misses: List<Miss>,
+  unwinds: Bool,
+}
+
+pub fn Track.end(self) -> Int { @start + @commands.size - 1 }
+
+pub fn Track.rest(self) -> Rest {
+  Rest { position: @commands[@commands.size - 1], since: @end() }
+}
+
+// After a lead-in, there's one command for each second of the pass.
+pub spec fn covers(track: Track, pass: Pass) -> Bool {
+  track.lead_in >= 1
+    and track.start + track.lead_in == pass.start
+    and track.commands.size == track.lead_in + pass.path.size
+}
+
+// The first command is where the dish already is, and doesn't come before the dish is free.
+pub spec fn begins_at(track: Track, rest: Rest) -> Bool {
+  track.commands.first() == rest.position and (rest.since else track.start) <= track.start
+}
+
+// A second is listed exactly when it's in the pass, and its command is off target.
+pub spec fn lists_misses(mount: Mount, pass: Pass, pointing: [Position], misses: [Miss]) -> Bool {
+  pointing.size == pass.path.size
+    and (every miss in misses { pass.start <= miss.second < pass.start + pass.path.size })
+    and every at in 0..pass.path.size {
+      (any miss in misses { miss.second == pass.start + at })
+        == (sky.pointing_error(pointing[at], pass.path[at]) > mount.tolerance)
+    }
+}
+
+pub spec fn is_sound(mount: Mount, pass: Pass, track: Track) -> Bool {
+  covers(track, pass)
+    and is_within_limits(mount, track.commands)
+    and lists_misses(mount, pass, track.commands[track.lead_in..], track.misses)
+}
+
+// Whether any position within the mount's travel faces `target`.
+fn can_face(mount: Mount, target: Direction) -> Bool {
+  (bearing, height) = (sky.hundredths(target.bearing), sky.hundredths(target.height))
+  low = mount.azimuth.low
+  mount.has(Position { azimuth: low + (bearing - low).floor_mod(full_turn), elevation: height })
+}
+
+// `pointing` has the command for each second of the pass.
+fn find_misses(
+  mount: Mount,
+  pass: Pass,
+  route: Route,
+  pointing: [Position],
+  is_late: Bool,
+) -> List<Miss> {
+  require pointing.size == pass.path.size
+  claim lists_misses(mount, pass, pointing, result)
+
+  // `delay` is why the dish has left the satellite, and stands until it has caught up.
+  var misses = List<Miss>(), delay: Cause? = if is_late { :late } else { none }
+  for at, target in pass.path {
+    aim = route.aims[at]
+    if route.unwinds_at.has(at) { delay = :unwinding }
+
+    error = sky.pointing_error(pointing[at], target)
+    if error > mount.tolerance {
+      misses.push(Miss {
+        second: pass.start + at,
+        error,
+        cause: cause_of_miss(mount, target, aim, delay),
+      })
+    } else if (pointing[at].azimuth - aim.azimuth).abs() < half_turn {
+      delay = none
+    }
+  }
+
+  misses
+}
+
+fn cause_of_miss(mount: Mount, target: Direction, aim: Position, delay: Cause?) -> Cause {
+  if mount.has(aim) { return delay else :too_fast }
+  if can_face(mount, target) { :at_stop } else { :out_of_reach }
+}
+
+pub fn follow(mount: Mount, pass: Pass, route: Route, rest: Rest) -> Track {
+  proved require is_within_travel(mount, rest.position)
+  proved require if rest.since is some(since) { since < pass.start }
+  claim is_sound(mount, pass, result) and begins_at(result, rest)
+
+  goals = route.aims
+
+  // The lead-in begins as late as it can. If the pass before leaves too little time, it's cut
+  // short.
+  needed = max(mount.seconds_to_move(rest.position, goals[0]), 1)
+  lead_in = if rest.since is some(since) { min(needed, pass.start - since) } else { needed }
+  commands = mount.drive(rest.position, List.filled(lead_in - 1, goals[0]) + goals)
+  misses = find_misses(mount, pass, route, commands[lead_in..], is_late: lead_in < needed)
+  Track {
+    name: pass.name,
+    start: pass.start - lead_in,
+    lead_in,
+    commands,
+    misses,
+    unwinds: not route.unwinds_at.is_empty(),
+  }
+}
