@@ -1,0 +1,62 @@
+import ./fixtures { arch, mount_with, position, sweep }
+
+fn plan_from(mount: Mount, pass: Pass, azimuth: Int) -> Track {
+  plan_pass(mount, pass, Rest { position: position(azimuth, 0) })
+}
+
+// The commands for the first and last seconds of the pass.
+fn Track.ends(self) -> (Position, Position) { (@commands[@lead_in], @rest().position) }
+
+test "the far turn is chosen when the near one would run out of cable" {
+  chosen = plan_from(mount_with(-270, 270), sweep(200, 320), 200)
+  expect chosen.ends() == (position(-160, 10), position(-40, 10))
+  expect chosen.lead_in == 60 and chosen.misses.is_empty()
+}
+
+test "the nearer turn is chosen when both have enough cable" {
+  (mount, pass) = (mount_with(-270, 270), sweep(200, 260))
+  expect plan_from(mount, pass, 30).ends().0 == position(200, 10)
+  expect plan_from(mount, pass, 10).ends().0 == position(-160, 10)
+}
+
+test "if no turn has enough cable, the dish unwinds only where that saves signal" {
+  mount = mount_with(0, 360)
+  expect plan_from(mount, sweep(270, 450), 180).unwinds
+  expect plan_from(mount, sweep(270, 370), 180).ends() == (position(270, 10), position(360, 10))
+  expect plan_from(mount, sweep(350, 450), 180).ends() == (position(0, 10), position(90, 10))
+}
+
+test "through the zenith, the dish swings the way that has cable" {
+  chosen = plan_from(mount_with(0, 360), arch(each(90, 270), 90.0), 180)
+  expect not chosen.unwinds and chosen.misses.all(miss => miss.cause is :too_fast)
+}
+
+test "a lead-in starts where the pass before ended" {
+  passes = [sweep(10, 70), sweep(190, 200, start: 2000)]
+  tracks = plan_passes(mount_with(0, 360), position(0, 0), passes)
+  expect tracks[1].start == 1980 and tracks[1].commands[0] == position(70, 10)
+}
+
+test "passes may touch, but not share a second" {
+  (mount, start) = (mount_with(0, 360), position(0, 0))
+  tracks = plan_passes(mount, start, [sweep(10, 70), sweep(71, 80, start: 1061)])
+  expect tracks[1].start == 1060 and tracks[1].misses.is_empty()
+  expect plan_passes(mount, start, [sweep(10, 70), sweep(71, 80, start: 1060)]) fails Overlap { .. }
+}
+
+type Degrees = Int where -400 <= it <= 400
+type Spare = Int where 0 <= it <= 800
+
+// The stops are put around the pass, so this knows that a turn fits without asking the code.
+test "a pass that has enough cable on some turn is followed without a break" (
+  first: Degrees,
+  last: Degrees,
+  spare: (Spare, Spare),
+  parked: u16,
+) {
+  (low, high) = (min(first, last) - spare.0, max(first, last) + spare.1)
+  chosen = plan_from(mount_with(low, high), sweep(first, last), low + parked % (high - low + 1))
+  (begin, end) = chosen.ends()
+  expect not chosen.unwinds and chosen.misses.is_empty()
+  expect (end.azimuth - begin.azimuth - (last - first) * 100).abs() <= 100
+}
