@@ -1,0 +1,103 @@
+// Turns tracks into the files that the operator gets.
+import csv
+import ./mount { Position }
+import ./pass { format_time }
+import ./track { Cause, Miss, Track }
+
+type Degrees = Decimal(2)
+
+fn degrees(hundredths: Int) -> Text { Degrees.units(hundredths).text() }
+
+// The pass's time comes first, so that the names are distinct and sort into the order of play.
+pub fn file_name(track: Track) -> Text {
+  stamp = format_time(track.start + track.lead_in).replace("-", "").replace(":", "")
+  "{stamp}-{track.name}.csv"
+}
+
+pub fn pointing_file(track: Track) -> Text {
+  var text = "time,azimuth,elevation,phase\n"
+  for at, command in track.commands {
+    time = format_time(track.start + at)
+    phase = if at < track.lead_in { "lead-in" } else { "pass" }
+    text.add("{time},{degrees(command.azimuth)},{degrees(command.elevation)},{phase}\n")
+  }
+
+  text
+}
+
+pub fn off_target_file(tracks: [Track]) -> Text {
+  var writer = csv.Writer.for_programs(',', line_ending: :lf)
+  writer.write_row(["time", "file", "error", "cause"])
+  for track in tracks {
+    name = file_name(track)
+    for miss in track.misses {
+      writer.write_row([format_time(miss.second), name, degrees(miss.error), miss.cause.words])
+    }
+  }
+
+  writer.take_text()
+}
+
+// A run of lost seconds that have one cause, from `first` through `last`.
+data Gap { first: Int, last: Int, worst_error: Int, cause: Cause }
+
+spec fn seconds_of(gap: Gap) -> [Int] { range_list(gap.first, gap.last + 1) }
+
+fn gaps(misses: [Miss]) -> List<Gap> {
+  claim result.flat_map(seconds_of) == misses.map(miss => miss.second)
+
+  var found = List<Gap>()
+  for at, miss in misses {
+    invariant found.flat_map(seconds_of) == misses[..at].map(done => done.second)
+    invariant every gap in found { gap.first <= gap.last }
+
+    if found.last() is some(gap) and gap.last + 1 == miss.second and gap.cause == miss.cause {
+      found[found.size - 1] = Gap {
+        ..gap,
+        last: miss.second,
+        worst_error: max(gap.worst_error, miss.error),
+      }
+    } else {
+      found.push(Gap {
+        first: miss.second,
+        last: miss.second,
+        worst_error: miss.error,
+        cause: miss.cause,
+      })
+    }
+  }
+
+  found
+}
+
+fn describe(position: Position) -> Text {
+  "azimuth {degrees(position.azimuth)}, elevation {degrees(position.elevation)}"
+}
+
+fn period(first: Int, last: Int) -> Text {
+  "{format_time(first)} to {format_time(last)} ({last - first + 1} s)"
+}
+
+fn track_summary(track: Track) -> Text {
+  rise = track.start + track.lead_in
+  var text = "{file_name(track)}\n"
+  text.add("  lead-in  {period(track.start, rise - 1)}\n")
+  text.add("  pass     {period(rise, track.end())}\n")
+  text.add("  begins   {describe(track.commands[track.lead_in])}\n")
+  text.add("  ends     {describe(track.rest().position)}\n")
+  cable = if track.unwinds { "unwinds midway" } else { "no unwinding" }
+  text.add("  route    {cable}\n")
+  for gap in gaps(track.misses) {
+    worst = degrees(gap.worst_error)
+    text.add("  gap      {period(gap.first, gap.last)}: {gap.cause.words}, up to {worst}° off\n")
+  }
+
+  if track.misses.is_empty() { text.add("  no gaps\n") }
+  text
+}
+
+pub fn summary(tracks: [Track]) -> Text {
+  lost = tracks.sum(track => track.misses.size)
+  total = tracks.sum(track => track.commands.size - track.lead_in)
+  "{tracks.map(track_summary).join("\n")}\nOff target for {lost} of {total} s.\n"
+}

@@ -1,0 +1,56 @@
+fn sample() -> Track {
+  Track {
+    name: "a,b",
+    start: 59,
+    lead_in: 1,
+    commands: List.filled_by(6, at => Position { azimuth: at * 100 - 105, elevation: at }),
+    misses: [
+      Miss { second: 60, error: 250, cause: :late },
+      Miss { second: 61, error: 101, cause: :late },
+      Miss { second: 62, error: 300, cause: :too_fast },
+      Miss { second: 64, error: 200, cause: :too_fast },
+    ],
+    unwinds: false,
+  }
+}
+
+test "a pointing file has a row for each second" {
+  expect pointing_file(sample()) == """
+    time,azimuth,elevation,phase
+    1970-01-01T00:00:59Z,-1.05,0.00,lead-in
+    1970-01-01T00:01:00Z,-0.05,0.01,pass
+    1970-01-01T00:01:01Z,0.95,0.02,pass
+    1970-01-01T00:01:02Z,1.95,0.03,pass
+    1970-01-01T00:01:03Z,2.95,0.04,pass
+    1970-01-01T00:01:04Z,3.95,0.05,pass
+
+    """
+}
+
+test "each second off target has a row" {
+  expect off_target_file([sample()]) == """
+    time,file,error,cause
+    1970-01-01T00:01:00Z,"19700101T000100Z-a,b.csv",2.50,arrived late
+    1970-01-01T00:01:01Z,"19700101T000100Z-a,b.csv",1.01,arrived late
+    1970-01-01T00:01:02Z,"19700101T000100Z-a,b.csv",3.00,too fast
+    1970-01-01T00:01:04Z,"19700101T000100Z-a,b.csv",2.00,too fast
+
+    """
+}
+
+test "a gap in the summary ends when the signal returns or the cause changes" {
+  expect summary([sample()]) == """
+    19700101T000100Z-a,b.csv
+      lead-in  1970-01-01T00:00:59Z to 1970-01-01T00:00:59Z (1 s)
+      pass     1970-01-01T00:01:00Z to 1970-01-01T00:01:04Z (5 s)
+      begins   azimuth -0.05, elevation 0.01
+      ends     azimuth 3.95, elevation 0.05
+      route    no unwinding
+      gap      1970-01-01T00:01:00Z to 1970-01-01T00:01:01Z (2 s): arrived late, up to 2.50° off
+      gap      1970-01-01T00:01:02Z to 1970-01-01T00:01:02Z (1 s): too fast, up to 3.00° off
+      gap      1970-01-01T00:01:04Z to 1970-01-01T00:01:04Z (1 s): too fast, up to 2.00° off
+
+    Off target for 4 of 5 s.
+
+    """
+}
