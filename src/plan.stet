@@ -9,8 +9,10 @@ spec fn follows_whole_pass(option: Track) -> Bool {
   not option.unwinds and every miss in option.misses { miss.cause is :out_of_reach | :too_fast }
 }
 
-// Fewest lost seconds comes first. Ties go to a track that doesn't unwind, then to a short lead-in.
-fn rank(option: Track) -> (Int, Bool, Int) { (option.misses.size, option.unwinds, option.lead_in) }
+// Fewest lost seconds comes first, and the rest only breaks ties.
+fn rank(option: Track) -> (Int, Bool, Int, Int) {
+  (option.misses.size, option.unwinds, Int(option.posture), option.lead_in)
+}
 
 spec fn is_best(chosen: Track, options: [Track]) -> Bool {
   if any option in options { follows_whole_pass(option) } {

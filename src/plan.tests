@@ -31,6 +31,32 @@ test "through the zenith, the dish swings the way that has cable" {
   expect not chosen.unwinds and chosen.misses.all(miss => miss.cause is :too_fast)
 }
 
+test "an overhead pass is kept by tipping over, where the mount allows it" {
+  pass = arch(60, each(89.2, 90.0))
+  chosen = plan_from(mount_with(0, 360, top: 180), pass, 0)
+  expect chosen.posture is :tips_over and chosen.misses.is_empty()
+  expect chosen.ends() == (position(60, 0), position(60, 180))
+
+  limited = plan_from(mount_with(0, 360, top: each(90, 100)), pass, 0)
+  expect limited.posture is :upright and not limited.misses.is_empty()
+}
+
+test "a dish that can't face the rise starts on its back" {
+  chosen = plan_from(mount_with(180, 300, top: 180), arch(60, 90.0), 200)
+  expect chosen.posture is :rights_itself and chosen.misses.is_empty()
+  expect chosen.ends() == (position(240, 180), position(240, 0))
+}
+
+test "tipping over for a whole pass avoids the stop" {
+  chosen = plan_from(mount_with(0, 360, top: 180), sweep(270, 450), 270)
+  expect chosen.posture is :tipped and chosen.misses.is_empty()
+  expect chosen.ends() == (position(90, 170), position(270, 170))
+}
+
+test "the dish stays upright when tipping gains nothing" {
+  expect plan_from(mount_with(0, 360, top: 180), sweep(10, 100), 190).posture is :upright
+}
+
 test "a lead-in starts where the pass before ended" {
   passes = [sweep(10, 70), sweep(190, 200, start: 2000)]
   tracks = plan_passes(mount_with(0, 360), position(0, 0), passes)

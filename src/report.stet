@@ -86,7 +86,7 @@ fn track_summary(track: Track) -> Text {
   text.add("  begins   {describe(track.commands[track.lead_in])}\n")
   text.add("  ends     {describe(track.rest().position)}\n")
   cable = if track.unwinds { "unwinds midway" } else { "no unwinding" }
-  text.add("  route    {cable}\n")
+  text.add("  route    {track.posture.words}, {cable}\n")
   for gap in gaps(track.misses) {
     worst = degrees(gap.worst_error)
     text.add("  gap      {period(gap.first, gap.last)}: {gap.cause.words}, up to {worst}° off\n")

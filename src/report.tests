@@ -10,6 +10,7 @@ fn sample() -> Track {
       Miss { second: 62, error: 300, cause: :too_fast },
       Miss { second: 64, error: 200, cause: :too_fast },
     ],
+    posture: :upright,
     unwinds: false,
   }
 }
@@ -45,7 +46,7 @@ test "a gap in the summary ends when the signal returns or the cause changes" {
       pass     1970-01-01T00:01:00Z to 1970-01-01T00:01:04Z (5 s)
       begins   azimuth -0.05, elevation 0.01
       ends     azimuth 3.95, elevation 0.05
-      route    no unwinding
+      route    upright, no unwinding
       gap      1970-01-01T00:01:00Z to 1970-01-01T00:01:01Z (2 s): arrived late, up to 2.50° off
       gap      1970-01-01T00:01:02Z to 1970-01-01T00:01:02Z (1 s): too fast, up to 3.00° off
       gap      1970-01-01T00:01:04Z to 1970-01-01T00:01:04Z (1 s): too fast, up to 2.00° off

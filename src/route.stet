@@ -1,11 +1,29 @@
 // Lists the ways that a mount could go about a pass, before its speed is taken into account.
 import ./mount { Axis, Mount, Position }
 import ./pass { Pass }
-import ./sky { full_turn }
+import ./sky { full_turn, half_turn, quarter_turn }
+
+// From the most preferred to the least.
+pub table Posture | words: Str {
+  upright         | "upright"
+  tipped          | "tipped over backward"
+  tips_over       | "tips over backward at the peak"
+  rights_itself   | "tipped over backward until the peak"
+}
 
 // `aims` has where the dish should ideally be in each second, which may be beyond a stop.
 // At each index in `unwinds_at`, they jump back by a whole turn.
-pub data Route { aims: List<Position>, unwinds_at: List<Int> = [] }
+// Between the two indexes in `crossing`, they go over the top from one posture to the other.
+pub data Route {
+  aims: List<Position>,
+  posture: Posture = :upright,
+  unwinds_at: List<Int> = [],
+  crossing: (Int, Int)? = none,
+}
+
+pub fn Route.is_crossing(self, at: Int) -> Bool {
+  @crossing is some((from, to)) and from < at <= to
+}
 
 // A bearing only changes by this much in a second when the satellite goes through the zenith.
 const about_face = 17_000
@@ -23,6 +41,34 @@ fn upright(pass: Pass) -> Route {
   }
 
   Route { aims }
+}
+
+// The position that faces the same way from the other side of the zenith.
+pub fn tip(position: Position) -> Position {
+  Position { azimuth: position.azimuth + half_turn, elevation: half_turn - position.elevation }
+}
+
+// Changes from one route to the other around the peak, in as few seconds as the azimuth motor
+// allows. For an overhead pass the two azimuths are nearly the same, so the dish hardly turns.
+fn cross_over(pass: Pass, before: Route, after: Route, speed: Int, posture: Posture) -> Route {
+  peak = pass.path.find_max_by(point => point.height) else panic("a pass is never empty")
+  last = pass.path.size - 1
+  var from = peak, to = peak, swing = half_turn
+  while swing.abs() > speed * (to - from) and to - from < last {
+    (from, to) = (max(from - 1, 0), min(to + 1, last))
+    swing = sky.nearest_turn(after.aims[to].azimuth - before.aims[from].azimuth, 0)
+  }
+
+  departure = before.aims[from].azimuth
+  var aims = copy before.aims[..from]
+  for at in from..to {
+    azimuth = departure + swing * (at - from) / (to - from)
+    aims.push(Position { azimuth, elevation: sky.best_elevation(azimuth, pass.path[at]) })
+  }
+
+  turns = (departure + swing - after.aims[to].azimuth) / full_turn
+  aims.extend(after.turned(turns).aims[to..])
+  Route { aims, posture, crossing: (from, to) }
 }
 
 fn Route.turned(take self, turns: Int, from_index: Int = 0) -> Route {
@@ -86,10 +132,24 @@ fn starting_turns(axis: Axis, aims: [Position], from: Int) -> (Int, Int) {
   ((lowest - first).floor_div(full_turn), (highest - first).ceil_div(full_turn))
 }
 
+// The routes that differ in more than their starting turn.
+fn shapes(mount: Mount, pass: Pass) -> List<Route> {
+  can_tip = mount.elevation.high > quarter_turn
+  forward = upright(pass)
+  backward = Route { aims: forward.aims.map(tip), posture: :tipped }
+  var found: List<Route> = if can_tip { [forward, backward] } else { [forward] }
+  found += found.filter_map(shape => shape.other_way_round())
+  if can_tip {
+    found.push(cross_over(pass, forward, backward, mount.azimuth.speed, :tips_over))
+    found.push(cross_over(pass, backward, forward, mount.azimuth.speed, :rights_itself))
+  }
+
+  found
+}
+
 pub fn routes(mount: Mount, pass: Pass, from: Position) -> List<Route> {
-  var shapes: List<Route> = [upright(pass)], found = List<Route>()
-  shapes += shapes.filter_map(shape => shape.other_way_round())
-  for shape in shapes {
+  var found = List<Route>()
+  for shape in shapes(mount, pass) {
     (fewest, most) = starting_turns(mount.azimuth, shape.aims, from.azimuth)
     for turns in fewest..=most {
       route = shape.turned(turns)

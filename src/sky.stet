@@ -69,3 +69,10 @@ pub fn nearest_turn(azimuth: Int, near: Int) -> Int {
 
   near + (azimuth - near + half_turn).floor_mod(full_turn) - half_turn
 }
+
+// The elevation that points nearest to `target` from this azimuth. It's above 90° if the target is
+// behind the dish.
+pub fn best_elevation(azimuth: Int, target: Direction) -> Int {
+  seen = Direction { ..target, bearing: target.bearing - F64(azimuth) / 100.0 }.vector()
+  quarter_turn - hundredths(seen.x.atan2(seen.z).to_degrees())
+}

@@ -1,16 +1,17 @@
 // Drives the mount along one route, and finds the seconds in which it's off target.
 import ./mount { Mount, Position, is_within_limits, is_within_travel }
 import ./pass { Pass }
-import ./route { Route }
+import ./route { Posture, Route, tip }
 import ./sky { Direction, full_turn, half_turn }
 
 // Why a second is lost. `is_routes_fault` says whether another route might have saved it.
-pub table Cause | words: Str     | is_routes_fault: Bool {
-  out_of_reach  | "out of reach" | false
-  too_fast      | "too fast"     | false
-  at_stop       | "at a stop"    | true
-  unwinding     | "unwinding"    | true
-  late          | "arrived late" | true
+pub table Cause | words: Str           | is_routes_fault: Bool {
+  out_of_reach  | "out of reach"       | false
+  too_fast      | "too fast"           | false
+  at_stop       | "at a stop"          | true
+  unwinding     | "unwinding"          | true
+  crossing      | "going over the top" | true
+  late          | "arrived late"       | true
 }
 
 // A second in which the dish points `error` away from the satellite, which is too far.
@@ -26,6 +27,7 @@ pub data Track {
   lead_in: Int,
   commands: List<Position>,
   misses: List<Miss>,
+  posture: Posture,
   unwinds: Bool,
 }
 
@@ -65,9 +67,16 @@ pub spec fn is_sound(mount: Mount, pass: Pass, track: Track) -> Bool {
 
 // Whether any position within the mount's travel faces `target`.
 fn can_face(mount: Mount, target: Direction) -> Bool {
-  (bearing, height) = (sky.hundredths(target.bearing), sky.hundredths(target.height))
+  upright = Position {
+    azimuth: sky.hundredths(target.bearing),
+    elevation: sky.hundredths(target.height),
+  }
+
   low = mount.azimuth.low
-  mount.has(Position { azimuth: low + (bearing - low).floor_mod(full_turn), elevation: height })
+  [upright, tip(upright)].any(aim => mount.has(Position {
+    ..aim,
+    azimuth: low + (aim.azimuth - low).floor_mod(full_turn),
+  }))
 }
 
 // `pointing` has the command for each second of the pass.
@@ -85,6 +94,7 @@ fn find_misses(
   var misses = List<Miss>(), delay: Cause? = if is_late { :late } else { none }
   for at, target in pass.path {
     aim = route.aims[at]
+    if route.is_crossing(at) { delay = delay else :crossing }
     if route.unwinds_at.has(at) { delay = :unwinding }
 
     error = sky.pointing_error(pointing[at], target)
@@ -126,6 +136,7 @@ pub fn follow(mount: Mount, pass: Pass, route: Route, rest: Rest) -> Track {
     lead_in,
     commands,
     misses,
+    posture: route.posture,
     unwinds: not route.unwinds_at.is_empty(),
   }
 }
