@@ -40,7 +40,7 @@ pub spec fn is_within_limits(mount: Mount, commands: [Position]) -> Bool {
 }
 
 // Returns the nearest that the axis can get to `goal` in one second.
-pub fn Axis.step(self, from: Int, goal: Int) -> Int {
+fn Axis.step(self, from: Int, goal: Int) -> Int {
   goal.clamp(@low, @high).clamp(from - @speed, from + @speed)
 }
 

@@ -2,6 +2,7 @@
 import ./mount { Mount, Position, is_within_travel }
 import ./pass { Pass }
 import ./route
+import ./steering
 import ./track { Rest, Track, begins_at, is_sound }
 
 // It never unwinds, and loses no second through its choice of route.
@@ -46,7 +47,19 @@ fn options_for(mount: Mount, pass: Pass, rest: Rest) -> List<Track> {
   proved require if rest.since is some(since) { since < pass.start }
   claim every option in result { is_sound(mount, pass, option) and begins_at(option, rest) }
 
-  route.routes(mount, pass, rest.position).map(way => track.follow(mount, pass, way, rest))
+  var options = List<Track>()
+  for way in route.routes(mount, pass, rest.position) {
+    direct = track.follow(mount, pass, way, way.aims, rest)
+    has_gaps = not direct.misses.is_empty()
+    options.push(direct)
+
+    // A head start usually shortens a gap that it can't close, but not always, so both compete.
+    if has_gaps {
+      options.push(track.follow(mount, pass, way, steering.steer(mount, pass, way), rest))
+    }
+  }
+
+  options
 }
 
 pub fn plan_pass(mount: Mount, pass: Pass, rest: Rest) -> Track {

@@ -57,6 +57,14 @@ test "the dish stays upright when tipping gains nothing" {
   expect plan_from(mount_with(0, 360, top: 180), sweep(10, 100), 190).posture is :upright
 }
 
+test "a head start keeps a satellite that's a little faster than the motor" {
+  var mount = mount_with(0, 360)
+  mount.azimuth.speed = 90  // Over 20 s, it falls 2° behind.
+  chosen = plan_from(mount, sweep(100, 120), 100)
+  expect chosen.misses.is_empty()
+  expect chosen.ends().0.azimuth == 10_099
+}
+
 test "a lead-in starts where the pass before ended" {
   passes = [sweep(10, 70), sweep(190, 200, start: 2000)]
   tracks = plan_passes(mount_with(0, 360), position(0, 0), passes)

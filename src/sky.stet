@@ -76,3 +76,27 @@ pub fn best_elevation(azimuth: Int, target: Direction) -> Int {
   seen = Direction { ..target, bearing: target.bearing - F64(azimuth) / 100.0 }.vector()
   quarter_turn - hundredths(seen.x.atan2(seen.z).to_degrees())
 }
+
+fn haversine(degrees: F64) -> F64 { (degrees / 2.0).to_radians().sin().powi(2) }
+
+// The lowest and highest azimuths, on the turn nearest to `near`, at which a dish with its
+// elevation is on target. It's none if the azimuth makes no difference, because all are on target
+// or none is.
+pub fn azimuths_on_target(near: Position, target: Direction, tolerance: Int) -> (Int, Int)? {
+  elevation = F64(near.elevation) / 100.0
+  (height, middle) = if near.elevation > quarter_turn {
+    (180.0 - elevation, target.bearing + 180.0)
+  } else {
+    (elevation, target.bearing)
+  }
+
+  // This is the law of haversines, solved for the difference in bearing.
+  room = haversine(F64(tolerance) / 100.0) - haversine(height - target.height)
+  widest = height.to_radians().cos() * target.height.to_radians().cos()
+  if room < 0.0 or room >= widest { return none }
+  slack = 2.0 * (room / widest).sqrt().asin().to_degrees()
+
+  // Taking off half a hundredth makes both ends round inward.
+  shift = nearest_turn(hundredths(middle), near.azimuth) - hundredths(middle)
+  (hundredths(middle - slack + 0.005) + shift, hundredths(middle + slack - 0.005) + shift)
+}

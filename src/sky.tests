@@ -42,3 +42,16 @@ test "a path keeps to the shortest arc, at a steady rate" (
   expect (separation(a, point) - fraction * separation(a, b)).abs() < noise
   expect (separation(point, b) - (1.0 - fraction) * separation(a, b)).abs() < noise
 }
+
+test "the azimuths on target end where the error passes the tolerance" (
+  bearing: Bearing,
+  height: Height,
+  is_tipped: Bool,
+) {
+  target = toward(F64(bearing) + 0.123, F64(height) - 0.9)
+  elevation = if is_tipped { 18_030 - height * 100 } else { height * 100 - 30 }
+  near = Position { azimuth: 50_000, elevation }
+  (low, high) = azimuths_on_target(near, target, 100) else panic("some azimuths are on target")
+  expect error_at(each(low, high), elevation, target) <= 100
+  expect error_at(each(low - 1, high + 1), elevation, target) > 100
+}

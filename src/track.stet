@@ -117,12 +117,12 @@ fn cause_of_miss(mount: Mount, target: Direction, aim: Position, delay: Cause?) 
   if can_face(mount, target) { :at_stop } else { :out_of_reach }
 }
 
-pub fn follow(mount: Mount, pass: Pass, route: Route, rest: Rest) -> Track {
+// `goals` are the route's aims, or a refinement of them.
+pub fn follow(mount: Mount, pass: Pass, route: Route, goals: [Position], rest: Rest) -> Track {
+  require goals.size == pass.path.size
   proved require is_within_travel(mount, rest.position)
   proved require if rest.since is some(since) { since < pass.start }
   claim is_sound(mount, pass, result) and begins_at(result, rest)
-
-  goals = route.aims
 
   // The lead-in begins as late as it can. If the pass before leaves too little time, it's cut
   // short.

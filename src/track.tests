@@ -13,7 +13,7 @@ fn follow_from(
   chosen = routes.first_where(
     way => way.aims[0].azimuth == first * 100 and way.unwinds_at.is_empty() != unwinds
   ) else panic("there's no such route")
-  follow(mount, pass, chosen, rest)
+  follow(mount, pass, chosen, chosen.aims, rest)
 }
 
 fn Track.losses(self) -> List<(Int, Cause)> { @misses.map(miss => (miss.second, miss.cause)) }

@@ -1,0 +1,119 @@
+// Looks ahead along a route, and uses the tolerance to get a head start where the satellite is
+// about to outrun a motor. It only proposes goals: `Mount.drive` enforces the limits.
+import ./mount { Axis, Mount, Position }
+import ./pass { Pass }
+import ./route { Route }
+import ./sky { Direction }
+
+// The angles that one axis may take in one second.
+data Window { low: Int, high: Int } where low <= high
+
+fn Window.nearest(self, angle: Int) -> Int { angle.clamp(@low, @high) }
+
+// A second that's lost wherever the axis is leaves it free to prepare for later ones.
+fn window_on(axis: Axis, on_target: (Int, Int)?) -> Window {
+  if on_target is some((low, high)) and max(low, axis.low) <= min(high, axis.high) {
+    Window { low: max(low, axis.low), high: min(high, axis.high) }
+  } else {
+    Window { low: axis.low, high: axis.high }
+  }
+}
+
+spec fn keeps_to(windows: [Window], speed: Int, angles: [Int]) -> Bool {
+  angles.size == windows.size
+    and (every at in 0..angles.size { windows[at].low <= angles[at] <= windows[at].high })
+    and every at in 1..angles.size { -speed <= angles[at] - angles[at - 1] <= speed }
+}
+
+// Wherever the axis is in `window`, it can get into `next`.
+spec fn leads_to(window: Window, next: Window, speed: Int) -> Bool {
+  next.low - speed <= window.low and window.high <= next.high + speed
+}
+
+// No motion that keeps to the windows is ruled out, and if there is one, then from the index `from`
+// onward there are no dead ends.
+spec fn is_narrowed(windows: [Window], narrowed: [Window], speed: Int, from: Int) -> Bool {
+  narrowed.size == windows.size
+    and (every at, window in windows {
+      window.low <= narrowed[at].low and narrowed[at].high <= window.high
+    })
+    and every other: [Int] {
+      if keeps_to(windows, speed, other) {
+        keeps_to(narrowed, speed, other) and every at in 1..windows.size {
+          at <= from or leads_to(narrowed[at - 1], narrowed[at], speed)
+        }
+      }
+    }
+}
+
+// Narrows each window to the part from which the next can be reached, or else to its nearest edge.
+fn narrow(windows: [Window], speed: Int) -> List<Window> {
+  claim is_narrowed(windows, result, speed, 0)
+
+  var narrowed = copy windows
+  for at in reverse 1..windows.size {
+    invariant is_narrowed(windows, narrowed, speed, at - 1)
+
+    (own, next) = (windows[at - 1], narrowed[at])
+    narrowed[at - 1] = Window {
+      low: own.nearest(next.low - speed),
+      high: own.nearest(next.high + speed),
+    }
+  }
+
+  narrowed
+}
+
+// Stays as near to the aims as the windows allow.
+fn steer_axis(speed: Int, aims: [Int], windows: [Window]) -> List<Int> {
+  require speed > 0 and aims.size == windows.size
+
+  // If any motion keeps to every window, this one does.
+  claim every other: [Int] {
+    if keeps_to(windows, speed, other) { keeps_to(windows, speed, result) }
+  }
+
+  claim if keeps_to(windows, speed, aims) { result == aims }
+
+  narrowed = narrow(windows, speed)
+  var angles = List<Int>()
+  for at, window in narrowed {
+    invariant every other: [Int] {
+      if keeps_to(windows, speed, other) { keeps_to(narrowed[..at], speed, angles) }
+    }
+
+    invariant if keeps_to(windows, speed, aims) { angles == aims[..at] }
+
+    goal = window.nearest(aims[at])
+    from = angles.last() else goal
+    angles.push(goal.clamp(from - speed, from + speed))
+  }
+
+  angles
+}
+
+// One hundredth of the tolerance is held back, for the rounding of the aim.
+fn elevations_on_target(aim: Position, target: Direction, tolerance: Int) -> (Int, Int)? {
+  if sky.pointing_error(aim, target) > tolerance { return none }
+  (aim.elevation - tolerance + 1, aim.elevation + tolerance - 1)
+}
+
+// The elevation is steered first, and the azimuth gets whatever tolerance that leaves.
+pub fn steer(mount: Mount, pass: Pass, route: Route) -> List<Position> {
+  seconds = pass.path.size
+  elevation_windows = List.filled_by(seconds, at => {
+    window_on(mount.elevation, elevations_on_target(route.aims[at], pass.path[at], mount.tolerance))
+  })
+
+  elevations =
+    steer_axis(mount.elevation.speed, route.aims.map(aim => aim.elevation), elevation_windows)
+
+  azimuth_windows = List.filled_by(seconds, at => {
+    near = Position { azimuth: route.aims[at].azimuth, elevation: elevations[at] }
+    window_on(mount.azimuth, sky.azimuths_on_target(near, pass.path[at], mount.tolerance))
+  })
+
+  azimuths = steer_axis(mount.azimuth.speed, route.aims.map(aim => aim.azimuth), azimuth_windows)
+
+  List.filled_by(seconds, at => Position { azimuth: azimuths[at], elevation: elevations[at] })
+}
