@@ -1,0 +1,172 @@
+#!/usr/bin/env python3
+"""Runs the built program on orbits and mounts drawn from a fixed seed, and checks its files against
+the rules in NOTES.md. The geometry here is written separately from the program's."""
+import csv
+import json
+import os
+import random
+import subprocess
+from datetime import datetime, timezone
+from math import acos, atan2, cos, degrees, hypot, radians, sin, sqrt
+from pathlib import Path
+
+EARTH_KM = 6371
+MARGIN = 1e-5  # Nearer than this to the tolerance, floats may fairly disagree.
+
+
+def stamp(second):
+    return datetime.fromtimestamp(second, timezone.utc).strftime("%Y-%m-%dT%H:%M:%SZ")
+
+
+def second_of(text):
+    return int(datetime.fromisoformat(text.replace("Z", "+00:00")).timestamp())
+
+
+def hundredths(text):
+    whole, fraction = text.split(".")
+    assert len(fraction) == 2, text
+    return int(whole + fraction)
+
+
+def course(a, b):
+    """The distance and first heading from a to b, in radians, by the navigators' formulas."""
+    turn, low, high = radians(b[0] - a[0]), radians(a[1]), radians(b[1])
+    across = cos(high) * sin(turn)
+    along = cos(low) * sin(high) - sin(low) * cos(high) * cos(turn)
+    ahead = sin(low) * sin(high) + cos(low) * cos(high) * cos(turn)
+    return atan2(hypot(across, along), ahead), atan2(across, along)
+
+
+def interpolate(samples):
+    path = {}
+    for (start, a), (end, b) in zip(samples, samples[1:]):
+        distance, heading = course(a, b)
+        for second in range(start, end + 1):
+            gone, low = distance * (second - start) / (end - start), radians(a[1])
+            up = sin(low) * cos(gone) + cos(low) * sin(gone) * cos(heading)
+            out = cos(low) * cos(gone) - sin(low) * sin(gone) * cos(heading)
+            side = sin(gone) * sin(heading)
+            path[second] = (a[0] + degrees(atan2(side, out)), degrees(atan2(up, hypot(side, out))))
+    return path
+
+
+def draw_pass(rng, start):
+    """Samples a circular orbit from horizon to horizon."""
+    radius = EARTH_KM + rng.uniform(350, 900)
+    rate = sqrt(398_600 / radius**3)
+    peak = radians(rng.choice([rng.uniform(5, 80), rng.uniform(80, 89), rng.uniform(89, 90)]))
+    offset = (acos(EARTH_KM / radius * cos(peak)) - peak) * rng.choice([-1, 1])
+    half = int(acos(EARTH_KM / radius / cos(offset)) / rate)
+    heading = rng.uniform(0, 360)
+    samples = []
+    for time in [*range(-half, half, rng.choice([1, 10, 60])), half]:
+        along, middle = radius * sin(rate * time), radius * cos(rate * time)
+        side, up = middle * sin(offset), middle * cos(offset) - EARTH_KM
+        bearing = (heading + degrees(atan2(side, along))) % 360
+        height = degrees(atan2(up, hypot(along, side)))
+        samples.append((start + half + time, (round(bearing, 3), round(height, 3))))
+    return samples
+
+
+def draw_mount(rng):
+    def axis(travels):
+        low, high = rng.choice(travels)
+        speed = rng.choice([0.5, 2, 3.25, 6, 15])
+        return {"min": low, "max": high, "speed": speed, "start": rng.randint(low, high)}
+
+    return {
+        "azimuth": axis([(0, 360), (0, 450), (-180, 180), (-270, 270), (-360, 360), (10, 350)]),
+        "elevation": axis([(0, 90), (0, 90), (5, 85), (0, 180), (5, 175), (0, 120)]),
+        "tolerance": rng.choice([0.1, 1, 3, 10]),
+    }
+
+
+def check_limits(mount, rows):
+    """Takes the rows of all the files in turn, so it also checks the joins between files."""
+    for name in ["azimuth", "elevation"]:
+        axis = {key: round(value * 100) for key, value in mount[name].items()}
+        moves = [(second_of(row["time"]), hundredths(row[name])) for row in rows]
+        assert moves[0][1] == axis["start"]
+        assert all(axis["min"] <= angle <= axis["max"] for _, angle in moves)
+        for (then, old), (now, new) in zip(moves, moves[1:]):
+            assert now >= then and abs(new - old) <= (axis["speed"] if now == then + 1 else 0)
+
+
+def check_misses(mount, path, pointing, listed):
+    for second, target in path.items():
+        error = degrees(course(pointing[second], target)[0])
+        if abs(error - mount["tolerance"]) > MARGIN:
+            assert (second in listed) == (error > mount["tolerance"]), stamp(second)
+        if second in listed:
+            assert -MARGIN <= float(listed[second]["error"]) - error <= 0.01 + MARGIN
+
+
+def has_enough_travel(mount, path):
+    """Whether some turn, upright or tipped, can face every point of the path without unwinding."""
+    bearings = []
+    for bearing, _ in path.values():
+        last = bearings[-1] if bearings else bearing
+        bearings.append(last + (bearing - last + 180) % 360 - 180)
+    heights = [height for _, height in path.values()]
+
+    def fits(name, angles):
+        return mount[name]["min"] <= min(angles) and max(angles) <= mount[name]["max"]
+
+    return any(
+        fits("azimuth", [bearing + 180 * halves for bearing in bearings])
+        and fits("elevation", [180 - height if halves % 2 else height for height in heights])
+        for halves in range(-5, 6)
+    )
+
+
+def read_rows(file):
+    return list(csv.DictReader(file.read_text().splitlines()))
+
+
+def check_run(seed):
+    """Returns how many of the run's passes had to be followed without unwinding."""
+    rng, folder = random.Random(seed), Path(str(seed))
+    folder.mkdir()
+    mount = draw_mount(rng)
+    (folder / "mount.json").write_text(json.dumps(mount))
+    now, passes = 1_800_000_000, []
+    for name in "abc":
+        pause = rng.choice([1, 20, 5000, 5000])
+        samples = draw_pass(rng, now + pause)
+        now = samples[-1][0]
+        lines = [f"{stamp(time)},{bearing},{height}\n" for time, (bearing, height) in samples]
+        (folder / name).write_text("time,azimuth,elevation\n" + "".join(lines))
+        passes.append((interpolate(samples), pause == 5000 or name == "a"))
+
+    command = [os.environ["PROGRAM"], "-m", "mount.json", "-o", "out", "c", "a", "b"]
+    subprocess.run(command, cwd=folder, check=True, stdout=subprocess.DEVNULL)
+    files = [read_rows(file) for file in sorted(folder.glob("out/*Z-*.csv"))]
+    listed = {second_of(row["time"]): row for row in read_rows(folder / "out/off-target.csv")}
+    assert len(files) == len(passes)
+    assert all(any(second in path for path, _ in passes) for second in listed)
+    check_limits(mount, sum(files, []))
+
+    followed = 0
+    for rows, (path, has_time) in zip(files, passes):
+        during = [row for row in rows if row["phase"] == "pass"]
+        assert [second_of(row["time"]) for row in during] == list(path)
+        positions = [(float(row["azimuth"]), float(row["elevation"])) for row in during]
+        check_misses(mount, path, dict(zip(path, positions)), listed)
+        if has_time and has_enough_travel(mount, path):
+            followed += 1
+            # These orbits sweep at most half a turn, so unwinding would take more than that.
+            assert abs(positions[-1][0] - positions[0][0]) <= 180 + 2 * mount["tolerance"]
+            assert all(listed[second]["cause"] != "unwinding" for second in path if second in listed)
+    return followed
+
+
+def main():
+    followed = 0
+    for seed in range(200):
+        print("seed", seed)
+        followed += check_run(seed)
+    assert followed >= 100, followed
+
+
+if __name__ == "__main__":
+    main()
