@@ -11,8 +11,8 @@ spec fn follows_whole_pass(option: Track) -> Bool {
 }
 
 // Fewest lost seconds comes first, and the rest only breaks ties.
-fn rank(option: Track) -> (Int, Bool, Int, Int) {
-  (option.misses.size, option.unwinds, Int(option.posture), option.lead_in)
+fn rank(option: Track) -> (Int, Bool, Int, Bool, Int) {
+  (option.misses.size, option.unwinds, Int(option.posture), option.meets_stop, option.lead_in)
 }
 
 spec fn is_best(chosen: Track, options: [Track]) -> Bool {

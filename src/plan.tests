@@ -19,6 +19,10 @@ test "the nearer turn is chosen when both have enough cable" {
   expect plan_from(mount, pass, 10).ends().0 == position(-160, 10)
 }
 
+test "a turn that's clear of the stop beats a nearer one that grazes it" {
+  expect plan_from(mount_with(-270, 270), sweep(200, 271), 200).ends().0 == position(-160, 10)
+}
+
 test "if no turn has enough cable, the dish unwinds only where that saves signal" {
   mount = mount_with(0, 360)
   expect plan_from(mount, sweep(270, 450), 180).unwinds
@@ -92,5 +96,5 @@ test "a pass that has enough cable on some turn is followed without a break" (
   chosen = plan_from(mount_with(low, high), sweep(first, last), low + parked % (high - low + 1))
   (begin, end) = chosen.ends()
   expect not chosen.unwinds and chosen.misses.is_empty()
-  expect (end.azimuth - begin.azimuth - (last - first) * 100).abs() <= 100
+  expect end.azimuth - begin.azimuth == (last - first) * 100
 }

@@ -12,6 +12,7 @@ fn sample() -> Track {
     ],
     posture: :upright,
     unwinds: false,
+    meets_stop: false,
   }
 }
 

@@ -29,6 +29,7 @@ pub data Track {
   misses: List<Miss>,
   posture: Posture,
   unwinds: Bool,
+  meets_stop: Bool,  // Whether the cable ever holds it back, even within the tolerance.
 }
 
 pub fn Track.end(self) -> Int { @start + @commands.size - 1 }
@@ -138,5 +139,6 @@ pub fn follow(mount: Mount, pass: Pass, route: Route, goals: [Position], rest: R
     misses,
     posture: route.posture,
     unwinds: not route.unwinds_at.is_empty(),
+    meets_stop: route.aims.any(aim => not mount.azimuth.has(aim.azimuth)),
   }
 }
