@@ -2,6 +2,7 @@
 import cli
 import file_trees
 import io
+import printf
 import system
 import ./mount { Mount, Position }
 import ./mount_file
@@ -39,7 +40,7 @@ fn read_input(file: cli.File) -> Text {
 fn read_pass(file: cli.File) -> Pass {
   name = (file.text().cut_last('/').1 else file.text()).trim_suffix(".csv")
   text = read_input(file)
-  Pass.parse(name, text) catch e {
+  Pass.parse(printf.replace_control_chars(name), text) catch e {
     fail Failure { exit_code: invalid_input, message: "{file.text()}: {e}" }
   }
 }

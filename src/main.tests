@@ -73,6 +73,14 @@ test "bad input is explained, and nothing is written" with scenarios {
   })
 }
 
+test "a control character in a file's name doesn't reach the output" with scenarios {
+  with_tool(() => {
+    write_file("a\u{1b}.csv", first_pass)
+    ran = run_command("-m mount.json -o tracks a\u{1b}.csv")
+    expect ran.exit_code == 0 and not ran.stdout.contains("\u{1b}")
+  })
+}
+
 test "a folder that has files is left alone" with scenarios {
   with_tool(() => {
     expect run_command("-m mount.json -o more a.csv")

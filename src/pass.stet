@@ -8,12 +8,17 @@ pub data Pass { name: Text, start: Int, path: List<Direction> } where path.size 
 
 pub fn Pass.end(self) -> Int { @start + @path.size - 1 }
 
-pub type PassError = too_short | out_of_order(line: Int) | opposite(line: Int)
+pub type PassError =
+  | too_short
+  | too_early(line: Int)
+  | out_of_order(line: Int)
+  | opposite(line: Int)
 
 PassError is Shown {
   fn text(self) -> LogLine {
     match self {
       :too_short => "a pass needs at least two rows, whose times span a whole second of the clock"
+      :too_early(line) => "line {line}: the time is before the year 1"
       :out_of_order(line) => "line {line}: the time isn't later than the one before"
       :opposite(line) =>
         "line {line}: the direction is exactly opposite the one before, so add a row between them"
@@ -33,6 +38,9 @@ fn read_samples(text: Str) -> List<Sample> {
   var reader = csv.named_reader(text, ','), samples = List<Sample>()
   while reader.next() {
     sample = reader.decode<Sample>(csv.RecordOptions { trim_cells: true })
+
+    // A lead-in could begin in the year before, and no time before the year 0 can be written.
+    if time.date(sample.time).year == 0 { fail PassError.too_early(reader.line) }
     if samples.last() is some(previous) {
       if sample.time <= previous.time { fail PassError.out_of_order(reader.line) }
       if sky.are_opposite(previous.direction(), sample.direction()) {

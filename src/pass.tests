@@ -42,3 +42,8 @@ test "a bare number isn't taken for a time" {
     ..,
   }
 }
+
+test "a pass that leaves no time for a lead-in is refused" {
+  text = "time,azimuth,elevation\n0000-01-01T00:00:00Z,10,10\n0000-01-01T00:00:02Z,10,10\n"
+  expect Pass.parse("test", text) fails PassError.too_early(2)
+}
