@@ -1,4 +1,6 @@
 import ./fixtures { arch, mount_with, position, sweep }
+import ./mount { Axis }
+import ./sky { Direction }
 
 fn plan_from(mount: Mount, pass: Pass, azimuth: Int) -> Track {
   plan_pass(mount, pass, Rest { position: position(azimuth, 0) })
@@ -97,4 +99,34 @@ test "a pass that has enough cable on some turn is followed without a break" (
   (begin, end) = chosen.ends()
   expect not chosen.unwinds and chosen.misses.is_empty()
   expect end.azimuth - begin.azimuth == (last - first) * 100
+}
+
+type Bearing = Int where 0 <= it <= 360
+type Height = Int where -90 <= it <= 90
+type Tilt = Int where 0 <= it <= 180
+type Hundredths = Int where 1 <= it <= 9000
+
+fn axis(low: Int, travel: Int, speed: Int) -> Axis {
+  Axis { low: low * 100, high: (low + travel) * 100, speed }
+}
+
+test "any mount can be given a track for a satellite that jumps about" (
+  points: [(Bearing, Height); 5],
+  azimuth: (Degrees, Spare, Hundredths),
+  elevation: (Height, Tilt, Hundredths),
+  tolerance: Hundredths,
+) {
+  mount = Mount {
+    azimuth: axis(azimuth.0, azimuth.1, azimuth.2),
+    elevation: axis(elevation.0, elevation.1, elevation.2),
+    tolerance,
+  }
+
+  path = points.map(((bearing, height)) => Direction { bearing: F64(bearing), height: F64(height) })
+  chosen = plan_pass(
+    mount,
+    Pass { name: "wild", start: 0, path },
+    Rest { position: position(azimuth.0, elevation.0) },
+  )
+  expect chosen.end() == 4 and chosen.commands.all(command => mount.has(command))
 }

@@ -1,0 +1,26 @@
+#!/bin/sh
+# Runs the built program on a pass that lasts a day, and on a thousand ordinary ones.
+set -eu
+
+cat > mount.json <<END
+{
+  "azimuth": {"min": -10000000, "max": 10000000, "speed": 6, "start": 0},
+  "elevation": {"min": 0, "max": 180, "speed": 3, "start": 90},
+  "tolerance": 1
+}
+END
+
+write_pass() {
+  printf 'time,azimuth,elevation\n%sZ,200,0\n%sZ,290,60\n%sZ,20,0\n' "$@"
+}
+
+write_pass 2027-01-06T00:00:00 2027-01-06T12:00:00 2027-01-07T00:00:00 > day.csv
+"$PROGRAM" -m mount.json -o long day.csv > out
+grep -qF 'Off target for 0 of 86401 s.' out
+
+for year in $(seq 2001 3000); do
+  write_pass "$year-01-06T10:00:00" "$year-01-06T10:05:00" "$year-01-06T10:10:00" > "pass$year.csv"
+done
+"$PROGRAM" -m mount.json -o many pass*.csv > out
+grep -qF 'Off target for 0 of 601000 s.' out
+test "$(ls many | wc -l)" -eq 1002
