@@ -18,3 +18,22 @@
 4. Every second of a pass that's spent off target is listed, and no other is.
 5. Every second of a pass has exactly one position, in whole hundredths of a degree.
 6. I get all of a run's files or none, and nothing that I already had is overwritten.
+
+## Other rules that a user would notice
+- Subject to rule 3, the route that loses the fewest seconds wins. So if no turn has enough cable,
+  the dish waits at a stop, at either end of the pass, unless unwinding loses less.
+- Ties go to no unwinding, then to staying upright, then to keeping clear of the cable's stops, and
+  then to the shorter lead-in.
+- Each pass is planned without regard to later ones.
+- Tipping over is tried for every pass, since it can also keep a low one clear of a stop.
+- If the bearing changes by 170° or more in a second, as it does through the zenith, the dish may
+  swing either way, and neither counts as unwinding.
+- The dish may lead or trail the satellite, within the tolerance, where that saves signal.
+- A lead-in moves at full speed, begins as late as it can, and has at least one row. Its seconds
+  aren't off target, since there's no target yet. If it needs all the time since the pass before,
+  its first row has the same time and position as that pass's last.
+- Speed is limited, but acceleration isn't. The dish isn't parked after the last pass.
+- A pass covers the whole seconds from its first row to its last, and its other columns are ignored.
+- Times are written in UTC. A leap second is read as the second after it, and the year 0 is refused.
+- A mount's elevation stays within -90° to 270°, its tolerance is 0.01° to 90°, and its other numbers
+  are within ten million. A third decimal or an unknown field is refused.
