@@ -5,13 +5,24 @@ import csv
 import json
 import os
 import random
+import re
 import subprocess
+from collections import Counter
 from datetime import datetime, timezone
+from itertools import groupby, takewhile
 from math import acos, atan2, cos, degrees, hypot, radians, sin, sqrt
 from pathlib import Path
 
 EARTH_KM = 6371
 MARGIN = 1e-5  # Nearer than this to the tolerance, floats may fairly disagree.
+
+# Whether the dish is tipped over before the peak, and after it.
+POSTURES = {
+    "upright": (False, False),
+    "tipped over backward": (True, True),
+    "tips over backward at the peak": (False, True),
+    "tipped over backward until the peak": (True, False),
+}
 
 
 def stamp(second):
@@ -101,12 +112,18 @@ def check_misses(mount, path, pointing, listed):
             assert -MARGIN <= float(listed[second]["error"]) - error <= 0.01 + MARGIN
 
 
-def has_enough_travel(mount, path):
-    """Whether some turn, upright or tipped, can face every point of the path without unwinding."""
+def unbroken_bearings(path):
+    """Each second's bearing, with no jump at north."""
     bearings = []
     for bearing, _ in path.values():
         last = bearings[-1] if bearings else bearing
         bearings.append(last + (bearing - last + 180) % 360 - 180)
+    return bearings
+
+
+def has_enough_travel(mount, path):
+    """Whether some turn, upright or tipped, can face every point of the path without unwinding."""
+    bearings = unbroken_bearings(path)
     heights = [height for _, height in path.values()]
 
     def fits(name, angles):
@@ -119,12 +136,76 @@ def has_enough_travel(mount, path):
     )
 
 
+def end_of_lead_in(mount, rows):
+    """The last second of the first move, which is at full speed and may overrun into the pass."""
+    azimuths = [hundredths(row["azimuth"]) for row in rows]
+    steps = [new - old for old, new in zip(azimuths, azimuths[1:])]
+    full_speed = round(mount["azimuth"]["speed"] * 100) * (1 if steps[0] > 0 else -1)
+    return second_of(rows[0]["time"]) + len(list(takewhile(lambda step: step == full_speed, steps)))
+
+
+def check_route(mount, path, pointing, listed, posture, cable, late_until):
+    """Compares the summary's words with the turns on which the dish is seen to hold the signal."""
+    bearings = dict(zip(path, unbroken_bearings(path)))
+    peak = max(path, key=lambda second: path[second][1])
+    swings = [at for at in path if abs(bearings[at] - bearings.get(at - 1, bearings[at])) >= 170]
+
+    # Near the zenith, the signal says little about the azimuth. And a dish that's late may cross
+    # the satellite on the way to its starting turn.
+    held = [at for at in path if at not in listed and path[at][1] < 85 - 2 * mount["tolerance"]]
+    held = [at for at in held if late_until is None or at > late_until]
+
+    # Tipping over adds half a turn, and swinging the other way through the zenith a whole one.
+    halves = [round((pointing[at][0] - bearings[at]) / 180) for at in held]
+    for at, half in zip(held, halves):
+        assert half % 2 == POSTURES[posture][at > peak], stamp(at)
+    changes = [
+        (abs(new - old), any(then < at <= now for at in swings))
+        for then, now, old, new in zip(held, held[1:], halves, halves[1:])
+    ]
+    goes_back = any(change > (2 if through_zenith else 1) for change, through_zenith in changes)
+    causes = {listed[at]["cause"] for at in path if at in listed}
+    if cable == "no unwinding":
+        assert not goes_back and "unwinding" not in causes
+    else:
+        # A dish that's late may never get to the turn that its route goes back from.
+        assert cable == "unwinds midway" and (goes_back or late_until is not None)
+
+
+def period(seconds):
+    return f"{stamp(seconds[0])} to {stamp(seconds[-1])} ({len(seconds)} s)"
+
+
+def expected_summary(name, rows, listed, route):
+    """One pass's part of the summary, from its pointing file and off-target.csv."""
+    lead_in = [second_of(row["time"]) for row in rows if row["phase"] == "lead-in"]
+    during = [row for row in rows if row["phase"] == "pass"]
+    seconds = [second_of(row["time"]) for row in during]
+    assert [second_of(row["time"]) for row in rows] == list(range(lead_in[0], seconds[-1] + 1))
+    lines = [
+        f"lead-in  {period(lead_in)}",
+        f"pass     {period(seconds)}",
+        "begins   azimuth {azimuth}, elevation {elevation}".format(**during[0]),
+        "ends     azimuth {azimuth}, elevation {elevation}".format(**during[-1]),
+        f"route    {route}",
+    ]
+    for cause, run in groupby(seconds, lambda second: listed.get(second, {}).get("cause")):
+        if cause:
+            gap = list(run)
+            assert all(listed[second]["file"] == name for second in gap)
+            worst = max((listed[second]["error"] for second in gap), key=hundredths)
+            lines.append(f"gap      {period(gap)}: {cause}, up to {worst}° off")
+    if not any(second in listed for second in seconds):
+        lines.append("no gaps")
+    return name + "\n" + "".join(f"  {line}\n" for line in lines) + "\n"
+
+
 def read_rows(file):
     return list(csv.DictReader(file.read_text().splitlines()))
 
 
 def check_run(seed):
-    """Returns how many of the run's passes had to be followed without unwinding."""
+    """Counts the kinds of route that were seen, and the passes that had to be followed whole."""
     rng, folder = random.Random(seed), Path(str(seed))
     folder.mkdir()
     mount = draw_mount(rng)
@@ -139,33 +220,47 @@ def check_run(seed):
         passes.append((interpolate(samples), pause == 5000 or name == "a"))
 
     command = [os.environ["PROGRAM"], "-m", "mount.json", "-o", "out", "c", "a", "b"]
-    subprocess.run(command, cwd=folder, check=True, stdout=subprocess.DEVNULL)
-    files = [read_rows(file) for file in sorted(folder.glob("out/*Z-*.csv"))]
-    listed = {second_of(row["time"]): row for row in read_rows(folder / "out/off-target.csv")}
-    assert len(files) == len(passes)
+    printed = subprocess.run(command, cwd=folder, check=True, stdout=subprocess.PIPE).stdout
+    files = {file.name: read_rows(file) for file in sorted(folder.glob("out/*Z-*.csv"))}
+    misses = read_rows(folder / "out/off-target.csv")
+    listed = {second_of(row["time"]): row for row in misses}
+    summary = (folder / "out/summary.txt").read_text(encoding="utf-8")
+    routes = re.findall(r"^  route    (.*), (.*)$", summary, re.MULTILINE)
+    assert len(files) == len(routes) == len(passes)
+    assert [second_of(row["time"]) for row in misses] == sorted(listed)
     assert all(any(second in path for path, _ in passes) for second in listed)
-    check_limits(mount, sum(files, []))
+    check_limits(mount, sum(files.values(), []))
 
-    followed = 0
-    for rows, (path, has_time) in zip(files, passes):
+    seen, expected, free = Counter(), "", None
+    for (name, rows), (posture, cable), (path, has_time) in zip(files.items(), routes, passes):
         during = [row for row in rows if row["phase"] == "pass"]
         assert [second_of(row["time"]) for row in during] == list(path)
         positions = [(float(row["azimuth"]), float(row["elevation"])) for row in during]
-        check_misses(mount, path, dict(zip(path, positions)), listed)
+        pointing = dict(zip(path, positions))
+        check_misses(mount, path, pointing, listed)
+        late_until = end_of_lead_in(mount, rows) if second_of(rows[0]["time"]) == free else None
+        check_route(mount, path, pointing, listed, posture, cable, late_until)
+        free = max(path)
+        expected += expected_summary(name, rows, listed, f"{posture}, {cable}")
+        seen.update([posture, cable])
         if has_time and has_enough_travel(mount, path):
-            followed += 1
+            seen["followed"] += 1
             # These orbits sweep at most half a turn, so unwinding would take more than that.
             assert abs(positions[-1][0] - positions[0][0]) <= 180 + 2 * mount["tolerance"]
-            assert all(listed[second]["cause"] != "unwinding" for second in path if second in listed)
-    return followed
+            assert cable == "no unwinding"
+
+    expected += f"Off target for {len(listed)} of {sum(len(path) for path, _ in passes)} s.\n"
+    assert summary == expected == printed.decode(), summary
+    return seen
 
 
 def main():
-    followed = 0
+    seen = Counter()
     for seed in range(200):
         print("seed", seed)
-        followed += check_run(seed)
-    assert followed >= 100, followed
+        seen += check_run(seed)
+    assert seen["followed"] >= 100 and seen["unwinds midway"] >= 10, seen
+    assert all(seen[posture] for posture in POSTURES), seen
 
 
 if __name__ == "__main__":
