@@ -43,13 +43,29 @@ data Gap { first: Int, last: Int, worst_error: Int, cause: Cause }
 
 spec fn seconds_of(gap: Gap) -> [Int] { range_list(gap.first, gap.last + 1) }
 
+spec fn is_in(miss: Miss, gap: Gap) -> Bool {
+  gap.first <= miss.second <= gap.last and miss.cause == gap.cause
+}
+
+// No second is worse than its gap says, and one is just that bad.
+spec fn sums_up(found: [Gap], misses: [Miss]) -> Bool {
+  (every miss in misses {
+    any gap in found { is_in(miss, gap) and miss.error <= gap.worst_error }
+  })
+    and every gap in found {
+      any miss in misses { is_in(miss, gap) and miss.error == gap.worst_error }
+    }
+}
+
 fn gaps(misses: [Miss]) -> List<Gap> {
   claim result.flat_map(seconds_of) == misses.map(miss => miss.second)
+  claim sums_up(result, misses)
 
   var found = List<Gap>()
   for at, miss in misses {
     invariant found.flat_map(seconds_of) == misses[..at].map(done => done.second)
     invariant every gap in found { gap.first <= gap.last }
+    invariant sums_up(found, misses[..at])
 
     if found.last() is some(gap) and gap.last + 1 == miss.second and gap.cause == miss.cause {
       found[found.size - 1] = Gap {

@@ -50,20 +50,40 @@ pub spec fn begins_at(track: Track, rest: Rest) -> Bool {
   track.commands.first() == rest.position and (rest.since else track.start) <= track.start
 }
 
-// A second is listed exactly when it's in the pass, and its command is off target.
-pub spec fn lists_misses(mount: Mount, pass: Pass, pointing: [Position], misses: [Miss]) -> Bool {
+pub spec fn is_off_target(mount: Mount, pass: Pass, pointing: [Position], at: Int) -> Bool {
+  0 <= at < min(pointing.size, pass.path.size)
+    and sky.pointing_error(pointing[at], pass.path[at]) > mount.tolerance
+}
+
+// Of the pass's first `seconds`, each one whose command is off target is listed once, in order and
+// with its error. No other is, so the list's length is the number of seconds that are lost.
+pub spec fn lists_misses(
+  mount: Mount,
+  pass: Pass,
+  pointing: [Position],
+  seconds: Int,
+  misses: [Miss],
+) -> Bool {
   pointing.size == pass.path.size
-    and (every miss in misses { pass.start <= miss.second < pass.start + pass.path.size })
-    and every at in 0..pass.path.size {
-      (any miss in misses { miss.second == pass.start + at })
-        == (sky.pointing_error(pointing[at], pass.path[at]) > mount.tolerance)
-    }
+    and (every miss in misses {
+      at = miss.second - pass.start
+      0 <= at < min(seconds, pass.path.size)
+        and miss.error == sky.pointing_error(pointing[at], pass.path[at])
+        and miss.error > mount.tolerance
+    })
+    and (every at in 0..seconds {
+      if is_off_target(mount, pass, pointing, at) {
+        any miss in misses { miss.second == pass.start + at }
+      }
+    })
+    and (every later in 1..misses.size { misses[later - 1].second < misses[later].second })
+    and misses.size == range_list(0, seconds).count(at => is_off_target(mount, pass, pointing, at))
 }
 
 pub spec fn is_sound(mount: Mount, pass: Pass, track: Track) -> Bool {
   covers(track, pass)
     and is_within_limits(mount, track.commands)
-    and lists_misses(mount, pass, track.commands[track.lead_in..], track.misses)
+    and lists_misses(mount, pass, track.commands[track.lead_in..], pass.path.size, track.misses)
 }
 
 // Whether any position within the mount's travel faces `target`.
@@ -89,11 +109,13 @@ fn find_misses(
   is_late: Bool,
 ) -> List<Miss> {
   require pointing.size == pass.path.size
-  claim lists_misses(mount, pass, pointing, result)
+  claim lists_misses(mount, pass, pointing, pass.path.size, result)
 
   // `delay` is why the dish has left the satellite, and stands until it has caught up.
   var misses = List<Miss>(), delay: Cause? = if is_late { :late } else { none }
   for at, target in pass.path {
+    invariant lists_misses(mount, pass, pointing, at, misses)
+
     aim = route.aims[at]
     if route.is_crossing(at) { delay = delay else :crossing }
     if route.unwinds_at.has(at) { delay = :unwinding }
