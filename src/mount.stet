@@ -39,6 +39,40 @@ pub spec fn is_within_limits(mount: Mount, commands: [Position]) -> Bool {
     and every at in 1..commands.size { is_within_speed(mount, commands[at - 1], commands[at]) }
 }
 
+// Whether both motors can make this move in `seconds`.
+pub spec fn can_move(mount: Mount, from: Position, to: Position, seconds: Int) -> Bool {
+  (to.azimuth - from.azimuth).abs() <= mount.azimuth.speed * seconds
+    and (to.elevation - from.elevation).abs() <= mount.elevation.speed * seconds
+}
+
+// Returns `goal`, or else the stops that are nearest to it.
+pub fn Mount.nearest(self, goal: Position) -> Position {
+  claim is_within_travel(self, result)
+  claim if is_within_travel(self, goal) { result == goal }
+
+  Position {
+    azimuth: goal.azimuth.clamp(@azimuth.low, @azimuth.high),
+    elevation: goal.elevation.clamp(@elevation.low, @elevation.high),
+  }
+}
+
+// Where an axis is after `seconds` at full speed, if it halts at `to`.
+spec fn moved(axis: Axis, from: Int, to: Int, seconds: Int) -> Int {
+  min(max(to, from - axis.speed * seconds), from + axis.speed * seconds)
+}
+
+pub spec fn has_moved(
+  mount: Mount,
+  from: Position,
+  goal: Position,
+  seconds: Int,
+  now: Position,
+) -> Bool {
+  to = mount.nearest(goal)
+  now.azimuth == moved(mount.azimuth, from.azimuth, to.azimuth, seconds)
+    and now.elevation == moved(mount.elevation, from.elevation, to.elevation, seconds)
+}
+
 // Returns the nearest that the axis can get to `goal` in one second.
 fn Axis.step(self, from: Int, goal: Int) -> Int {
   goal.clamp(@low, @high).clamp(from - @speed, from + @speed)
@@ -54,6 +88,13 @@ pub fn Mount.drive(self, from: Position, goals: [Position]) -> List<Position> {
   claim every at, goal in goals {
     if is_within_travel(self, goal) and is_within_speed(self, result[at], goal) {
       result[at + 1] == goal
+    }
+  }
+
+  // While the first goal stands, the dish heads for it at full speed.
+  claim every seconds in 1..=goals.size {
+    if every goal in goals[..seconds] { goal == goals[0] } {
+      has_moved(self, from, goals[0], seconds, result[seconds])
     }
   }
 
@@ -74,6 +115,10 @@ fn Axis.seconds_to_move(self, from: Int, goal: Int) -> Int {
 
 // How long it takes to get to `goal`, or to the stops nearest to it. Both axes move at once.
 pub fn Mount.seconds_to_move(self, from: Position, goal: Position) -> Int {
+  claim every seconds: Int {
+    can_move(self, from, @nearest(goal), seconds) == (result <= seconds)
+  }
+
   max(
     @azimuth.seconds_to_move(from.azimuth, goal.azimuth),
     @elevation.seconds_to_move(from.elevation, goal.elevation),

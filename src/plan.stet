@@ -3,7 +3,7 @@ import ./mount { Mount, Position, is_within_travel }
 import ./pass { Pass }
 import ./route
 import ./steering
-import ./track { Rest, Track, begins_at, is_sound }
+import ./track { Rest, Track, is_sound }
 
 // It never unwinds, and loses no second through its choice of route.
 spec fn follows_whole_pass(option: Track) -> Bool {
@@ -45,7 +45,7 @@ fn choose(options: [Track]) -> Track {
 fn options_for(mount: Mount, pass: Pass, rest: Rest) -> List<Track> {
   proved require is_within_travel(mount, rest.position)
   proved require if rest.since is some(since) { since < pass.start }
-  claim every option in result { is_sound(mount, pass, option) and begins_at(option, rest) }
+  claim every option in result { is_sound(mount, pass, rest, option) }
 
   var options = List<Track>()
   for way in route.routes(mount, pass, rest.position) {
@@ -65,7 +65,7 @@ fn options_for(mount: Mount, pass: Pass, rest: Rest) -> List<Track> {
 pub fn plan_pass(mount: Mount, pass: Pass, rest: Rest) -> Track {
   proved require is_within_travel(mount, rest.position)
   proved require if rest.since is some(since) { since < pass.start }
-  claim is_sound(mount, pass, result) and begins_at(result, rest)
+  claim is_sound(mount, pass, rest, result)
   claim is_best(result, options_for(mount, pass, rest))
 
   choose(options_for(mount, pass, rest))
@@ -79,10 +79,15 @@ Overlap is Shown {
   }
 }
 
+// Where the dish waits before the pass at index `at`.
+fn rest_before(start: Position, tracks: [Track], at: Int) -> Rest {
+  if at == 0 { Rest { position: start } } else { tracks[at - 1].rest() }
+}
+
 // Each pass has a sound track, and the dish neither jumps nor goes back in time between them.
 pub spec fn is_sound_plan(mount: Mount, start: Position, passes: [Pass], tracks: [Track]) -> Bool {
   tracks.size == passes.size and every at in 0..tracks.size {
-    is_sound(mount, passes[at], tracks[at])
+    is_sound(mount, passes[at], rest_before(start, tracks, at), tracks[at])
       and if at == 0 {
         tracks[at].commands[0] == start
       } else {
@@ -115,8 +120,7 @@ pub fn plan_passes(mount: Mount, start: Position, passes: [Pass]) -> List<Track>
   for at, pass in passes {
     invariant is_sound_plan(mount, start, passes[..at], tracks)
 
-    rest = if at == 0 { Rest { position: start } } else { tracks[at - 1].rest() }
-    tracks.push(plan_pass(mount, pass, rest))
+    tracks.push(plan_pass(mount, pass, rest_before(start, tracks, at)))
   }
 
   tracks

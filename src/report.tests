@@ -13,6 +13,7 @@ fn sample() -> Track {
     posture: :upright,
     unwinds: false,
     meets_stop: false,
+    opening: proof_only(Position { azimuth: -5, elevation: 1 }),
   }
 }
 

@@ -1,5 +1,5 @@
 // Drives the mount along one route, and finds the seconds in which it's off target.
-import ./mount { Mount, Position, is_within_limits, is_within_travel }
+import ./mount { Mount, Position, can_move, is_within_limits, is_within_travel }
 import ./pass { Pass }
 import ./route { Posture, Route, tip }
 import ./sky { Direction, full_turn, half_turn }
@@ -20,6 +20,11 @@ pub data Miss { second: Int, error: Int, cause: Cause }
 // Where the dish is waiting, and the second of its last command, if it has had one.
 pub data Rest { position: Position, since: Int? = none }
 
+// Whether the dish can be at `position` for the first second of the pass.
+pub spec fn has_time(mount: Mount, pass: Pass, rest: Rest, position: Position) -> Bool {
+  if rest.since is some(since) { can_move(mount, rest.position, position, pass.start - since) }
+}
+
 // `commands[n]` is for second `start + n`. The first `lead_in` of them come before the pass.
 pub data Track {
   name: Text,
@@ -29,7 +34,8 @@ pub data Track {
   misses: List<Miss>,
   posture: Posture,
   unwinds: Bool,
-  meets_stop: Bool,  // Whether the cable ever holds it back, even within the tolerance.
+  meets_stop: Bool,              // Whether the cable ever holds it back, even within the tolerance.
+  opening: ProofOnly<Position>,  // Where the lead-in heads for.
 }
 
 pub fn Track.end(self) -> Int { @start + @commands.size - 1 }
@@ -40,14 +46,23 @@ pub fn Track.rest(self) -> Rest {
 
 // After a lead-in, there's one command for each second of the pass.
 pub spec fn covers(track: Track, pass: Pass) -> Bool {
-  track.lead_in >= 1
+  track.name == pass.name
+    and track.lead_in >= 1
     and track.start + track.lead_in == pass.start
     and track.commands.size == track.lead_in + pass.path.size
 }
 
 // The first command is where the dish already is, and doesn't come before the dish is free.
-pub spec fn begins_at(track: Track, rest: Rest) -> Bool {
+spec fn begins_at(track: Track, rest: Rest) -> Bool {
   track.commands.first() == rest.position and (rest.since else track.start) <= track.start
+}
+
+// If there's time, the lead-in arrives just as the pass begins. If not, it takes all that there is.
+spec fn leads_in(mount: Mount, pass: Pass, rest: Rest, track: Track) -> Bool {
+  in_time = has_time(mount, pass, rest, track.opening)
+  (track.commands.get(track.lead_in) == track.opening) == in_time
+    and (in_time or rest.since == track.start)
+    and (track.lead_in == 1 or not can_move(mount, rest.position, track.opening, track.lead_in - 1))
 }
 
 pub spec fn is_off_target(mount: Mount, pass: Pass, pointing: [Position], at: Int) -> Bool {
@@ -80,8 +95,10 @@ pub spec fn lists_misses(
     and misses.size == range_list(0, seconds).count(at => is_off_target(mount, pass, pointing, at))
 }
 
-pub spec fn is_sound(mount: Mount, pass: Pass, track: Track) -> Bool {
+pub spec fn is_sound(mount: Mount, pass: Pass, rest: Rest, track: Track) -> Bool {
   covers(track, pass)
+    and begins_at(track, rest)
+    and leads_in(mount, pass, rest, track)
     and is_within_limits(mount, track.commands)
     and lists_misses(mount, pass, track.commands[track.lead_in..], pass.path.size, track.misses)
 }
@@ -145,14 +162,17 @@ pub fn follow(mount: Mount, pass: Pass, route: Route, goals: [Position], rest: R
   require goals.size == pass.path.size
   proved require is_within_travel(mount, rest.position)
   proved require if rest.since is some(since) { since < pass.start }
-  claim is_sound(mount, pass, result) and begins_at(result, rest)
+  claim is_sound(mount, pass, rest, result)
+  claim result.opening == mount.nearest(goals[0])
 
   // The lead-in begins as late as it can. If the pass before leaves too little time, it's cut
   // short.
-  needed = max(mount.seconds_to_move(rest.position, goals[0]), 1)
+  opening = mount.nearest(goals[0])
+  needed = max(mount.seconds_to_move(rest.position, opening), 1)
   lead_in = if rest.since is some(since) { min(needed, pass.start - since) } else { needed }
   commands = mount.drive(rest.position, List.filled(lead_in - 1, goals[0]) + goals)
-  misses = find_misses(mount, pass, route, commands[lead_in..], is_late: lead_in < needed)
+  misses =
+    find_misses(mount, pass, route, commands[lead_in..], is_late: commands[lead_in] != opening)
   Track {
     name: pass.name,
     start: pass.start - lead_in,
@@ -162,5 +182,6 @@ pub fn follow(mount: Mount, pass: Pass, route: Route, goals: [Position], rest: R
     posture: route.posture,
     unwinds: not route.unwinds_at.is_empty(),
     meets_stop: route.aims.any(aim => not mount.azimuth.has(aim.azimuth)),
+    opening: proof_only(opening),
   }
 }
