@@ -130,3 +130,14 @@ test "any mount can be given a track for a satellite that jumps about" (
   )
   expect chosen.end() == 4 and chosen.commands.all(command => mount.has(command))
 }
+
+test "swinging the other way through the zenith never counts as unwinding" {
+  path = [90.0, 270.0, 90.0, 270.0].flat_map(bearing => List.filled(100, Direction {
+    bearing,
+    height: 80.0,
+  }))
+
+  chosen = plan_from(mount_with(0, 360), Pass { name: "shuttle", start: 0, path }, 90)
+  expect chosen.ends() == (position(90, 80), position(270, 80))
+  expect not chosen.unwinds and chosen.misses.all(miss => miss.cause is :too_fast)
+}

@@ -1,7 +1,7 @@
 // Lists the ways that a mount could go about a pass, before its speed is taken into account.
 import ./mount { Axis, Mount, Position }
 import ./pass { Pass }
-import ./sky { full_turn, half_turn, quarter_turn }
+import ./sky { faces, full_turn, half_turn, quarter_turn }
 
 // From the most preferred to the least.
 pub table Posture | words: Str {
@@ -12,14 +12,9 @@ pub table Posture | words: Str {
 }
 
 // `aims` has where the dish should ideally be in each second, which may be beyond a stop.
-// At each index in `unwinds_at`, they jump back by a whole turn.
+// Where the route unwinds, they jump back by a whole turn.
 // Between the two indexes in `crossing`, they go over the top from one posture to the other.
-pub data Route {
-  aims: List<Position>,
-  posture: Posture = :upright,
-  unwinds_at: List<Int> = [],
-  crossing: (Int, Int)? = none,
-}
+pub data Route { aims: List<Position>, posture: Posture = :upright, crossing: (Int, Int)? = none }
 
 pub fn Route.is_crossing(self, at: Int) -> Bool {
   @crossing is some((from, to)) and from < at <= to
@@ -28,8 +23,53 @@ pub fn Route.is_crossing(self, at: Int) -> Bool {
 // A bearing only changes by this much in a second when the satellite goes through the zenith.
 const about_face = 17_000
 
+// An about-face can be made either way round, so only a wider swing than this is an unwinding.
+const widest_swing = full_turn - about_face
+
+// Whether the aims go back a turn, in the second before `at` or since they began to cross over.
+pub fn Route.is_unwinding(self, at: Int) -> Bool {
+  departure = if @crossing is some((from, to)) and from < at <= to { from } else { at - 1 }
+  at > 0
+    and ((@aims[at].azimuth - @aims[at - 1].azimuth).abs() > widest_swing
+      or (@aims[at].azimuth - @aims[departure].azimuth).abs() > widest_swing)
+}
+
+pub fn Route.unwinds(self) -> Bool {
+  claim result == not is_unbroken(self)
+
+  for at in 1..@aims.size {
+    if @is_unwinding(at) { return true }
+  }
+
+  false
+}
+
+// The aims never swing by more than 190°, in one second or in all of a crossing.
+pub spec fn is_unbroken(route: Route) -> Bool {
+  every at in 1..route.aims.size {
+    (route.aims[at].azimuth - route.aims[at - 1].azimuth).abs() <= 19_000
+      and if route.crossing is some((from, to)) and 0 <= from < at <= to {
+        (route.aims[at].azimuth - route.aims[from].azimuth).abs() <= 19_000
+      }
+  }
+}
+
+// Except while they go over the top, the aims face the satellite in the posture that's named.
+pub spec fn is_along(pass: Pass, route: Route) -> Bool {
+  starts_tipped = route.posture is :tipped | :rights_itself
+  (from, to) = route.crossing else (pass.path.size, pass.path.size)
+  route.aims.size == pass.path.size
+    and (route.crossing is none) == (route.posture is :upright | :tipped)
+    and (route.crossing is none or 0 <= from <= to < pass.path.size)
+    and every at in 0..pass.path.size {
+      from <= at < to or faces(route.aims[at], pass.path[at], starts_tipped == (at < from))
+    }
+}
+
 // Follows the bearing through north without a jump, so 359° leads to 360° and 361°.
 fn upright(pass: Pass) -> Route {
+  claim is_along(pass, result) and result.posture is :upright
+
   first_bearing = pass.path.first_where(point => not point.is_zenith())?.bearing
   var azimuth = sky.hundredths(first_bearing else 0.0), aims = List<Position>()
   for point in pass.path {
@@ -51,6 +91,11 @@ pub fn tip(position: Position) -> Position {
 // Changes from one route to the other around the peak, in as few seconds as the azimuth motor
 // allows. For an overhead pass the two azimuths are nearly the same, so the dish hardly turns.
 fn cross_over(pass: Pass, before: Route, after: Route, speed: Int, posture: Posture) -> Route {
+  proved require is_along(pass, before) and is_along(pass, after)
+  proved require (before.posture, after.posture, posture) is (:upright, :tipped, :tips_over)
+    | (:tipped, :upright, :rights_itself)
+  claim is_along(pass, result)
+
   peak = pass.path.find_max_by(point => point.height) else panic("a pass is never empty")
   last = pass.path.size - 1
   var from = peak, to = peak, swing = half_turn
@@ -71,13 +116,31 @@ fn cross_over(pass: Pass, before: Route, after: Route, speed: Int, posture: Post
   Route { aims, posture, crossing: (from, to) }
 }
 
+// The two differ only by whole turns.
+spec fn is_rewound(route: Route, other: Route) -> Bool {
+  other.posture == route.posture
+    and other.crossing == route.crossing
+    and other.aims.size == route.aims.size
+    and every at, aim in route.aims {
+      other.aims[at].elevation == aim.elevation
+        and (other.aims[at].azimuth - aim.azimuth).floor_mod(36_000) == 0
+    }
+}
+
 fn Route.turned(take self, turns: Int, from_index: Int = 0) -> Route {
+  claim is_rewound(old self, result)
+  claim every at, aim in result.aims {
+    aim.azimuth == old @aims[at].azimuth + if at < from_index { 0 } else { turns * 36_000 }
+  }
+
   for edit aim in @aims[from_index..] { aim.azimuth += turns * full_turn }
   self
 }
 
 // Through the zenith the dish can swing round either way, and perhaps only one has enough cable.
 fn Route.other_way_round(self) -> Route? {
+  claim if result is some(other) { is_rewound(self, other) }
+
   for at in 1..@aims.size {
     swing = @aims[at].azimuth - @aims[at - 1].azimuth
     if swing.abs() >= about_face { return @turned(-swing.sign(), at) }
@@ -87,24 +150,26 @@ fn Route.other_way_round(self) -> Route? {
 }
 
 // Goes back a turn whenever the cable has run out, the signal is about to be lost, and the turn
-// before can reach the satellite.
-fn Route.unwound(take self, mount: Mount) -> Route {
+// before can reach the satellite. It's none if that never happens.
+fn Route.unwound(take self, mount: Mount) -> Route? {
+  claim if result is some(other) { is_rewound(old self, other) }
+
   axis = mount.azimuth
-  var shift = 0, has_begun = false
+  var shift = 0, has_begun = false, has_gone_back = false
   for at in 0..@aims.size {
     azimuth = @aims[at].azimuth + shift
     overrun = azimuth - azimuth.clamp(axis.low, axis.high)
     back = -overrun.sign() * full_turn
     if has_begun and overrun.abs() > mount.tolerance and axis.has(azimuth + back) {
       shift += back
-      @unwinds_at.push(at)
+      has_gone_back = true
     }
 
     has_begun = has_begun or overrun.abs() <= mount.tolerance
     @aims[at].azimuth += shift
   }
 
-  self
+  if has_gone_back { self } else { none }
 }
 
 spec fn fits_cable(axis: Axis, aims: [Position], turns: Int) -> Bool {
@@ -134,6 +199,8 @@ fn starting_turns(axis: Axis, aims: [Position], from: Int) -> (Int, Int) {
 
 // The routes that differ in more than their starting turn.
 fn shapes(mount: Mount, pass: Pass) -> List<Route> {
+  claim every shape in result { is_along(pass, shape) }
+
   can_tip = mount.elevation.high > quarter_turn
   forward = upright(pass)
   backward = Route { aims: forward.aims.map(tip), posture: :tipped }
@@ -148,6 +215,8 @@ fn shapes(mount: Mount, pass: Pass) -> List<Route> {
 }
 
 pub fn routes(mount: Mount, pass: Pass, from: Position) -> List<Route> {
+  claim every route in result { is_along(pass, route) }
+
   var found = List<Route>()
   for shape in shapes(mount, pass) {
     (fewest, most) = starting_turns(mount.azimuth, shape.aims, from.azimuth)
@@ -155,7 +224,7 @@ pub fn routes(mount: Mount, pass: Pass, from: Position) -> List<Route> {
       route = shape.turned(turns)
       unwound = route.unwound(mount)
       found.push(route)
-      if not unwound.unwinds_at.is_empty() { found.push(unwound) }
+      if unwound is some(other) { found.push(other) }
     }
   }
 

@@ -6,7 +6,7 @@ fn outlines(mount: Mount, pass: Pass, from: Int = 180) -> List<(Int, Int, Int)> 
     route => (
       route.aims[0].azimuth / 100,
       route.aims[route.aims.size - 1].azimuth / 100,
-      route.unwinds_at.size,
+      List.filled_by(route.aims.size, at => route.is_unwinding(at)).count(jumps => jumps),
     )
   )
 }

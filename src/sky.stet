@@ -32,6 +32,14 @@ pub fn hundredths(degrees: F64) -> Int {
 // Straight up, the bearing means nothing.
 pub fn Direction.is_zenith(self) -> Bool { @height > 90.0 - noise }
 
+// Whether a dish at `position` faces `target`, to the nearest hundredth and on any turn.
+pub spec fn faces(position: Position, target: Direction, is_tipped: Bool) -> Bool {
+  (bearing, height) = (hundredths(target.bearing), hundredths(target.height))
+  position.elevation == (if is_tipped { 18_000 - height } else { height })
+    and (target.is_zenith()
+      or (position.azimuth - bearing).floor_mod(36_000) == (if is_tipped { 18_000 } else { 0 }))
+}
+
 // Unlike the arc cosine of a dot product, this stays accurate for very small angles.
 pub fn separation(a: Direction, b: Direction) -> F64 {
   (u, v) = (a.vector(), b.vector())

@@ -135,7 +135,7 @@ fn find_misses(
 
     aim = route.aims[at]
     if route.is_crossing(at) { delay = delay else :crossing }
-    if route.unwinds_at.has(at) { delay = :unwinding }
+    if route.is_unwinding(at) { delay = :unwinding }
 
     error = sky.pointing_error(pointing[at], target)
     if error > mount.tolerance {
@@ -180,7 +180,7 @@ pub fn follow(mount: Mount, pass: Pass, route: Route, goals: [Position], rest: R
     commands,
     misses,
     posture: route.posture,
-    unwinds: not route.unwinds_at.is_empty(),
+    unwinds: route.unwinds(),
     meets_stop: route.aims.any(aim => not mount.azimuth.has(aim.azimuth)),
     opening: proof_only(opening),
   }

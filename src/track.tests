@@ -11,7 +11,7 @@ fn follow_from(
   rest = Rest { position: position(180, 0), since }
   routes = route.routes(mount, pass, rest.position)
   chosen = routes.first_where(
-    way => way.aims[0].azimuth == first * 100 and way.unwinds_at.is_empty() != unwinds
+    way => way.aims[0].azimuth == first * 100 and way.unwinds() == unwinds
   ) else panic("there's no such route")
   follow(mount, pass, chosen, chosen.aims, rest)
 }
