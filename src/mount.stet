@@ -91,6 +91,13 @@ pub fn Mount.drive(self, from: Position, goals: [Position]) -> List<Position> {
     }
   }
 
+  // The dish never turns away from a goal, or past it.
+  claim every at, goal in goals {
+    min(result[at].azimuth, goal.azimuth)
+      <= result[at + 1].azimuth
+      <= max(result[at].azimuth, goal.azimuth)
+  }
+
   // While the first goal stands, the dish heads for it at full speed.
   claim every seconds in 1..=goals.size {
     if every goal in goals[..seconds] { goal == goals[0] } {

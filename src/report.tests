@@ -1,3 +1,5 @@
+import ./route { Route }
+
 fn sample() -> Track {
   Track {
     name: "a,b",
@@ -13,6 +15,7 @@ fn sample() -> Track {
     posture: :upright,
     unwinds: false,
     meets_stop: false,
+    route: proof_only(Route { aims: [] }),
     opening: proof_only(Position { azimuth: -5, elevation: 1 }),
   }
 }

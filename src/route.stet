@@ -54,6 +54,14 @@ pub spec fn is_unbroken(route: Route) -> Bool {
   }
 }
 
+// Unless the route unwinds anyway, each goal is on the same turn as its aim.
+pub spec fn stays_near(route: Route, goals: [Position]) -> Bool {
+  goals.size == route.aims.size
+    and if is_unbroken(route) {
+      every at, aim in route.aims { (goals[at].azimuth - aim.azimuth).abs() <= 18_000 }
+    }
+}
+
 // Except while they go over the top, the aims face the satellite in the posture that's named.
 pub spec fn is_along(pass: Pass, route: Route) -> Bool {
   starts_tipped = route.posture is :tipped | :rights_itself

@@ -2,8 +2,8 @@
 // about to outrun a motor. It only proposes goals: `Mount.drive` enforces the limits.
 import ./mount { Axis, Mount, Position }
 import ./pass { Pass }
-import ./route { Route }
-import ./sky { Direction }
+import ./route { Route, stays_near }
+import ./sky { Direction, half_turn }
 
 // The angles that one axis may take in one second.
 data Window { low: Int, high: Int } where low <= high
@@ -100,6 +100,9 @@ fn elevations_on_target(aim: Position, target: Direction, tolerance: Int) -> (In
 
 // The elevation is steered first, and the azimuth gets whatever tolerance that leaves.
 pub fn steer(mount: Mount, pass: Pass, route: Route) -> List<Position> {
+  require route.aims.size == pass.path.size
+  claim stays_near(route, result)
+
   seconds = pass.path.size
   elevation_windows = List.filled_by(seconds, at => {
     window_on(mount.elevation, elevations_on_target(route.aims[at], pass.path[at], mount.tolerance))
@@ -115,5 +118,16 @@ pub fn steer(mount: Mount, pass: Pass, route: Route) -> List<Position> {
 
   azimuths = steer_axis(mount.azimuth.speed, route.aims.map(aim => aim.azimuth), azimuth_windows)
 
-  List.filled_by(seconds, at => Position { azimuth: azimuths[at], elevation: elevations[at] })
+  // A head start of more than half a turn would be an unwinding that the route doesn't own up to.
+  may_leave_turn = route.unwinds()
+  List.filled_by(seconds, at => {
+    aim = route.aims[at].azimuth
+    azimuth = if may_leave_turn {
+      azimuths[at]
+    } else {
+      azimuths[at].clamp(aim - half_turn, aim + half_turn)
+    }
+
+    Position { azimuth, elevation: elevations[at] }
+  })
 }

@@ -1,7 +1,7 @@
 // Drives the mount along one route, and finds the seconds in which it's off target.
 import ./mount { Mount, Position, can_move, is_within_limits, is_within_travel }
 import ./pass { Pass }
-import ./route { Posture, Route, tip }
+import ./route { Posture, Route, is_along, is_unbroken, stays_near, tip }
 import ./sky { Direction, full_turn, half_turn }
 
 // Why a second is lost. `is_routes_fault` says whether another route might have saved it.
@@ -34,7 +34,8 @@ pub data Track {
   misses: List<Miss>,
   posture: Posture,
   unwinds: Bool,
-  meets_stop: Bool,              // Whether the cable ever holds it back, even within the tolerance.
+  meets_stop: Bool,  // Whether the cable ever holds it back, even within the tolerance.
+  route: ProofOnly<Route>,
   opening: ProofOnly<Position>,  // Where the lead-in heads for.
 }
 
@@ -95,11 +96,29 @@ pub spec fn lists_misses(
     and misses.size == range_list(0, seconds).count(at => is_off_target(mount, pass, pointing, at))
 }
 
+// The dish is never driven to more than half a turn from the aim, or further off if it's already
+// there. So if the aims are unbroken, it can't go back a turn.
+spec fn keeps_to_turn(aims: [Position], commands: [Position], lead_in: Int) -> Bool {
+  lead_in >= 1 and commands.size == lead_in + aims.size and every at, aim in aims {
+    (before, now) = (commands[lead_in + at - 1].azimuth, commands[lead_in + at].azimuth)
+    min(before, aim.azimuth - 18_000) <= now <= max(before, aim.azimuth + 18_000)
+  }
+}
+
+// What the track says of its posture and its unwinding is true of its route and its commands.
+spec fn describes_route(pass: Pass, track: Track) -> Bool {
+  is_along(pass, track.route)
+    and track.posture == track.route.posture
+    and track.unwinds == not is_unbroken(track.route)
+    and (track.unwinds or keeps_to_turn(track.route.aims, track.commands, track.lead_in))
+}
+
 pub spec fn is_sound(mount: Mount, pass: Pass, rest: Rest, track: Track) -> Bool {
   covers(track, pass)
     and begins_at(track, rest)
     and leads_in(mount, pass, rest, track)
     and is_within_limits(mount, track.commands)
+    and describes_route(pass, track)
     and lists_misses(mount, pass, track.commands[track.lead_in..], pass.path.size, track.misses)
 }
 
@@ -160,10 +179,11 @@ fn cause_of_miss(mount: Mount, target: Direction, aim: Position, delay: Cause?) 
 // `goals` are the route's aims, or a refinement of them.
 pub fn follow(mount: Mount, pass: Pass, route: Route, goals: [Position], rest: Rest) -> Track {
   require goals.size == pass.path.size
+  proved require is_along(pass, route) and stays_near(route, goals)
   proved require is_within_travel(mount, rest.position)
   proved require if rest.since is some(since) { since < pass.start }
   claim is_sound(mount, pass, rest, result)
-  claim result.opening == mount.nearest(goals[0])
+  claim identical(result.route, route) and result.opening == mount.nearest(goals[0])
 
   // The lead-in begins as late as it can. If the pass before leaves too little time, it's cut
   // short.
@@ -182,6 +202,7 @@ pub fn follow(mount: Mount, pass: Pass, route: Route, goals: [Position], rest: R
     posture: route.posture,
     unwinds: route.unwinds(),
     meets_stop: route.aims.any(aim => not mount.azimuth.has(aim.azimuth)),
+    route: proof_only(route),
     opening: proof_only(opening),
   }
 }
