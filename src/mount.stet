@@ -91,12 +91,8 @@ pub fn Mount.drive(self, from: Position, goals: [Position]) -> List<Position> {
     }
   }
 
-  // The dish never turns away from a goal, or past it.
-  claim every at, goal in goals {
-    min(result[at].azimuth, goal.azimuth)
-      <= result[at + 1].azimuth
-      <= max(result[at].azimuth, goal.azimuth)
-  }
+  // Any other is approached at full speed.
+  claim every at, goal in goals { has_moved(self, result[at], goal, 1, result[at + 1]) }
 
   // While the first goal stands, the dish heads for it at full speed.
   claim every seconds in 1..=goals.size {

@@ -1,7 +1,7 @@
 // Lists the ways that a mount could go about a pass, before its speed is taken into account.
 import ./mount { Axis, Mount, Position }
 import ./pass { Pass }
-import ./sky { faces, full_turn, half_turn, quarter_turn }
+import ./sky { faces, full_turn, half_turn, quarter_turn, tip }
 
 // From the most preferred to the least.
 pub table Posture | words: Str {
@@ -28,6 +28,8 @@ const widest_swing = full_turn - about_face
 
 // Whether the aims go back a turn, in the second before `at` or since they began to cross over.
 pub fn Route.is_unwinding(self, at: Int) -> Bool {
+  claim result == unwinds_at(self, at)
+
   departure = if @crossing is some((from, to)) and from < at <= to { from } else { at - 1 }
   at > 0
     and ((@aims[at].azimuth - @aims[at - 1].azimuth).abs() > widest_swing
@@ -44,14 +46,17 @@ pub fn Route.unwinds(self) -> Bool {
   false
 }
 
-// The aims never swing by more than 190°, in one second or in all of a crossing.
+// The aims swing by more than 190°, in one second or in the course of a crossing.
+pub spec fn unwinds_at(route: Route, at: Int) -> Bool {
+  0 < at < route.aims.size
+    and ((route.aims[at].azimuth - route.aims[at - 1].azimuth).abs() > 19_000
+      or route.crossing is some((from, to))
+        and 0 <= from < at <= to
+        and (route.aims[at].azimuth - route.aims[from].azimuth).abs() > 19_000)
+}
+
 pub spec fn is_unbroken(route: Route) -> Bool {
-  every at in 1..route.aims.size {
-    (route.aims[at].azimuth - route.aims[at - 1].azimuth).abs() <= 19_000
-      and if route.crossing is some((from, to)) and 0 <= from < at <= to {
-        (route.aims[at].azimuth - route.aims[from].azimuth).abs() <= 19_000
-      }
-  }
+  every at in 1..route.aims.size { not unwinds_at(route, at) }
 }
 
 // Unless the route unwinds anyway, each goal is on the same turn as its aim.
@@ -89,11 +94,6 @@ fn upright(pass: Pass) -> Route {
   }
 
   Route { aims }
-}
-
-// The position that faces the same way from the other side of the zenith.
-pub fn tip(position: Position) -> Position {
-  Position { azimuth: position.azimuth + half_turn, elevation: half_turn - position.elevation }
 }
 
 // Changes from one route to the other around the peak, in as few seconds as the azimuth motor

@@ -1,6 +1,6 @@
 // Geometry on the sky. Floats are in degrees, and Ints are in hundredths of a degree.
 import vectors { Vec3, vec3 }
-import ./mount { Position }
+import ./mount { Mount, Position, is_within_travel }
 
 pub const quarter_turn = 9000
 pub const half_turn = 18_000
@@ -38,6 +38,25 @@ pub spec fn faces(position: Position, target: Direction, is_tipped: Bool) -> Boo
   position.elevation == (if is_tipped { 18_000 - height } else { height })
     and (target.is_zenith()
       or (position.azimuth - bearing).floor_mod(36_000) == (if is_tipped { 18_000 } else { 0 }))
+}
+
+// The position that faces the same way from the other side of the zenith.
+pub fn tip(position: Position) -> Position {
+  Position { azimuth: position.azimuth + half_turn, elevation: half_turn - position.elevation }
+}
+
+// Whether any position within the mount's travel faces `target`.
+pub fn can_face(mount: Mount, target: Direction) -> Bool {
+  claim result == any position: Position, is_tipped: Bool {
+    is_within_travel(mount, position) and faces(position, target, is_tipped)
+  }
+
+  upright = Position { azimuth: hundredths(target.bearing), elevation: hundredths(target.height) }
+  low = mount.azimuth.low
+  [upright, tip(upright)].any(aim => mount.has(Position {
+    ..aim,
+    azimuth: if target.is_zenith() { low } else { low + (aim.azimuth - low).floor_mod(full_turn) },
+  }))
 }
 
 // Unlike the arc cosine of a dot product, this stays accurate for very small angles.

@@ -1,8 +1,8 @@
 // Drives the mount along one route, and finds the seconds in which it's off target.
 import ./mount { Mount, Position, can_move, is_within_limits, is_within_travel }
 import ./pass { Pass }
-import ./route { Posture, Route, is_along, is_unbroken, stays_near, tip }
-import ./sky { Direction, full_turn, half_turn }
+import ./route { Posture, Route, is_along, is_unbroken, stays_near, unwinds_at }
+import ./sky { Direction, can_face, half_turn }
 
 // Why a second is lost. `is_routes_fault` says whether another route might have saved it.
 pub table Cause | words: Str           | is_routes_fault: Bool {
@@ -96,6 +96,66 @@ pub spec fn lists_misses(
     and misses.size == range_list(0, seconds).count(at => is_off_target(mount, pass, pointing, at))
 }
 
+// The first second of the stretch up to `at` in which the dish hasn't held the signal on its turn.
+spec fn behind_since(
+  mount: Mount,
+  pass: Pass,
+  aims: [Position],
+  pointing: [Position],
+  at: Int,
+) -> Int {
+  claim result <= at and (at < 0 or result >= 0)
+
+  if not 0 < at <= min(aims.size, pointing.size) { return at }
+  has_caught_up = not is_off_target(mount, pass, pointing, at - 1)
+    and (pointing[at - 1].azimuth - aims[at - 1].azimuth).abs() < 18_000
+  if has_caught_up { at } else { behind_since(mount, pass, aims, pointing, at - 1) }
+}
+
+// Whether `cause` drew the dish away from the satellite in the seconds from `since` until `end`.
+// It's only too fast if nothing else did.
+spec fn is_delay(cause: Cause, route: Route, is_late: Bool, since: Int, end: Int) -> Bool {
+  was_late = is_late and since == 0
+  has_unwound = any at in since..end { unwinds_at(route, at) }
+  has_crossed = any at in since..end { route.is_crossing(at) }
+  match cause {
+    :unwinding => has_unwound
+    :late => was_late and not has_unwound
+    :crossing => has_crossed and not was_late and not has_unwound
+    :too_fast => not has_crossed and not was_late and not has_unwound
+    :out_of_reach | :at_stop => false
+  }
+}
+
+// Whether the stops would lose the signal even if the motors were as fast as need be.
+pub spec fn is_held_back(mount: Mount, aim: Position, target: Direction) -> Bool {
+  not is_within_travel(mount, aim)
+    and sky.pointing_error(mount.nearest(aim), target) > mount.tolerance
+}
+
+spec fn has_true_cause(
+  mount: Mount,
+  pass: Pass,
+  route: Route,
+  pointing: [Position],
+  is_late: Bool,
+  miss: Miss,
+) -> Bool {
+  at = miss.second - pass.start
+  0 <= at < min(pass.path.size, route.aims.size)
+    and if is_held_back(mount, route.aims[at], pass.path[at]) {
+      miss.cause == if can_face(mount, pass.path[at]) { :at_stop } else { :out_of_reach }
+    } else {
+      is_delay(
+        miss.cause,
+        route,
+        is_late,
+        behind_since(mount, pass, route.aims, pointing, at),
+        at + 1,
+      )
+    }
+}
+
 // The dish is never driven to more than half a turn from the aim, or further off if it's already
 // there. So if the aims are unbroken, it can't go back a turn.
 spec fn keeps_to_turn(aims: [Position], commands: [Position], lead_in: Int) -> Bool {
@@ -120,20 +180,10 @@ pub spec fn is_sound(mount: Mount, pass: Pass, rest: Rest, track: Track) -> Bool
     and is_within_limits(mount, track.commands)
     and describes_route(pass, track)
     and lists_misses(mount, pass, track.commands[track.lead_in..], pass.path.size, track.misses)
-}
-
-// Whether any position within the mount's travel faces `target`.
-fn can_face(mount: Mount, target: Direction) -> Bool {
-  upright = Position {
-    azimuth: sky.hundredths(target.bearing),
-    elevation: sky.hundredths(target.height),
-  }
-
-  low = mount.azimuth.low
-  [upright, tip(upright)].any(aim => mount.has(Position {
-    ..aim,
-    azimuth: low + (aim.azimuth - low).floor_mod(full_turn),
-  }))
+    and every miss in track.misses {
+      is_late = track.commands[track.lead_in] != track.opening
+      has_true_cause(mount, pass, track.route, track.commands[track.lead_in..], is_late, miss)
+    }
 }
 
 // `pointing` has the command for each second of the pass.
@@ -145,34 +195,68 @@ fn find_misses(
   is_late: Bool,
 ) -> List<Miss> {
   require pointing.size == pass.path.size
+  proved require is_along(pass, route)
   claim lists_misses(mount, pass, pointing, pass.path.size, result)
+  claim every miss in result { has_true_cause(mount, pass, route, pointing, is_late, miss) }
 
   // `delay` is why the dish has left the satellite, and stands until it has caught up.
-  var misses = List<Miss>(), delay: Cause? = if is_late { :late } else { none }
+  var misses = List<Miss>(), delay: Cause = if is_late { :late } else { :too_fast }
   for at, target in pass.path {
     invariant lists_misses(mount, pass, pointing, at, misses)
+    invariant every miss in misses { has_true_cause(mount, pass, route, pointing, is_late, miss) }
+    invariant is_delay(
+      delay,
+      route,
+      is_late,
+      behind_since(mount, pass, route.aims, pointing, at),
+      at,
+    )
 
     aim = route.aims[at]
-    if route.is_crossing(at) { delay = delay else :crossing }
-    if route.is_unwinding(at) { delay = :unwinding }
+    spec since = behind_since(mount, pass, route.aims, pointing, at)
+    delay = next_delay(route, at, delay)
+    prove is_delay(delay, route, is_late, since, at + 1)
 
     error = sky.pointing_error(pointing[at], target)
     if error > mount.tolerance {
-      misses.push(Miss {
-        second: pass.start + at,
-        error,
-        cause: cause_of_miss(mount, target, aim, delay),
-      })
+      cause = cause_of_miss(mount, target, aim, pointing[at], delay)
+      miss = Miss { second: pass.start + at, error, cause }
+      prove has_true_cause(mount, pass, route, pointing, is_late, miss)
+      misses.push(miss)
     } else if (pointing[at].azimuth - aim.azimuth).abs() < half_turn {
-      delay = none
+      delay = :too_fast
     }
   }
 
   misses
 }
 
-fn cause_of_miss(mount: Mount, target: Direction, aim: Position, delay: Cause?) -> Cause {
-  if mount.has(aim) { return delay else :too_fast }
+// Why the dish would be behind in the second `at`, given why it would be in the one before.
+fn next_delay(route: Route, at: Int, delay: Cause) -> Cause {
+  claim every since in 0..=at {
+    every is_late: Bool {
+      if is_delay(delay, route, is_late, since, at) {
+        is_delay(result, route, is_late, since, at + 1)
+      }
+    }
+  }
+
+  if route.is_unwinding(at) { return :unwinding }
+  if delay is :too_fast and route.is_crossing(at) { :crossing } else { delay }
+}
+
+// `command` is off target. The stops are only to blame if the nearest that they allow is too.
+fn cause_of_miss(
+  mount: Mount,
+  target: Direction,
+  aim: Position,
+  command: Position,
+  delay: Cause,
+) -> Cause {
+  nearest = mount.nearest(aim)
+  is_held =
+    nearest != aim and (nearest == command or sky.pointing_error(nearest, target) > mount.tolerance)
+  if not is_held { return delay }
   if can_face(mount, target) { :at_stop } else { :out_of_reach }
 }
 

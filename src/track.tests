@@ -54,3 +54,14 @@ test "a high pass outruns the azimuth motor" {
   expect not track.misses.is_empty()
   expect track.misses.all(miss => miss.cause is :too_fast and 1170 < miss.second < 1210)
 }
+
+test "a satellite that's within the tolerance of a stop isn't lost because of that stop" {
+  var mount = mount_with(0, 360)
+  mount.elevation.low = 1050
+  expect follow_from(mount, sweep(240, 300), 240, since: 995).losses() == lost(1000, 1005, :late)
+}
+
+test "the zenith isn't out of reach, whatever its bearing" {
+  zenith = Direction { bearing: 300.0, height: 90.0 }
+  expect can_face(mount_with(0, 90), zenith) and not can_face(mount_with(0, 360, top: 89), zenith)
+}
