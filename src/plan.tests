@@ -141,3 +141,11 @@ test "swinging the other way through the zenith never counts as unwinding" {
   expect chosen.ends() == (position(90, 80), position(270, 80))
   expect not chosen.unwinds and chosen.misses.all(miss => miss.cause is :too_fast)
 }
+
+test "a satellite that circles below the horizon is met on the turn that it rises on" {
+  var pass = sweep(10, 900)
+  for edit point in pass.path[..790] { point.height = -10.0 }
+  chosen = plan_from(mount_with(0, 360), pass, 10)
+  expect not chosen.unwinds and chosen.ends().1 == position(180, 10)
+  expect chosen.misses.size == 790 and chosen.misses.all(miss => miss.cause is :out_of_reach)
+}

@@ -1,7 +1,8 @@
 // Lists the ways that a mount could go about a pass, before its speed is taken into account.
-import ./mount { Axis, Mount, Position }
+import ./mount { Axis, Mount, Position, is_within_travel }
 import ./pass { Pass }
 import ./sky { faces, full_turn, half_turn, quarter_turn, tip }
+import ./turn { Turn, bearing_at, is_allowed, is_clear, is_on_turn }
 
 // From the most preferred to the least.
 pub table Posture | words: Str {
@@ -82,10 +83,13 @@ pub spec fn is_along(pass: Pass, route: Route) -> Bool {
 // Follows the bearing through north without a jump, so 359° leads to 360° and 361°.
 fn upright(pass: Pass) -> Route {
   claim is_along(pass, result) and result.posture is :upright
+  claim every at, aim in result.aims { aim.azimuth == bearing_at(pass, at) }
 
   first_bearing = pass.path.first_where(point => not point.is_zenith())?.bearing
   var azimuth = sky.hundredths(first_bearing else 0.0), aims = List<Position>()
-  for point in pass.path {
+  for at, point in pass.path {
+    invariant azimuth == bearing_at(pass, at - 1)
+
     if not point.is_zenith() {
       azimuth = sky.nearest_turn(sky.hundredths(point.bearing), azimuth)
     }
@@ -145,9 +149,25 @@ fn Route.turned(take self, turns: Int, from_index: Int = 0) -> Route {
   self
 }
 
+spec fn is_first_swing(aims: [Position], at: Int) -> Bool {
+  0 < at < aims.size
+    and (aims[at].azimuth - aims[at - 1].azimuth).abs() >= 17_000
+    and every earlier in 1..at {
+      (aims[earlier].azimuth - aims[earlier - 1].azimuth).abs() < 17_000
+    }
+}
+
 // Through the zenith the dish can swing round either way, and perhaps only one has enough cable.
 fn Route.other_way_round(self) -> Route? {
   claim if result is some(other) { is_rewound(self, other) }
+  claim every swing in 1..@aims.size {
+    if is_first_swing(@aims, swing) {
+      back = if @aims[swing].azimuth > @aims[swing - 1].azimuth { -36_000 } else { 36_000 }
+      result is some(other) and every at, aim in @aims {
+        other.aims[at].azimuth == aim.azimuth + if at < swing { 0 } else { back }
+      }
+    }
+  }
 
   for at in 1..@aims.size {
     swing = @aims[at].azimuth - @aims[at - 1].azimuth
@@ -180,22 +200,29 @@ fn Route.unwound(take self, mount: Mount) -> Route? {
   if has_gone_back { self } else { none }
 }
 
-spec fn fits_cable(axis: Axis, aims: [Position], turns: Int) -> Bool {
-  every aim in aims { axis.low <= aim.azimuth + turns * 36_000 <= axis.high }
+spec fn is_between(angle: Int, one: Int, other: Int) -> Bool {
+  min(one, other) <= angle <= max(one, other)
 }
 
 // Returns the fewest and the most whole turns that are worth adding to `aims`, for a dish that's at
-// `from`. They include a start beyond a stop, where the dish waits for the satellite to come round.
-fn starting_turns(axis: Axis, aims: [Position], from: Int) -> (Int, Int) {
-  require aims.size > 0 and axis.has(from)
+// `from` and can first face the satellite at the index `rise`. They include a start beyond a stop,
+// where the dish waits for the satellite to come round.
+fn starting_turns(axis: Axis, aims: [Position], rise: Int, from: Int) -> (Int, Int) {
+  require 0 <= rise < aims.size and axis.has(from)
   claim result.0 <= result.1
 
-  // If any turn has enough cable for the whole pass, so has one of these.
+  // For any turn that has cable at the rise, one of these is nearer to the dish all the way. So it
+  // has cable wherever that turn has, and takes no longer to get to.
   claim every turns: Int {
-    if fits_cable(axis, aims, turns) { fits_cable(axis, aims, min(max(turns, result.0), result.1)) }
+    if axis.low <= aims[rise].azimuth + turns * 36_000 <= axis.high {
+      tried = min(max(turns, result.0), result.1)
+      every aim in aims {
+        is_between(aim.azimuth + tried * 36_000, from, aim.azimuth + turns * 36_000)
+      }
+    }
   }
 
-  first = aims[0].azimuth
+  first = aims[rise].azimuth
   var widest = 0
   for aim in aims { widest = max(widest, (aim.azimuth - first).abs()) }
 
@@ -205,15 +232,51 @@ fn starting_turns(axis: Axis, aims: [Position], from: Int) -> (Int, Int) {
   ((lowest - first).floor_div(full_turn), (highest - first).ceil_div(full_turn))
 }
 
+// The route keeps one posture, and is `aims` apart from a whole number of turns.
+spec fn is_shape_of(route: Route, aims: [Position], turns: Int) -> Bool {
+  route.crossing is none and route.aims.size == aims.size and every at, aim in aims {
+    route.aims[at].elevation == aim.elevation
+      and route.aims[at].azimuth + turns * 36_000 == aim.azimuth
+  }
+}
+
+// Every turn that's allowed has its shape among `found`.
+spec fn has_every_shape(mount: Mount, pass: Pass, found: [Route]) -> Bool {
+  every turn: Turn, aims: [Position] {
+    if is_allowed(mount, pass, turn) and is_on_turn(pass, turn, aims) {
+      any shape in found { is_shape_of(shape, aims, turn.turns) }
+    }
+  }
+}
+
 // The routes that differ in more than their starting turn.
 fn shapes(mount: Mount, pass: Pass) -> List<Route> {
   claim every shape in result { is_along(pass, shape) }
+  claim has_every_shape(mount, pass, result)
 
   can_tip = mount.elevation.high > quarter_turn
   forward = upright(pass)
   backward = Route { aims: forward.aims.map(tip), posture: :tipped }
   var found: List<Route> = if can_tip { [forward, backward] } else { [forward] }
   found += found.filter_map(shape => shape.other_way_round())
+  prove has_every_shape(mount, pass, found) by {
+    prove every turn: Turn, aims: [Position] {
+      if is_allowed(mount, pass, turn) and is_on_turn(pass, turn, aims) {
+        any shape in found { is_shape_of(shape, aims, turn.turns) }
+      }
+    } by {
+      plain = if turn.is_tipped { backward } else { forward }
+      if turn.swings_back_at is some(swing) {
+        prove is_first_swing(plain.aims, swing)
+        prove plain.other_way_round() is some(other)
+          and found.has(other)
+          and is_shape_of(other, aims, turn.turns)
+      } else {
+        prove found.has(plain) and is_shape_of(plain, aims, turn.turns)
+      }
+    }
+  }
+
   if can_tip {
     found.push(cross_over(pass, forward, backward, mount.azimuth.speed, :tips_over))
     found.push(cross_over(pass, backward, forward, mount.azimuth.speed, :rights_itself))
@@ -222,19 +285,84 @@ fn shapes(mount: Mount, pass: Pass) -> List<Route> {
   found
 }
 
+// The route has the same elevations as `aims`, and its azimuths are no further from `from`.
+pub spec fn stands_for(route: Route, aims: [Position], from: Position) -> Bool {
+  route.crossing is none and route.aims.size == aims.size and every at, aim in aims {
+    route.aims[at].elevation == aim.elevation
+      and route.aims[at].azimuth - route.aims[0].azimuth == aim.azimuth - aims[0].azimuth
+      and (route.aims[at].azimuth - aim.azimuth).floor_mod(36_000) == 0
+      and is_between(route.aims[at].azimuth, from.azimuth, aim.azimuth)
+  }
+}
+
 pub fn routes(mount: Mount, pass: Pass, from: Position) -> List<Route> {
   claim every route in result { is_along(pass, route) }
 
+  // A turn that has enough travel is offered, or else the same path on a turn that's nearer.
+  claim every turn: Turn, aims: [Position] {
+    if is_clear(mount, pass, turn, aims) {
+      any route in result { stands_for(route, aims, from) }
+    }
+  }
+
+  rise = pass.path.find_where(point => sky.can_face(mount, point)) else 0
   var found = List<Route>()
-  for shape in shapes(mount, pass) {
-    (fewest, most) = starting_turns(mount.azimuth, shape.aims, from.azimuth)
-    for turns in fewest..=most {
-      route = shape.turned(turns)
-      unwound = route.unwound(mount)
-      found.push(route)
-      if unwound is some(other) { found.push(other) }
+  all_shapes = shapes(mount, pass)
+  for at, shape in all_shapes {
+    invariant every done in all_shapes[..at] { offers(mount, done, rise, from, found) }
+
+    found += on_each_turn(mount, shape, rise, from)
+  }
+
+  prove every turn: Turn, aims: [Position] {
+    if is_clear(mount, pass, turn, aims) {
+      any route in found { stands_for(route, aims, from) }
+    }
+  } by {
+    prove 0 <= rise < aims.size and sky.can_face(mount, pass.path[rise])
+    prove is_within_travel(mount, aims[rise])
+    prove any shape in all_shapes { is_shape_of(shape, aims, turn.turns) }
+    if all_shapes.first_where(shape => is_shape_of(shape, aims, turn.turns)) is some(shape) {
+      prove offers(mount, shape, rise, from, found)
     }
   }
 
   found
+}
+
+// Any turn of the shape that has cable at the index `rise` has a route that stands for it.
+spec fn offers(mount: Mount, shape: Route, rise: Int, from: Position, found: [Route]) -> Bool {
+  every turns: Int, aims: [Position] {
+    if is_shape_of(shape, aims, turns)
+        and 0 <= rise < aims.size
+        and is_within_travel(mount, aims[rise]) {
+      any route in found { stands_for(route, aims, from) }
+    }
+  }
+}
+
+// The shape on each turn that's worth trying, with and without unwinding.
+fn on_each_turn(mount: Mount, shape: Route, rise: Int, from: Position) -> List<Route> {
+  claim every route in result { is_rewound(shape, route) }
+  claim offers(mount, shape, rise, from, result)
+
+  (fewest, most) = starting_turns(mount.azimuth, shape.aims, rise, from.azimuth)
+  var found = List<Route>()
+  for turns in fewest..most + 1 {
+    invariant every done in fewest..turns {
+      any route in found { is_turned(shape, done, route) }
+    }
+
+    route = shape.turned(turns)
+    unwound = route.unwound(mount)
+    found.push(route)
+    if unwound is some(other) { found.push(other) }
+  }
+
+  found
+}
+
+spec fn is_turned(shape: Route, turns: Int, route: Route) -> Bool {
+  is_rewound(shape, route)
+    and every at, aim in shape.aims { route.aims[at].azimuth == aim.azimuth + turns * 36_000 }
 }
