@@ -94,6 +94,13 @@ pub fn Mount.drive(self, from: Position, goals: [Position]) -> List<Position> {
   // Any other is approached at full speed.
   claim every at, goal in goals { has_moved(self, result[at], goal, 1, result[at + 1]) }
 
+  // Once it's at a goal, it stays on them for as long as they keep within the limits.
+  claim every first in 0..goals.size {
+    if result[first + 1] == goals[first] and is_within_limits(self, goals[first..]) {
+      every at in first..goals.size { result[at + 1] == goals[at] }
+    }
+  }
+
   // While the first goal stands, the dish heads for it at full speed.
   claim every seconds in 1..=goals.size {
     if every goal in goals[..seconds] { goal == goals[0] } {

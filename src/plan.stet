@@ -1,9 +1,11 @@
 // Chooses a track for each pass, each of which starts where the one before left the dish.
-import ./mount { Mount, Position, is_within_travel }
+import ./mount { Mount, Position, is_within_limits, is_within_travel }
 import ./pass { Pass }
-import ./route
+import ./route { is_unbroken, stands_for }
+import ./sky
 import ./steering
-import ./track { Rest, Track, is_sound }
+import ./track { Rest, Track, has_time, is_sound, keeps_to_goals }
+import ./turn { Turn, is_clear }
 
 // It never unwinds, and loses no second through its choice of route.
 spec fn follows_whole_pass(option: Track) -> Bool {
@@ -42,13 +44,88 @@ fn choose(options: [Track]) -> Track {
     else panic("every pass has a route")
 }
 
+// The turn has enough travel for the whole pass, and the dish has time to get to its start.
+spec fn is_open(mount: Mount, pass: Pass, rest: Rest, turn: Turn, aims: [Position]) -> Bool {
+  is_clear(mount, pass, turn, aims) and has_time(mount, pass, rest, mount.nearest(aims[0]))
+}
+
+// The motors can keep to these aims, and they hold the signal.
+spec fn is_flawless(mount: Mount, pass: Pass, aims: [Position]) -> Bool {
+  aims.size == pass.path.size
+    and is_within_limits(mount, aims)
+    and every at, aim in aims { sky.pointing_error(aim, pass.path[at]) <= mount.tolerance }
+}
+
+// If any turn is open, the dish doesn't unwind. If the motors can also keep up, nothing is lost.
+// This is about all the turns that there are, and not only the routes that are tried.
+spec fn uses_open_turn(mount: Mount, pass: Pass, rest: Rest, chosen: Track) -> Bool {
+  every turn: Turn, aims: [Position] {
+    if is_open(mount, pass, rest, turn, aims) {
+      not chosen.unwinds and if is_flawless(mount, pass, aims) { chosen.misses.is_empty() }
+    }
+  }
+}
+
+// The track goes straight along `way`, with no head start.
+spec fn is_direct(mount: Mount, way: route.Route, option: Track) -> Bool {
+  identical(option.route, way)
+    and way.aims.size > 0
+    and option.opening == mount.nearest(way.aims[0])
+    and keeps_to_goals(mount, way.aims, option)
+}
+
+// Going straight along a route that stands for an open turn follows the whole pass.
+proof fn open_turn_is_followed(
+  mount: Mount,
+  pass: Pass,
+  rest: Rest,
+  turn: Turn,
+  aims: [Position],
+  option: Track,
+) {
+  require is_within_travel(mount, rest.position) and is_open(mount, pass, rest, turn, aims)
+  require is_sound(mount, pass, rest, option) and is_direct(mount, option.route, option)
+  require stands_for(option.route, aims, rest.position)
+  claim follows_whole_pass(option)
+  claim if is_flawless(mount, pass, aims) { option.misses.is_empty() }
+
+  way = option.route
+  prove every at in 1..aims.size { (aims[at].azimuth - aims[at - 1].azimuth).abs() <= 19_000 }
+  prove is_unbroken(way)
+  prove has_time(mount, pass, rest, option.opening)
+  prove option.commands[option.lead_in] == option.opening
+  prove every at, aim in aims {
+    if is_within_travel(mount, aim) { is_within_travel(mount, way.aims[at]) }
+  }
+
+  if is_flawless(mount, pass, aims) {
+    prove is_within_limits(mount, way.aims)
+    prove every at, aim in aims { option.commands[option.lead_in + at] == way.aims[at] }
+    prove every at, aim in aims {
+      sky.pointing_error(way.aims[at], pass.path[at]) == sky.pointing_error(aim, pass.path[at])
+    }
+  }
+}
+
 fn options_for(mount: Mount, pass: Pass, rest: Rest) -> List<Track> {
   proved require is_within_travel(mount, rest.position)
   proved require if rest.since is some(since) { since < pass.start }
   claim every option in result { is_sound(mount, pass, rest, option) }
+  claim every turn: Turn, aims: [Position] {
+    if is_clear(mount, pass, turn, aims) {
+      any option in result {
+        is_direct(mount, option.route, option) and stands_for(option.route, aims, rest.position)
+      }
+    }
+  }
 
+  ways = route.routes(mount, pass, rest.position)
   var options = List<Track>()
-  for way in route.routes(mount, pass, rest.position) {
+  for at, way in ways {
+    invariant every done in ways[..at] {
+      any option in options { is_direct(mount, done, option) }
+    }
+
     direct = track.follow(mount, pass, way, way.aims, rest)
     has_gaps = not direct.misses.is_empty()
     options.push(direct)
@@ -62,13 +139,44 @@ fn options_for(mount: Mount, pass: Pass, rest: Rest) -> List<Track> {
   options
 }
 
+// The track is sound, and unwinds only as the rule allows.
+spec fn is_well_planned(mount: Mount, pass: Pass, chosen: Track) -> Bool {
+  opaque
+  is_sound(mount, pass, chosen.waited, chosen)
+    and uses_open_turn(mount, pass, chosen.waited, chosen)
+    and is_best(chosen, options_for(mount, pass, chosen.waited))
+}
+
 pub fn plan_pass(mount: Mount, pass: Pass, rest: Rest) -> Track {
   proved require is_within_travel(mount, rest.position)
   proved require if rest.since is some(since) { since < pass.start }
-  claim is_sound(mount, pass, rest, result)
-  claim is_best(result, options_for(mount, pass, rest))
+  claim is_well_planned(mount, pass, result)
+  claim result.waited == rest and is_sound(mount, pass, rest, result)
 
-  choose(options_for(mount, pass, rest))
+  options = options_for(mount, pass, rest)
+  prove every turn: Turn, aims: [Position] {
+    if is_open(mount, pass, rest, turn, aims) {
+      any option in options {
+        follows_whole_pass(option)
+          and if is_flawless(mount, pass, aims) { option.misses.is_empty() }
+      }
+    }
+  } by {
+    prove every option in options {
+      if is_direct(mount, option.route, option) and stands_for(option.route, aims, rest.position) {
+        follows_whole_pass(option)
+          and if is_flawless(mount, pass, aims) { option.misses.is_empty() }
+      }
+    } by {
+      prove is_sound(mount, pass, rest, option)
+      open_turn_is_followed(mount, pass, rest, turn, aims, option)
+    }
+  }
+
+  chosen = choose(options)
+  prove chosen.waited == rest
+  prove uses_open_turn(mount, pass, rest, chosen)
+  chosen
 }
 
 pub data Overlap { earlier: Text, later: Text }
@@ -79,26 +187,23 @@ Overlap is Shown {
   }
 }
 
-// Where the dish waits before the pass at index `at`.
-fn rest_before(start: Position, tracks: [Track], at: Int) -> Rest {
-  if at == 0 { Rest { position: start } } else { tracks[at - 1].rest() }
-}
-
-// Each pass has a sound track, and the dish neither jumps nor goes back in time between them.
+// Each pass is well planned, and the dish neither jumps nor goes back in time between them.
 pub spec fn is_sound_plan(mount: Mount, start: Position, passes: [Pass], tracks: [Track]) -> Bool {
   tracks.size == passes.size and every at in 0..tracks.size {
-    is_sound(mount, passes[at], rest_before(start, tracks, at), tracks[at])
+    is_well_planned(mount, passes[at], tracks[at])
       and if at == 0 {
-        tracks[at].commands[0] == start
+        tracks[at].waited == Rest { position: start }
       } else {
         takes_over(tracks[at], tracks[at - 1])
       }
   }
 }
 
+// The next track has the dish from the last command of the previous one.
 spec fn takes_over(next: Track, previous: Track) -> Bool {
-  next.commands.first() == previous.commands.last()
-    and next.start >= previous.start + previous.commands.size - 1
+  previous.commands.last() == next.waited.position
+    and next.waited.since is some(since)
+    and since == previous.start + previous.commands.size - 1
 }
 
 // The passes have to be in order of time.
@@ -119,8 +224,12 @@ pub fn plan_passes(mount: Mount, start: Position, passes: [Pass]) -> List<Track>
   var tracks = List<Track>()
   for at, pass in passes {
     invariant is_sound_plan(mount, start, passes[..at], tracks)
+    invariant at == 0
+      or track.covers(tracks[at - 1], passes[at - 1])
+        and is_within_limits(mount, tracks[at - 1].commands)
 
-    tracks.push(plan_pass(mount, pass, rest_before(start, tracks, at)))
+    rest = if at == 0 { Rest { position: start } } else { tracks[at - 1].rest() }
+    tracks.push(plan_pass(mount, pass, rest))
   }
 
   tracks

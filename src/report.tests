@@ -1,4 +1,5 @@
 import ./route { Route }
+import ./track { Rest }
 
 fn sample() -> Track {
   Track {
@@ -15,6 +16,7 @@ fn sample() -> Track {
     posture: :upright,
     unwinds: false,
     meets_stop: false,
+    waited: proof_only(Rest { position: Position { azimuth: -105, elevation: 0 } }),
     route: proof_only(Route { aims: [] }),
     opening: proof_only(Position { azimuth: -5, elevation: 1 }),
   }

@@ -1,5 +1,5 @@
 // Drives the mount along one route, and finds the seconds in which it's off target.
-import ./mount { Mount, Position, can_move, is_within_limits, is_within_travel }
+import ./mount { Mount, Position, can_move, has_moved, is_within_limits, is_within_travel }
 import ./pass { Pass }
 import ./route { Posture, Route, is_along, is_unbroken, stays_near, unwinds_at }
 import ./sky { Direction, can_face, half_turn }
@@ -34,7 +34,8 @@ pub data Track {
   misses: List<Miss>,
   posture: Posture,
   unwinds: Bool,
-  meets_stop: Bool,  // Whether the cable ever holds it back, even within the tolerance.
+  meets_stop: Bool,         // Whether the cable ever holds it back, even within the tolerance.
+  waited: ProofOnly<Rest>,  // Where the dish was before, and since when.
   route: ProofOnly<Route>,
   opening: ProofOnly<Position>,  // Where the lead-in heads for.
 }
@@ -55,7 +56,9 @@ pub spec fn covers(track: Track, pass: Pass) -> Bool {
 
 // The first command is where the dish already is, and doesn't come before the dish is free.
 spec fn begins_at(track: Track, rest: Rest) -> Bool {
-  track.commands.first() == rest.position and (rest.since else track.start) <= track.start
+  track.waited == rest
+    and track.commands.first() == rest.position
+    and (rest.since else track.start) <= track.start
 }
 
 // If there's time, the lead-in arrives just as the pass begins. If not, it takes all that there is.
@@ -260,6 +263,13 @@ fn cause_of_miss(
   if can_face(mount, target) { :at_stop } else { :out_of_reach }
 }
 
+// If the goals are within the limits, a dish that arrives in time is commanded to just those.
+pub spec fn keeps_to_goals(mount: Mount, goals: [Position], track: Track) -> Bool {
+  if is_within_limits(mount, goals) and track.commands.get(track.lead_in) == goals.first() {
+    every at, goal in goals { track.commands.get(track.lead_in + at) == goal }
+  }
+}
+
 // `goals` are the route's aims, or a refinement of them.
 pub fn follow(mount: Mount, pass: Pass, route: Route, goals: [Position], rest: Rest) -> Track {
   require goals.size == pass.path.size
@@ -268,6 +278,7 @@ pub fn follow(mount: Mount, pass: Pass, route: Route, goals: [Position], rest: R
   proved require if rest.since is some(since) { since < pass.start }
   claim is_sound(mount, pass, rest, result)
   claim identical(result.route, route) and result.opening == mount.nearest(goals[0])
+  claim keeps_to_goals(mount, goals, result)
 
   // The lead-in begins as late as it can. If the pass before leaves too little time, it's cut
   // short.
@@ -277,7 +288,7 @@ pub fn follow(mount: Mount, pass: Pass, route: Route, goals: [Position], rest: R
   commands = mount.drive(rest.position, List.filled(lead_in - 1, goals[0]) + goals)
   misses =
     find_misses(mount, pass, route, commands[lead_in..], is_late: commands[lead_in] != opening)
-  Track {
+  track = Track {
     name: pass.name,
     start: pass.start - lead_in,
     lead_in,
@@ -286,7 +297,14 @@ pub fn follow(mount: Mount, pass: Pass, route: Route, goals: [Position], rest: R
     posture: route.posture,
     unwinds: route.unwinds(),
     meets_stop: route.aims.any(aim => not mount.azimuth.has(aim.azimuth)),
+    waited: proof_only(rest),
     route: proof_only(route),
     opening: proof_only(opening),
   }
+
+  // Taking the parts one at a time keeps the proof quick.
+  prove has_moved(mount, rest.position, goals[0], lead_in, track.commands[lead_in])
+  prove leads_in(mount, pass, rest, track)
+  prove describes_route(pass, track)
+  track
 }
