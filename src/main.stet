@@ -24,6 +24,13 @@ Options is cli.Cli {
   passes as "PASS", mount as "-m --mount FILE", out as "-o --out FOLDER"
 }
 
+// Nothing is written but the one folder, which never replaces anything that has files in it.
+claim never uses files except [read_input, save]
+
+claim before file_trees.save_tree_with(_, options, _) {
+  not options.replace_target and options.durable
+}
+
 const invalid_input: u8 = 1
 const unreadable_input: u8 = 2
 const lost_output: u8 = 3
@@ -31,6 +38,8 @@ const lost_output: u8 = 3
 data Failure { exit_code: u8, message: Text }
 
 fn read_input(file: cli.File) -> Text {
+  claim never uses files except [files.read]
+
   io.read_text(file.path()) catch e {
     fail Failure { exit_code: unreadable_input, message: "{e.unquoted()}" }
   }
@@ -49,6 +58,7 @@ fn read_pass(file: cli.File) -> Pass {
 // two runs' files could make the dish jump.
 fn save(folder: Path, tracks: [Track], inputs: ProofOnly<(Mount, Position, List<Pass>)>) {
   proved require plan.is_sound_plan(inputs.0, inputs.1, inputs.2, tracks)
+  claim never uses files except [file_trees.save_tree_with, file_trees.TreeWriter.add_file]
 
   options = system.TreeOptions {
     max_total_bytes: Size.largest(),
@@ -67,6 +77,15 @@ fn save(folder: Path, tracks: [Track], inputs: ProofOnly<(Mount, Position, List<
 }
 
 fn run(options: Options) {
+  claim save.calls.size <= 1
+  claim if succeeds { save returned _ }
+
+  // What's saved was planned for the mount that was read, and leaves out no pass.
+  claim before save(_, tracks, inputs) {
+    tracks.size == options.passes.size
+      and any mount_file.parse(_) returned parsed { parsed == (inputs.0, inputs.1) }
+  }
+
   mount_text = read_input(options.mount)
   (mount, start) = mount_file.parse(mount_text) catch e {
     fail Failure { exit_code: invalid_input, message: "{options.mount.text()}: {e}" }
