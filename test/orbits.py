@@ -172,6 +172,46 @@ def check_route(mount, path, pointing, listed, posture, cable, late_until):
         assert cable == "unwinds midway" and (goes_back or late_until is not None)
 
 
+def can_face(mount, target, margin):
+    """Whether a position faces the target, with each stop moved outward by `margin`."""
+
+    def has(name, angle):
+        return mount[name]["min"] - margin <= angle <= mount[name]["max"] + margin
+
+    bearing, height = target
+    return any(
+        has("azimuth", bearing + 180 * halves)
+        and has("elevation", 180 - height if halves % 2 else height)
+        for halves in range(-6, 7)
+    )
+
+
+def check_causes(mount, path, pointing, listed, posture, may_be_late):
+    def is_at_full_speed(second):
+        if second - 1 not in path or second not in path:
+            return False
+        moves = zip(["azimuth", "elevation"], pointing[second - 1], pointing[second])
+        return any(abs(new - old) > mount[name]["speed"] - MARGIN for name, old, new in moves)
+
+    for second, target in path.items():
+        cause = listed.get(second, {}).get("cause")
+        if cause == "out of reach":
+            assert not can_face(mount, target, -0.01), stamp(second)
+        if cause == "at a stop":
+            assert can_face(mount, target, 0.01), stamp(second)
+        if cause == "going over the top":
+            assert len(set(POSTURES[posture])) == 2, stamp(second)
+        if cause == "arrived late":
+            assert may_be_late, stamp(second)
+        if cause == "too fast":
+            # A head start may give up a second in order to leave at full speed for the next.
+            assert is_at_full_speed(second) or is_at_full_speed(second + 1), stamp(second)
+
+    # With time to spare, only a stop can lose the first second, even if the dish has a head start.
+    if not may_be_late and min(path) in listed:
+        assert listed[min(path)]["cause"] in ["out of reach", "at a stop"]
+
+
 def period(seconds):
     return f"{stamp(seconds[0])} to {stamp(seconds[-1])} ({len(seconds)} s)"
 
@@ -240,6 +280,7 @@ def check_run(seed):
         check_misses(mount, path, pointing, listed)
         late_until = end_of_lead_in(mount, rows) if second_of(rows[0]["time"]) == free else None
         check_route(mount, path, pointing, listed, posture, cable, late_until)
+        check_causes(mount, path, pointing, listed, posture, late_until is not None)
         free = max(path)
         expected += expected_summary(name, rows, listed, f"{posture}, {cable}")
         seen.update([posture, cable])
