@@ -90,16 +90,13 @@ proof fn open_turn_is_followed(
   claim if is_flawless(mount, pass, aims) { option.misses.is_empty() }
 
   way = option.route
-  prove every at in 1..aims.size { (aims[at].azimuth - aims[at - 1].azimuth).abs() <= 19_000 }
   prove is_unbroken(way)
-  prove has_time(mount, pass, rest, option.opening)
   prove option.commands[option.lead_in] == option.opening
   prove every at, aim in aims {
     if is_within_travel(mount, aim) { is_within_travel(mount, way.aims[at]) }
   }
 
   if is_flawless(mount, pass, aims) {
-    prove is_within_limits(mount, way.aims)
     prove every at, aim in aims { option.commands[option.lead_in + at] == way.aims[at] }
     prove every at, aim in aims {
       sky.pointing_error(way.aims[at], pass.path[at]) == sky.pointing_error(aim, pass.path[at])

@@ -319,12 +319,7 @@ pub fn routes(mount: Mount, pass: Pass, from: Position) -> List<Route> {
       any route in found { stands_for(route, aims, from) }
     }
   } by {
-    prove 0 <= rise < aims.size and sky.can_face(mount, pass.path[rise])
     prove is_within_travel(mount, aims[rise])
-    prove any shape in all_shapes { is_shape_of(shape, aims, turn.turns) }
-    if all_shapes.first_where(shape => is_shape_of(shape, aims, turn.turns)) is some(shape) {
-      prove offers(mount, shape, rise, from, found)
-    }
   }
 
   found
