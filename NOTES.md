@@ -5,6 +5,9 @@
   yes. A turn follows the pass if it never unwinds, and loses only seconds in which the satellite is
   too fast, or is where the mount can't point at all. It then rules out unwinding, even an unwinding
   that would lose fewer seconds. A turn that the dish can't get to in time doesn't follow the pass.
+- **Is it unwinding if a late dish is still on its way to its starting turn?** Taken as no, even if
+  it has the signal for a moment on another turn. So the summary describes the route: a late dish
+  can travel a whole turn under "no unwinding", or never get to the turn that it would unwind from.
 - **How far off is "off target"?** The spec gives no figure, so the mount file has to: `tolerance`
   is the greatest angle on the sky between the dish and the satellite that still gives a signal.
 - **Where does a lead-in begin?** At the mount file's `start` for the first pass, and after that
@@ -27,8 +30,11 @@
 - Each pass is planned without regard to later ones.
 - Tipping over is tried for every pass, since it can also keep a low one clear of a stop.
 - If the bearing changes by 170° or more in a second, as it does through the zenith, the dish may
-  swing either way, and neither counts as unwinding.
-- The dish may lead or trail the satellite, within the tolerance, where that saves signal.
+  swing either way, and neither counts as unwinding. Both ways are tried for a pass's first such
+  swing. A later one goes the long way only if the short way would run out of cable at once.
+- The dish may lead or trail the satellite, within the tolerance, where that saves signal. Unless
+  it's unwinding, a head start is at most half a turn.
+- A stop is only given as a second's cause if the dish would be off target even at that stop.
 - A lead-in moves at full speed, begins as late as it can, and has at least one row. Its seconds
   aren't off target, since there's no target yet. If it needs all the time since the pass before,
   its first row has the same time and position as that pass's last.

@@ -46,9 +46,9 @@ skip a pass, run the command again without it.
 
 | Cause | Means |
 |-|-|
-| out of reach | No position of the mount faces the satellite |
+| out of reach | No position of the mount faces the satellite, and the stops lose the signal |
 | too fast | The satellite has outrun a motor |
-| at a stop | The chosen turn or posture has run out of travel |
+| at a stop | The chosen turn or posture has run out of travel, which loses the signal |
 | unwinding | The dish is going back a turn |
 | going over the top | The dish is changing between upright and tipped over |
 | arrived late | The pass before left too little time for the lead-in |
@@ -58,20 +58,42 @@ unreadable file, and 3 if the output can't be written. Passes may be any length,
 about 1 KB of memory for each second of the longest. A week-long pass takes 3 s and 600 MB.
 
 ## What's proved, and what's only tested
-These are proved of every plan that's saved:
+These are proved of every plan that's saved, for the mount that was read:
 - Every position is within the mount's travel, and every move within its speed, including lead-ins
   and the joins between files.
-- Every second of a pass has exactly one position.
-- A second is listed exactly when its computed pointing error is above the tolerance, and the gaps
-  cover just those seconds. The interpolation and the trigonometry for that error are only tested.
-
-These are proved of the choice for a pass:
+- There's a track for each pass, and every second of a pass has exactly one position.
+- A second is listed exactly when its computed pointing error is above the tolerance. It's listed
+  once, in order and with that error, so the list's length is the number of seconds lost.
+- A lead-in arrives just as the pass begins if there's time, and otherwise takes all the time there
+  is. That it heads for a place that has the signal is only tested, except in the case below where
+  nothing is lost.
+- If any starting turn has enough travel, and the dish has time to get to it, the dish doesn't
+  unwind. If that turn also holds the signal throughout, within the motors' speed, nothing is lost.
+  This covers every turn, whether or not it's tried: upright or tipped, and either way round at the
+  first swing through the zenith. "Enough travel" means that it's within the stops in each second
+  in which any position faces the satellite, and that there's such a second (src/turn.stet).
 - Of the routes that are tried, if one follows the whole pass, none that unwinds is chosen, and none
-  that avoids unwinding loses fewer seconds than the chosen one. Building the routes, marking those
-  that unwind and giving each lost second its cause are only tested.
-- If any starting turn has enough cable for a path, so has one in the range that's picked to try.
+  that avoids unwinding loses fewer seconds than the chosen one. Only this covers a turn that
+  grazes a stop within the tolerance, or tips over at the peak.
+- "No unwinding" is true of the commands. The route faces the satellite in the posture that's named,
+  except while it goes over the top, and has no jump of more than 190°. During the pass, the dish is
+  never driven to more than half a turn from that route, or further off if it's beyond that.
+- Each lost second's cause fits the stops, the route, and when the dish last held the signal. "Too
+  fast" is proved only to mean that no other cause applies. That a motor is then at full speed is
+  only tested.
 
-Writing the plan out as text, and saving the folder whole despite crashes or a second run, are only
-tested. test/orbits.py checks the written files for 600 simulated passes, with its own geometry. The
-program doesn't promise the fewest lost seconds that any motion could achieve. Overflow and indexes
-are checked at run time.
+It's also proved that the summary's gaps cover just the listed seconds, with their causes and worst
+errors, and that a run writes nothing but one folder, which it never asks to have replaced.
+
+The proofs take the satellite's direction in each second, and the angle between it and the dish, as
+given. These are only tested:
+- Reading the files, the interpolation and the trigonometry.
+- Writing the plan out as text, including the summary's totals.
+- Saving the folder whole despite crashes or a second run.
+- Breaking ties, and whether a head start, a crossing or an unwinding is well timed. The program
+  doesn't promise the fewest lost seconds that any motion could achieve.
+
+test/orbits.py checks the written files for 600 simulated passes, with its own geometry. It rebuilds
+the summary from the other files, and compares its postures, causes and "no unwinding" with what
+the dish does. Overflow and indexes are checked at run time, and the proofs are about runs that
+don't stop at such a check.
