@@ -52,3 +52,17 @@ test "a pass that runs into the year 10000 is refused" {
   text = "time,azimuth,elevation\n9999-12-31T23:59:50-01:00,0,0\n9999-12-31T23:59:55-01:00,0,0\n"
   expect Pass.parse("test", text) fails PassError(_)
 }
+
+test "at either end of the calendar, a pass is refused or its times are written exactly" {
+  minute = each("0000-01-01T00:00", "0001-01-01T00:00", "9999-12-31T23:58", "9999-12-31T23:59")
+  (second, zone) = (each("59", "60"), each("Z", "+00:01", "-00:01", "+23:59", "-23:59"))
+  text = "time,azimuth,elevation\n{minute}:00{zone},0,0\n{minute}:{second}{zone},0,0\n"
+  pass = Pass.parse("test", text) catch _ {
+    expect zone != "Z" or second == "60" or minute.starts_with("0000")
+    return
+  }
+
+  for written in [pass.start - 86_400, pass.start, pass.end()] {
+    expect time.parse(format_time(written)) == Moment.from_seconds(written)
+  }
+}
