@@ -8,17 +8,13 @@ pub data Pass { name: Text, start: Int, path: List<Direction> } where path.size 
 
 pub fn Pass.end(self) -> Int { @start + @path.size - 1 }
 
-pub type PassError =
-  | too_short
-  | too_early(line: Int)
-  | out_of_order(line: Int)
-  | opposite(line: Int)
+pub type PassError = too_short | bad_year(line: Int) | out_of_order(line: Int) | opposite(line: Int)
 
 PassError is Shown {
   fn text(self) -> LogLine {
     match self {
       :too_short => "a pass needs at least two rows, whose times span a whole second of the clock"
-      :too_early(line) => "line {line}: the time is before the year 1"
+      :bad_year(line) => "line {line}: the time is outside the years 1 to 9999, in UTC"
       :out_of_order(line) => "line {line}: the time isn't later than the one before"
       :opposite(line) =>
         "line {line}: the direction is exactly opposite the one before, so add a row between them"
@@ -34,13 +30,15 @@ Sample is csv.Csv
 
 fn Sample.direction(self) -> Direction { Direction { bearing: @azimuth, height: @elevation } }
 
+// Only the years 0 to 9999 can be written, and a lead-in can begin in the year before its pass.
+const earliest = time.parse("0001-01-01T00:00:00Z") else panic("it's a valid time")
+const latest = time.parse("9999-12-31T23:59:59.999999Z") else panic("it's a valid time")
+
 fn read_samples(text: Str) -> List<Sample> {
   var reader = csv.named_reader(text, ','), samples = List<Sample>()
   while reader.next() {
     sample = reader.decode<Sample>(csv.RecordOptions { trim_cells: true })
-
-    // A lead-in could begin in the year before, and no time before the year 0 can be written.
-    if time.date(sample.time).year == 0 { fail PassError.too_early(reader.line) }
+    if not earliest <= sample.time <= latest { fail PassError.bad_year(reader.line) }
     if samples.last() is some(previous) {
       if sample.time <= previous.time { fail PassError.out_of_order(reader.line) }
       if sky.are_opposite(previous.direction(), sample.direction()) {

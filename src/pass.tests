@@ -45,12 +45,12 @@ test "a bare number isn't taken for a time" {
 
 test "a pass that leaves no time for a lead-in is refused" {
   text = "time,azimuth,elevation\n0000-01-01T00:00:00Z,10,10\n0000-01-01T00:00:02Z,10,10\n"
-  expect Pass.parse("test", text) fails PassError.too_early(2)
+  expect Pass.parse("test", text) fails PassError.bad_year(2)
 }
 
 test "a pass that runs into the year 10000 is refused" {
   text = "time,azimuth,elevation\n9999-12-31T23:59:50-01:00,0,0\n9999-12-31T23:59:55-01:00,0,0\n"
-  expect Pass.parse("test", text) fails PassError(_)
+  expect Pass.parse("test", text) fails PassError.bad_year(2)
 }
 
 test "at either end of the calendar, a pass is refused or its times are written exactly" {
