@@ -149,3 +149,11 @@ test "a satellite that circles below the horizon is met on the turn that it rise
   expect not chosen.unwinds and chosen.ends().1 == position(180, 10)
   expect chosen.misses.size == 790 and chosen.misses.all(miss => miss.cause is :out_of_reach)
 }
+
+test "a pass that comes within the tolerance of the zenith is kept by going the other way round" {
+  // The bearing runs from 230° through west to 410°, but the dish can go through east to 50°.
+  mount = Mount { ..mount_with(0, 360), tolerance: 1000 }
+  chosen = plan_from(mount, arch(230, each(84.0, 89.5)), 230)
+  expect not chosen.unwinds and chosen.misses.size == 0
+  expect chosen.ends() == (position(230, 0), position(50, 0))
+}
