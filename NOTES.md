@@ -25,13 +25,15 @@
 ## Other rules that a user would notice
 - Subject to rule 3, the route that loses the fewest seconds wins. So if no turn has enough cable,
   the dish waits at a stop, at either end of the pass, unless unwinding loses less.
-- Ties go to no unwinding, then to staying upright, then to keeping clear of the cable's stops, and
-  then to the shorter lead-in.
+- Ties go to no unwinding, then to not going the other way round at the peak, then to staying
+  upright, then to keeping clear of the cable's stops, and then to the shorter lead-in.
 - Each pass is planned without regard to later ones.
 - Tipping over is tried for every pass, since it can also keep a low one clear of a stop.
 - If the bearing changes by 170° or more in a second, as it does through the zenith, the dish may
   swing either way, and neither counts as unwinding. Both ways are tried for a pass's first such
   swing. A later one goes the long way only if the short way would run out of cable at once.
+- If a pass's highest point is within the tolerance of the zenith, the dish may also go the other
+  way round there, against the bearing. That isn't unwinding, and the summary names it.
 - The dish may lead or trail the satellite, within the tolerance, where that saves signal. Unless
   it's unwinding, a head start is at most half a turn.
 - A stop is only given as a second's cause if the dish would be off target even at that stop.

@@ -50,7 +50,7 @@ skip a pass, run the command again without it.
 | too fast | The satellite has outrun a motor |
 | at a stop | The chosen turn or posture has run out of travel, which loses the signal |
 | unwinding | The dish is going back a turn |
-| going over the top | The dish is changing between upright and tipped over |
+| going over the top | The dish is changing between upright and tipped over, or going the other way round at the peak |
 | arrived late | The pass before left too little time for the lead-in |
 
 It exits with 0 on success, even with gaps, 1 for invalid input, 2 for a wrong command line or an
@@ -74,10 +74,11 @@ These are proved of every plan that's saved, for the mount that was read:
   in which any position faces the satellite, and that there's such a second (src/turn.stet).
 - Of the routes that are tried, if one follows the whole pass, none that unwinds is chosen, and none
   that avoids unwinding loses fewer seconds than the chosen one. Only this covers a turn that
-  grazes a stop within the tolerance, or tips over at the peak.
+  grazes a stop within the tolerance, or tips over or goes the other way round at the peak.
 - "No unwinding" is true of the commands. The route faces the satellite in the posture that's named,
-  except while it goes over the top, and has no jump of more than 190°. During the pass, the dish is
-  never driven to more than half a turn from that route, or further off if it's beyond that.
+  except while it goes over the top, and has no jump of more than 190°. It only goes the other way
+  round at a peak that's within the tolerance of the zenith. During the pass, the dish is never
+  driven to more than half a turn from that route, or further off if it's beyond that.
 - Each lost second's cause fits the stops, the route, and when the dish last held the signal. "Too
   fast" is proved only to mean that no other cause applies. That a motor is then at full speed is
   only tested.

@@ -10,11 +10,14 @@ pub table Posture | words: Str {
   tipped          | "tipped over backward"
   tips_over       | "tips over backward at the peak"
   rights_itself   | "tipped over backward until the peak"
+  upright_about   | "upright and the other way round at the peak"
+  tipped_about    | "tipped over backward and the other way round at the peak"
 }
 
 // `aims` has where the dish should ideally be in each second, which may be beyond a stop.
 // Where the route unwinds, they jump back by a whole turn.
-// Between the two indexes in `crossing`, they go over the top from one posture to the other.
+// Between the two indexes in `crossing`, they go over the top. That takes them from one posture to
+// the other, or round the other side of the zenith from the satellite.
 pub data Route { aims: List<Position>, posture: Posture = :upright, crossing: (Int, Int)? = none }
 
 pub fn Route.is_crossing(self, at: Int) -> Bool {
@@ -32,9 +35,15 @@ pub fn Route.is_unwinding(self, at: Int) -> Bool {
   claim result == unwinds_at(self, at)
 
   departure = if @crossing is some((from, to)) and from < at <= to { from } else { at - 1 }
+  widest_crossing = if @posture is :upright_about | :tipped_about {
+    full_turn
+  } else {
+    widest_swing
+  }
+
   at > 0
     and ((@aims[at].azimuth - @aims[at - 1].azimuth).abs() > widest_swing
-      or (@aims[at].azimuth - @aims[departure].azimuth).abs() > widest_swing)
+      or (@aims[at].azimuth - @aims[departure].azimuth).abs() > widest_crossing)
 }
 
 pub fn Route.unwinds(self) -> Bool {
@@ -47,13 +56,15 @@ pub fn Route.unwinds(self) -> Bool {
   false
 }
 
-// The aims swing by more than 190°, in one second or in the course of a crossing.
+// The aims swing by more than 190°, in one second or in the course of a crossing. One that goes the
+// other way round may take up to a turn.
 pub spec fn unwinds_at(route: Route, at: Int) -> Bool {
+  widest = if route.posture is :upright_about | :tipped_about { 36_000 } else { 19_000 }
   0 < at < route.aims.size
     and ((route.aims[at].azimuth - route.aims[at - 1].azimuth).abs() > 19_000
       or route.crossing is some((from, to))
         and 0 <= from < at <= to
-        and (route.aims[at].azimuth - route.aims[from].azimuth).abs() > 19_000)
+        and (route.aims[at].azimuth - route.aims[from].azimuth).abs() > widest)
 }
 
 pub spec fn is_unbroken(route: Route) -> Bool {
@@ -70,14 +81,26 @@ pub spec fn stays_near(route: Route, goals: [Position]) -> Bool {
 
 // Except while they go over the top, the aims face the satellite in the posture that's named.
 pub spec fn is_along(pass: Pass, route: Route) -> Bool {
-  starts_tipped = route.posture is :tipped | :rights_itself
+  starts_tipped = route.posture is :tipped | :rights_itself | :tipped_about
+  ends_tipped = route.posture is :tipped | :tips_over | :tipped_about
   (from, to) = route.crossing else (pass.path.size, pass.path.size)
   route.aims.size == pass.path.size
     and (route.crossing is none) == (route.posture is :upright | :tipped)
     and (route.crossing is none or 0 <= from <= to < pass.path.size)
     and every at in 0..pass.path.size {
-      from <= at < to or faces(route.aims[at], pass.path[at], starts_tipped == (at < from))
+      is_tipped = if at < from { starts_tipped } else { ends_tipped }
+      from <= at < to or faces(route.aims[at], pass.path[at], is_tipped)
     }
+}
+
+// A route only goes the other way round where a dish that points straight up has the signal.
+// Anywhere else, that would be an unwinding by another name.
+pub spec fn turns_about_overhead(mount: Mount, pass: Pass, route: Route) -> Bool {
+  if route.posture is :upright_about | :tipped_about {
+    route.crossing is some((from, to)) and any at, point in pass.path {
+      from <= at <= to and sky.hundredths(point.height) + mount.tolerance >= 9000
+    }
+  }
 }
 
 // Follows the bearing through north without a jump, so 359° leads to 360° and 361°.
@@ -100,27 +123,48 @@ fn upright(pass: Pass) -> Route {
   Route { aims }
 }
 
-// Changes from one route to the other around the peak, in as few seconds as the azimuth motor
-// allows. For an overhead pass the two azimuths are nearly the same, so the dish hardly turns.
-fn cross_over(pass: Pass, before: Route, after: Route, speed: Int, posture: Posture) -> Route {
+// The swing that ends at the same bearing, from the opposite direction.
+fn other_way(swing: Int) -> Int {
+  if swing > 0 { swing - full_turn } else { swing + full_turn }
+}
+
+// Changes from one route to the other around the index `peak`, in as few seconds as the azimuth
+// motor allows. For an overhead pass, an upright and a tipped route have nearly the same azimuth,
+// so the dish hardly turns. To keep its posture, it turns against the satellite's bearing.
+fn cross_over(
+  mount: Mount,
+  pass: Pass,
+  peak: Int,
+  before: Route,
+  after: Route,
+  posture: Posture,
+) -> Route {
+  require 0 <= peak < pass.path.size
   proved require is_along(pass, before) and is_along(pass, after)
   proved require (before.posture, after.posture, posture) is (:upright, :tipped, :tips_over)
     | (:tipped, :upright, :rights_itself)
+    | (:upright, :upright, :upright_about)
+    | (:tipped, :tipped, :tipped_about)
   claim is_along(pass, result)
+  claim result.posture == posture and result.crossing is some((from, to)) and from <= peak <= to
 
-  peak = pass.path.find_max_by(point => point.height) else panic("a pass is never empty")
+  keeps_posture = before.posture == after.posture
   last = pass.path.size - 1
   var from = peak, to = peak, swing = half_turn
-  while swing.abs() > speed * (to - from) and to - from < last {
+  while swing.abs() > mount.azimuth.speed * (to - from) and to - from < last {
     (from, to) = (max(from - 1, 0), min(to + 1, last))
-    swing = sky.nearest_turn(after.aims[to].azimuth - before.aims[from].azimuth, 0)
+    change = after.aims[to].azimuth - before.aims[from].azimuth
+    swing = if keeps_posture { other_way(change) } else { sky.nearest_turn(change, 0) }
   }
 
   departure = before.aims[from].azimuth
   var aims = copy before.aims[..from]
   for at in from..to {
     azimuth = departure + swing * (at - from) / (to - from)
-    aims.push(Position { azimuth, elevation: sky.best_elevation(azimuth, pass.path[at]) })
+    best = Position { azimuth, elevation: sky.best_elevation(azimuth, pass.path[at]) }
+
+    // A dish that keeps its posture has no need to pass the zenith, so that stop isn't to blame.
+    aims.push(if keeps_posture { Position { ..mount.nearest(best), azimuth } } else { best })
   }
 
   turns = (departure + swing - after.aims[to].azimuth) / full_turn
@@ -251,7 +295,10 @@ spec fn has_every_shape(mount: Mount, pass: Pass, found: [Route]) -> Bool {
 
 // The routes that differ in more than their starting turn.
 fn shapes(mount: Mount, pass: Pass) -> List<Route> {
-  claim every shape in result { is_along(pass, shape) }
+  claim every shape in result {
+    is_along(pass, shape) and turns_about_overhead(mount, pass, shape)
+  }
+
   claim has_every_shape(mount, pass, result)
 
   can_tip = mount.elevation.high > quarter_turn
@@ -277,9 +324,30 @@ fn shapes(mount: Mount, pass: Pass) -> List<Route> {
     }
   }
 
+  found + crossings(mount, pass, forward, backward)
+}
+
+// The routes that go over the top, given the upright and the tipped one.
+fn crossings(mount: Mount, pass: Pass, forward: Route, backward: Route) -> List<Route> {
+  proved require is_along(pass, forward) and forward.posture is :upright
+  proved require is_along(pass, backward) and backward.posture is :tipped
+  claim every shape in result {
+    is_along(pass, shape) and turns_about_overhead(mount, pass, shape)
+  }
+
+  can_tip = mount.elevation.high > quarter_turn
+  peak = pass.path.find_max_by(point => point.height) else panic("a pass is never empty")
+  var found = List<Route>()
   if can_tip {
-    found.push(cross_over(pass, forward, backward, mount.azimuth.speed, :tips_over))
-    found.push(cross_over(pass, backward, forward, mount.azimuth.speed, :rights_itself))
+    found.push(cross_over(mount, pass, peak, forward, backward, :tips_over))
+    found.push(cross_over(mount, pass, peak, backward, forward, :rights_itself))
+  }
+
+  if sky.hundredths(pass.path[peak].height) + mount.tolerance >= quarter_turn {
+    found.push(cross_over(mount, pass, peak, forward, forward, :upright_about))
+    if can_tip {
+      found.push(cross_over(mount, pass, peak, backward, backward, :tipped_about))
+    }
   }
 
   found
@@ -296,7 +364,9 @@ pub spec fn stands_for(route: Route, aims: [Position], from: Position) -> Bool {
 }
 
 pub fn routes(mount: Mount, pass: Pass, from: Position) -> List<Route> {
-  claim every route in result { is_along(pass, route) }
+  claim every route in result {
+    is_along(pass, route) and turns_about_overhead(mount, pass, route)
+  }
 
   // A turn that has enough travel is offered, or else the same path on a turn that's nearer.
   claim every turn: Turn, aims: [Position] {

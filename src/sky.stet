@@ -34,10 +34,11 @@ pub fn Direction.is_zenith(self) -> Bool { @height > 90.0 - noise }
 
 // Whether a dish at `position` faces `target`, to the nearest hundredth and on any turn.
 pub spec fn faces(position: Position, target: Direction, is_tipped: Bool) -> Bool {
-  (bearing, height) = (hundredths(target.bearing), hundredths(target.height))
+  height = hundredths(target.height)
   position.elevation == (if is_tipped { 18_000 - height } else { height })
     and (target.is_zenith()
-      or (position.azimuth - bearing).floor_mod(36_000) == (if is_tipped { 18_000 } else { 0 }))
+      or (position.azimuth - hundredths(target.bearing)).floor_mod(36_000)
+        == (if is_tipped { 18_000 } else { 0 }))
 }
 
 // The position that faces the same way from the other side of the zenith.

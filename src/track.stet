@@ -1,7 +1,9 @@
 // Drives the mount along one route, and finds the seconds in which it's off target.
 import ./mount { Mount, Position, can_move, has_moved, is_within_limits, is_within_travel }
 import ./pass { Pass }
-import ./route { Posture, Route, is_along, is_unbroken, stays_near, unwinds_at }
+import ./route {
+  Posture, Route, is_along, is_unbroken, stays_near, turns_about_overhead, unwinds_at,
+}
 import ./sky { Direction, can_face, half_turn }
 
 // Why a second is lost. `is_routes_fault` says whether another route might have saved it.
@@ -169,8 +171,9 @@ spec fn keeps_to_turn(aims: [Position], commands: [Position], lead_in: Int) -> B
 }
 
 // What the track says of its posture and its unwinding is true of its route and its commands.
-spec fn describes_route(pass: Pass, track: Track) -> Bool {
+spec fn describes_route(mount: Mount, pass: Pass, track: Track) -> Bool {
   is_along(pass, track.route)
+    and turns_about_overhead(mount, pass, track.route)
     and track.posture == track.route.posture
     and track.unwinds == not is_unbroken(track.route)
     and (track.unwinds or keeps_to_turn(track.route.aims, track.commands, track.lead_in))
@@ -181,7 +184,7 @@ pub spec fn is_sound(mount: Mount, pass: Pass, rest: Rest, track: Track) -> Bool
     and begins_at(track, rest)
     and leads_in(mount, pass, rest, track)
     and is_within_limits(mount, track.commands)
-    and describes_route(pass, track)
+    and describes_route(mount, pass, track)
     and lists_misses(mount, pass, track.commands[track.lead_in..], pass.path.size, track.misses)
     and every miss in track.misses {
       is_late = track.commands[track.lead_in] != track.opening
@@ -274,6 +277,7 @@ pub spec fn keeps_to_goals(mount: Mount, goals: [Position], track: Track) -> Boo
 pub fn follow(mount: Mount, pass: Pass, route: Route, goals: [Position], rest: Rest) -> Track {
   require goals.size == pass.path.size
   proved require is_along(pass, route) and stays_near(route, goals)
+  proved require turns_about_overhead(mount, pass, route)
   proved require is_within_travel(mount, rest.position)
   proved require if rest.since is some(since) { since < pass.start }
   claim is_sound(mount, pass, rest, result)
@@ -305,6 +309,6 @@ pub fn follow(mount: Mount, pass: Pass, route: Route, goals: [Position], rest: R
   // Taking the parts one at a time keeps the proof quick.
   prove has_moved(mount, rest.position, goals[0], lead_in, track.commands[lead_in])
   prove leads_in(mount, pass, rest, track)
-  prove describes_route(pass, track)
+  prove describes_route(mount, pass, track)
   track
 }

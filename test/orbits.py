@@ -22,6 +22,8 @@ POSTURES = {
     "tipped over backward": (True, True),
     "tips over backward at the peak": (False, True),
     "tipped over backward until the peak": (True, False),
+    "upright and the other way round at the peak": (False, False),
+    "tipped over backward and the other way round at the peak": (True, True),
 }
 
 
@@ -149,6 +151,9 @@ def check_route(mount, path, pointing, listed, posture, cable, late_until):
     bearings = dict(zip(path, unbroken_bearings(path)))
     peak = max(path, key=lambda second: path[second][1])
     swings = [at for at in path if abs(bearings[at] - bearings.get(at - 1, bearings[at])) >= 170]
+    if "other way round" in posture:
+        assert path[peak][1] + mount["tolerance"] > 89.99
+        swings.append(peak)
 
     # Near the zenith, the signal says little about the azimuth. And a dish that's late may cross
     # the satellite on the way to its starting turn.
@@ -200,7 +205,7 @@ def check_causes(mount, path, pointing, listed, posture, may_be_late):
         if cause == "at a stop":
             assert can_face(mount, target, 0.01), stamp(second)
         if cause == "going over the top":
-            assert len(set(POSTURES[posture])) == 2, stamp(second)
+            assert posture.endswith("the peak"), stamp(second)
         if cause == "arrived late":
             assert may_be_late, stamp(second)
         if cause == "too fast":
