@@ -195,3 +195,10 @@ test "a high pass has no gap and no unwinding if any motion could hold its signa
   chosen = plan_from(mount, pass, 180)
   if chosen.unwinds or chosen.misses.size > 0 { expect not can_hold_signal(mount, pass) }
 }
+
+test "a later swing through the zenith goes the long way if the cable will be needed" {
+  // Both swings are 175° the short way round, which would take the dish from 10° to 560°.
+  path = sweep(10, 80).path + sweep(255, 155).path + sweep(155, 255).path + sweep(70, 200).path
+  chosen = plan_from(mount_with(0, 450), Pass { name: "twice", start: 0, path }, 10)
+  expect not chosen.unwinds and chosen.ends() == (position(10, 10), position(200, 10))
+}
