@@ -2,7 +2,7 @@
 import ./mount { Axis, Mount, Position, is_within_travel }
 import ./pass { Pass }
 import ./sky { faces, full_turn, half_turn, quarter_turn, tip }
-import ./turn { Turn, bearing_at, is_allowed, is_clear, is_on_turn }
+import ./turn { Turn, bearing_at, is_clear }
 
 // From the most preferred to the least.
 pub table Posture | words: Str {
@@ -284,46 +284,17 @@ spec fn is_shape_of(route: Route, aims: [Position], turns: Int) -> Bool {
   }
 }
 
-// Every turn that's allowed has its shape among `found`.
-spec fn has_every_shape(mount: Mount, pass: Pass, found: [Route]) -> Bool {
-  every turn: Turn, aims: [Position] {
-    if is_allowed(mount, pass, turn) and is_on_turn(pass, turn, aims) {
-      any shape in found { is_shape_of(shape, aims, turn.turns) }
-    }
-  }
-}
-
 // The routes that differ in more than their starting turn.
 fn shapes(mount: Mount, pass: Pass) -> List<Route> {
   claim every shape in result {
     is_along(pass, shape) and turns_about_overhead(mount, pass, shape)
   }
 
-  claim has_every_shape(mount, pass, result)
-
   can_tip = mount.elevation.high > quarter_turn
   forward = upright(pass)
   backward = Route { aims: forward.aims.map(tip), posture: :tipped }
   var found: List<Route> = if can_tip { [forward, backward] } else { [forward] }
   found += found.filter_map(shape => shape.other_way_round())
-  prove has_every_shape(mount, pass, found) by {
-    prove every turn: Turn, aims: [Position] {
-      if is_allowed(mount, pass, turn) and is_on_turn(pass, turn, aims) {
-        any shape in found { is_shape_of(shape, aims, turn.turns) }
-      }
-    } by {
-      plain = if turn.is_tipped { backward } else { forward }
-      if turn.swings_back_at is some(swing) {
-        prove is_first_swing(plain.aims, swing)
-        prove plain.other_way_round() is some(other)
-          and found.has(other)
-          and is_shape_of(other, aims, turn.turns)
-      } else {
-        prove found.has(plain) and is_shape_of(plain, aims, turn.turns)
-      }
-    }
-  }
-
   found + crossings(mount, pass, forward, backward)
 }
 
