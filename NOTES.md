@@ -30,8 +30,7 @@
 - Each pass is planned without regard to later ones.
 - Tipping over is tried for every pass, since it can also keep a low one clear of a stop.
 - If the bearing changes by 170° or more in a second, as it does through the zenith, the dish may
-  swing either way, and neither counts as unwinding. Both ways are tried for a pass's first such
-  swing. A later one goes the long way only if the short way would run out of cable at once.
+  swing either way, and neither counts as unwinding.
 - If a pass's highest point is within the tolerance of the zenith, the dish may also go the other
   way round there, against the bearing. That isn't unwinding, and the summary names it.
 - The dish may lead or trail the satellite, within the tolerance, where that saves signal. Unless

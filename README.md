@@ -69,9 +69,10 @@ These are proved of every plan that's saved, for the mount that was read:
   nothing is lost.
 - If any starting turn has enough travel, and the dish has time to get to it, the dish doesn't
   unwind. If that turn also holds the signal throughout, within the motors' speed, nothing is lost.
-  This covers every turn, whether or not it's tried: upright or tipped, and either way round at the
-  first swing through the zenith. "Enough travel" means that it's within the stops in each second
-  in which any position faces the satellite, and that there's such a second (src/turn.stet).
+  This covers every turn, whether or not it's tried: upright or tipped, and either way round
+  wherever the bearing changes by 170° or more in a second. "Enough travel" means that it's within
+  the stops in each second in which any position faces the satellite, and that there's such a
+  second (src/turn.stet).
 - Of the routes that are tried, if one follows the whole pass, none that unwinds is chosen, and none
   that avoids unwinding loses fewer seconds than the chosen one. Only this covers a turn that
   grazes a stop within the tolerance, or tips over or goes the other way round at the peak.

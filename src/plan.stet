@@ -5,7 +5,7 @@ import ./route { is_unbroken, stands_for }
 import ./sky
 import ./steering
 import ./track { Rest, Track, has_time, is_sound, keeps_to_goals }
-import ./turn { Turn, is_clear }
+import ./turn { Turn, is_clear, swings_at_most }
 
 // It never unwinds, and loses no second through its choice of route.
 spec fn follows_whole_pass(option: Track) -> Bool {
@@ -74,6 +74,18 @@ spec fn is_direct(mount: Mount, way: route.Route, option: Track) -> Bool {
     and keeps_to_goals(mount, way.aims, option)
 }
 
+// The route stands for `aims`, and the motor can keep up with it if it can with them.
+spec fn serves(mount: Mount, rest: Rest, way: route.Route, aims: [Position]) -> Bool {
+  speed = min(mount.azimuth.speed, 19_000)
+  stands_for(
+    mount,
+    rest.position,
+    way,
+    aims,
+    if swings_at_most(aims, speed) { speed } else { 19_000 },
+  )
+}
+
 // Going straight along a route that stands for an open turn follows the whole pass.
 proof fn open_turn_is_followed(
   mount: Mount,
@@ -85,18 +97,16 @@ proof fn open_turn_is_followed(
 ) {
   require is_within_travel(mount, rest.position) and is_open(mount, pass, rest, turn, aims)
   require is_sound(mount, pass, rest, option) and is_direct(mount, option.route, option)
-  require stands_for(option.route, aims, rest.position)
+  require serves(mount, rest, option.route, aims)
   claim follows_whole_pass(option)
   claim if is_flawless(mount, pass, aims) { option.misses.is_empty() }
 
   way = option.route
   prove is_unbroken(way)
   prove option.commands[option.lead_in] == option.opening
-  prove every at, aim in aims {
-    if is_within_travel(mount, aim) { is_within_travel(mount, way.aims[at]) }
-  }
-
   if is_flawless(mount, pass, aims) {
+    prove swings_at_most(aims, min(mount.azimuth.speed, 19_000))
+    prove is_within_limits(mount, way.aims)
     prove every at, aim in aims { option.commands[option.lead_in + at] == way.aims[at] }
     prove every at, aim in aims {
       sky.pointing_error(way.aims[at], pass.path[at]) == sky.pointing_error(aim, pass.path[at])
@@ -111,7 +121,7 @@ fn options_for(mount: Mount, pass: Pass, rest: Rest) -> List<Track> {
   claim every turn: Turn, aims: [Position] {
     if is_clear(mount, pass, turn, aims) {
       any option in result {
-        is_direct(mount, option.route, option) and stands_for(option.route, aims, rest.position)
+        is_direct(mount, option.route, option) and serves(mount, rest, option.route, aims)
       }
     }
   }
@@ -160,7 +170,7 @@ pub fn plan_pass(mount: Mount, pass: Pass, rest: Rest) -> Track {
     }
   } by {
     prove every option in options {
-      if is_direct(mount, option.route, option) and stands_for(option.route, aims, rest.position) {
+      if is_direct(mount, option.route, option) and serves(mount, rest, option.route, aims) {
         follows_whole_pass(option)
           and if is_flawless(mount, pass, aims) { option.misses.is_empty() }
       }

@@ -2,7 +2,8 @@
 import ./mount { Axis, Mount, Position, is_within_travel }
 import ./pass { Pass }
 import ./sky { faces, full_turn, half_turn, quarter_turn, tip }
-import ./turn { Turn, bearing_at, is_clear }
+import ./turn { Turn, bearing_at, is_clear, swings_at_most }
+import ./winding { Turns, is_between }
 
 // From the most preferred to the least.
 pub table Posture | words: Str {
@@ -107,6 +108,7 @@ pub spec fn turns_about_overhead(mount: Mount, pass: Pass, route: Route) -> Bool
 fn upright(pass: Pass) -> Route {
   claim is_along(pass, result) and result.posture is :upright
   claim every at, aim in result.aims { aim.azimuth == bearing_at(pass, at) }
+  claim swings_at_most(result.aims, 18_000)
 
   first_bearing = pass.path.first_where(point => not point.is_zenith())?.bearing
   var azimuth = sky.hundredths(first_bearing else 0.0), aims = List<Position>()
@@ -122,6 +124,8 @@ fn upright(pass: Pass) -> Route {
 
   Route { aims }
 }
+
+fn Route.tipped(self) -> Route { Route { aims: @aims.map(tip), posture: :tipped } }
 
 // The swing that ends at the same bearing, from the opposite direction.
 fn other_way(swing: Int) -> Int {
@@ -193,25 +197,9 @@ fn Route.turned(take self, turns: Int, from_index: Int = 0) -> Route {
   self
 }
 
-spec fn is_first_swing(aims: [Position], at: Int) -> Bool {
-  0 < at < aims.size
-    and (aims[at].azimuth - aims[at - 1].azimuth).abs() >= 17_000
-    and every earlier in 1..at {
-      (aims[earlier].azimuth - aims[earlier - 1].azimuth).abs() < 17_000
-    }
-}
-
 // Through the zenith the dish can swing round either way, and perhaps only one has enough cable.
 fn Route.other_way_round(self) -> Route? {
   claim if result is some(other) { is_rewound(self, other) }
-  claim every swing in 1..@aims.size {
-    if is_first_swing(@aims, swing) {
-      back = if @aims[swing].azimuth > @aims[swing - 1].azimuth { -36_000 } else { 36_000 }
-      result is some(other) and every at, aim in @aims {
-        other.aims[at].azimuth == aim.azimuth + if at < swing { 0 } else { back }
-      }
-    }
-  }
 
   for at in 1..@aims.size {
     swing = @aims[at].azimuth - @aims[at - 1].azimuth
@@ -244,27 +232,12 @@ fn Route.unwound(take self, mount: Mount) -> Route? {
   if has_gone_back { self } else { none }
 }
 
-spec fn is_between(angle: Int, one: Int, other: Int) -> Bool {
-  min(one, other) <= angle <= max(one, other)
-}
-
 // Returns the fewest and the most whole turns that are worth adding to `aims`, for a dish that's at
 // `from` and can first face the satellite at the index `rise`. They include a start beyond a stop,
 // where the dish waits for the satellite to come round.
 fn starting_turns(axis: Axis, aims: [Position], rise: Int, from: Int) -> (Int, Int) {
   require 0 <= rise < aims.size and axis.has(from)
   claim result.0 <= result.1
-
-  // For any turn that has cable at the rise, one of these is nearer to the dish all the way. So it
-  // has cable wherever that turn has, and takes no longer to get to.
-  claim every turns: Int {
-    if axis.low <= aims[rise].azimuth + turns * 36_000 <= axis.high {
-      tried = min(max(turns, result.0), result.1)
-      every aim in aims {
-        is_between(aim.azimuth + tried * 36_000, from, aim.azimuth + turns * 36_000)
-      }
-    }
-  }
 
   first = aims[rise].azimuth
   var widest = 0
@@ -276,14 +249,6 @@ fn starting_turns(axis: Axis, aims: [Position], rise: Int, from: Int) -> (Int, I
   ((lowest - first).floor_div(full_turn), (highest - first).ceil_div(full_turn))
 }
 
-// The route keeps one posture, and is `aims` apart from a whole number of turns.
-spec fn is_shape_of(route: Route, aims: [Position], turns: Int) -> Bool {
-  route.crossing is none and route.aims.size == aims.size and every at, aim in aims {
-    route.aims[at].elevation == aim.elevation
-      and route.aims[at].azimuth + turns * 36_000 == aim.azimuth
-  }
-}
-
 // The routes that differ in more than their starting turn.
 fn shapes(mount: Mount, pass: Pass) -> List<Route> {
   claim every shape in result {
@@ -292,7 +257,7 @@ fn shapes(mount: Mount, pass: Pass) -> List<Route> {
 
   can_tip = mount.elevation.high > quarter_turn
   forward = upright(pass)
-  backward = Route { aims: forward.aims.map(tip), posture: :tipped }
+  backward = forward.tipped()
   var found: List<Route> = if can_tip { [forward, backward] } else { [forward] }
   found += found.filter_map(shape => shape.other_way_round())
   found + crossings(mount, pass, forward, backward)
@@ -324,71 +289,13 @@ fn crossings(mount: Mount, pass: Pass, forward: Route, backward: Route) -> List<
   found
 }
 
-// The route has the same elevations as `aims`, and its azimuths are no further from `from`.
-pub spec fn stands_for(route: Route, aims: [Position], from: Position) -> Bool {
-  route.crossing is none and route.aims.size == aims.size and every at, aim in aims {
-    route.aims[at].elevation == aim.elevation
-      and route.aims[at].azimuth - route.aims[0].azimuth == aim.azimuth - aims[0].azimuth
-      and (route.aims[at].azimuth - aim.azimuth).floor_mod(36_000) == 0
-      and is_between(route.aims[at].azimuth, from.azimuth, aim.azimuth)
-  }
-}
-
-pub fn routes(mount: Mount, pass: Pass, from: Position) -> List<Route> {
-  claim every route in result {
-    is_along(pass, route) and turns_about_overhead(mount, pass, route)
-  }
-
-  // A turn that has enough travel is offered, or else the same path on a turn that's nearer.
-  claim every turn: Turn, aims: [Position] {
-    if is_clear(mount, pass, turn, aims) {
-      any route in result { stands_for(route, aims, from) }
-    }
-  }
-
-  rise = pass.path.find_where(point => sky.can_face(mount, point)) else 0
-  var found = List<Route>()
-  all_shapes = shapes(mount, pass)
-  for at, shape in all_shapes {
-    invariant every done in all_shapes[..at] { offers(mount, done, rise, from, found) }
-
-    found += on_each_turn(mount, shape, rise, from)
-  }
-
-  prove every turn: Turn, aims: [Position] {
-    if is_clear(mount, pass, turn, aims) {
-      any route in found { stands_for(route, aims, from) }
-    }
-  } by {
-    prove is_within_travel(mount, aims[rise])
-  }
-
-  found
-}
-
-// Any turn of the shape that has cable at the index `rise` has a route that stands for it.
-spec fn offers(mount: Mount, shape: Route, rise: Int, from: Position, found: [Route]) -> Bool {
-  every turns: Int, aims: [Position] {
-    if is_shape_of(shape, aims, turns)
-        and 0 <= rise < aims.size
-        and is_within_travel(mount, aims[rise]) {
-      any route in found { stands_for(route, aims, from) }
-    }
-  }
-}
-
 // The shape on each turn that's worth trying, with and without unwinding.
 fn on_each_turn(mount: Mount, shape: Route, rise: Int, from: Position) -> List<Route> {
   claim every route in result { is_rewound(shape, route) }
-  claim offers(mount, shape, rise, from, result)
 
   (fewest, most) = starting_turns(mount.azimuth, shape.aims, rise, from.azimuth)
   var found = List<Route>()
   for turns in fewest..most + 1 {
-    invariant every done in fewest..turns {
-      any route in found { is_turned(shape, done, route) }
-    }
-
     route = shape.turned(turns)
     unwound = route.unwound(mount)
     found.push(route)
@@ -398,7 +305,229 @@ fn on_each_turn(mount: Mount, shape: Route, rise: Int, from: Position) -> List<R
   found
 }
 
-spec fn is_turned(shape: Route, turns: Int, route: Route) -> Bool {
-  is_rewound(shape, route)
-    and every at, aim in shape.aims { route.aims[at].azimuth == aim.azimuth + turns * 36_000 }
+fn turned_shapes(mount: Mount, pass: Pass, from: Position) -> List<Route> {
+  claim every route in result {
+    is_along(pass, route) and turns_about_overhead(mount, pass, route)
+  }
+
+  rise = pass.path.find_where(point => sky.can_face(mount, point)) else 0
+  var found = List<Route>()
+  for shape in shapes(mount, pass) {
+    invariant every route in found {
+      is_along(pass, route) and turns_about_overhead(mount, pass, route)
+    }
+
+    found += on_each_turn(mount, shape, rise, from)
+  }
+
+  found
+}
+
+// The route faces the same way as `aims`, is within the stops wherever they are, and has no swing
+// that's wider than `widest`.
+spec fn does_as_well(mount: Mount, route: Route, aims: [Position], widest: Int) -> Bool {
+  route.crossing is none
+    and route.aims.size == aims.size > 0
+    and swings_at_most(route.aims, widest)
+    and every at, aim in route.aims {
+      aim.elevation == aims[at].elevation
+        and (aim.azimuth - aims[at].azimuth).floor_mod(36_000) == 0
+        and (is_within_travel(mount, aim) or not is_within_travel(mount, aims[at]))
+    }
+}
+
+// It also starts no further from `from`.
+pub spec fn stands_for(
+  mount: Mount,
+  from: Position,
+  route: Route,
+  aims: [Position],
+  widest: Int,
+) -> Bool {
+  does_as_well(mount, route, aims, widest)
+    and is_between(route.aims[0].azimuth, from.azimuth, aims[0].azimuth)
+}
+
+// `aims` adds `turns` to the shape, which gives it enough travel and no swing above `widest`.
+spec fn is_fit(
+  mount: Mount,
+  in_reach: [Bool],
+  shape: Route,
+  turns: [Int],
+  aims: [Position],
+  widest: Int,
+) -> Bool {
+  shape.crossing is none
+    and swings_at_most(shape.aims, 18_000)
+    and shape.aims.size == turns.size == aims.size == in_reach.size
+    and widest <= 19_000
+    and swings_at_most(aims, widest)
+    and every at, aim in aims {
+      aim.elevation == shape.aims[at].elevation
+        and aim.azimuth == shape.aims[at].azimuth + turns[at] * 36_000
+        and is_within_travel(mount, aim) == in_reach[at]
+    }
+}
+
+// Adds `preferred` turns, or as near to that as has cable for the whole pass. To that end, any
+// swing may go the long way round, if that's no wider than `widest`.
+fn fit_to_cable(
+  mount: Mount,
+  in_reach: [Bool],
+  shape: Route,
+  preferred: Int,
+  widest: Int,
+) -> Route {
+  require shape.aims.size == in_reach.size > 0
+  claim is_rewound(shape, result)
+  claim every turns: [Int], aims: [Position] {
+    if is_fit(mount, in_reach, shape, turns, aims, widest) {
+      does_as_well(mount, result, aims, widest)
+        and is_between(
+          result.aims[0].azimuth,
+          shape.aims[0].azimuth + preferred * 36_000,
+          aims[0].azimuth,
+        )
+    }
+  }
+
+  seconds = in_reach.size
+  cable = List.filled_by(seconds, at => {
+    if in_reach[at] {
+      some(turns_with_cable(mount.azimuth, shape.aims[at].azimuth))
+    } else {
+      none
+    }
+  })
+
+  swings = List.filled_by(seconds, at => {
+    turns_of_swing(shape.aims[at].azimuth - shape.aims[max(at - 1, 0)].azimuth, widest)
+  })
+
+  added = winding.fit(cable, swings, preferred)
+  prove every turns: [Int], aims: [Position] {
+    if is_fit(mount, in_reach, shape, turns, aims, widest) { winding.fits(cable, swings, turns) }
+  }
+
+  Route {
+    ..shape,
+    aims: List.filled_by(seconds, at => Position {
+      ..shape.aims[at],
+      azimuth: shape.aims[at].azimuth + added[at] * full_turn,
+    }),
+  }
+}
+
+fn turns_with_cable(axis: Axis, azimuth: Int) -> Turns {
+  Turns {
+    fewest: (axis.low - azimuth).ceil_div(full_turn),
+    most: (axis.high - azimuth).floor_div(full_turn),
+  }
+}
+
+// Going the long way round gains or loses a turn.
+fn turns_of_swing(swing: Int, widest: Int) -> Turns {
+  Turns {
+    fewest: if full_turn - swing <= widest { -1 } else { 0 },
+    most: if full_turn + swing <= widest { 1 } else { 0 },
+  }
+}
+
+// The shape fitted to the cable, from the turn on each side of the dish.
+fn nearest_fits(
+  mount: Mount,
+  in_reach: [Bool],
+  from: Position,
+  shape: Route,
+  widest: Int,
+) -> List<Route> {
+  require shape.aims.size == in_reach.size > 0
+  claim every route in result { is_rewound(shape, route) }
+  claim every turns: [Int], aims: [Position] {
+    if is_fit(mount, in_reach, shape, turns, aims, widest) {
+      any route in result { stands_for(mount, from, route, aims, widest) }
+    }
+  }
+
+  below = (from.azimuth - shape.aims[0].azimuth).floor_div(full_turn)
+  [
+    fit_to_cable(mount, in_reach, shape, below, widest),
+    fit_to_cable(mount, in_reach, shape, below + 1, widest),
+  ]
+}
+
+// Any turn that has enough travel, and no swing above `widest`, has a route that stands for it.
+pub spec fn offers_every_turn(
+  mount: Mount,
+  pass: Pass,
+  from: Position,
+  found: [Route],
+  widest: Int,
+) -> Bool {
+  every turn: Turn, aims: [Position] {
+    if is_clear(mount, pass, turn, aims) and swings_at_most(aims, widest) {
+      any route in found { stands_for(mount, from, route, aims, widest) }
+    }
+  }
+}
+
+// The routes that keep one posture, and have cable for the whole pass if any such route does.
+fn clear_routes(mount: Mount, pass: Pass, from: Position, widest: Int) -> List<Route> {
+  require widest <= widest_swing
+  claim every route in result {
+    is_along(pass, route) and route.posture is :upright | :tipped
+  }
+
+  claim offers_every_turn(mount, pass, from, result, widest)
+
+  in_reach = pass.path.map(point => sky.can_face(mount, point))
+  forward = upright(pass)
+  backward = forward.tipped()
+  var found = nearest_fits(mount, in_reach, from, forward, widest)
+  if mount.elevation.high > quarter_turn {
+    found += nearest_fits(mount, in_reach, from, backward, widest)
+  }
+
+  prove every turn: Turn, aims: [Position] {
+    if is_clear(mount, pass, turn, aims) and swings_at_most(aims, widest) {
+      any route in found { stands_for(mount, from, route, aims, widest) }
+    }
+  } by {
+    prove every at, aim in aims { is_within_travel(mount, aim) == in_reach[at] } by {
+      prove faces(forward.aims[at], pass.path[at], false)
+      prove faces(aim, pass.path[at], turn.is_tipped)
+    }
+
+    if turn.is_tipped {
+      prove is_fit(mount, in_reach, backward, turn.turns, aims, widest)
+    } else {
+      prove is_fit(mount, in_reach, forward, turn.turns, aims, widest)
+    }
+  }
+
+  found
+}
+
+pub fn routes(mount: Mount, pass: Pass, from: Position) -> List<Route> {
+  claim every route in result {
+    is_along(pass, route) and turns_about_overhead(mount, pass, route)
+  }
+
+  claim offers_every_turn(mount, pass, from, result, 19_000)
+  claim offers_every_turn(mount, pass, from, result, min(mount.azimuth.speed, 19_000))
+
+  // A pass with several swings may have a clear route that isn't a shape on one turn. If the motor
+  // can keep up with any clear route, that has to be offered too.
+  clear = clear_routes(mount, pass, from, widest_swing)
+  within_speed = clear_routes(mount, pass, from, min(mount.azimuth.speed, widest_swing))
+  union(union(turned_shapes(mount, pass, from), clear), within_speed)
+}
+
+fn union(take found: List<Route>, more: [Route]) -> List<Route> {
+  claim every route in result { (old found).has(route) or more.has(route) }
+  claim every route in old found { result.has(route) }
+  claim every route in more { result.has(route) }
+
+  for route in more { found.push_unique(route) }
+  found
 }
