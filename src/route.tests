@@ -34,3 +34,8 @@ test "a pass through the zenith can swing either way" {
 test "a mount with endless travel tries only the nearby turns" {
   expect outlines(mount_with(-9_000_000, 9_000_000), sweep(10, 50)) == [(10, 50, 0), (370, 410, 0)]
 }
+
+test "a pass that circles a hundred times isn't tried on hundreds of turns" {
+  mount = mount_with(each(-9_000_000, 0), 9_000_000)
+  expect routes(mount, sweep(36_000, 0), position(180, 0)).size < 20
+}
