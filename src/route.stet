@@ -237,7 +237,9 @@ fn Route.unwound(take self, mount: Mount) -> Route? {
 // where the dish waits for the satellite to come round.
 fn starting_turns(axis: Axis, aims: [Position], rise: Int, from: Int) -> (Int, Int) {
   require 0 <= rise < aims.size and axis.has(from)
-  claim result.0 <= result.1
+
+  // Each costs as much memory as the pass, so their number mustn't grow with it.
+  claim 1 <= result.1 - result.0 + 1 <= 6
 
   first = aims[rise].azimuth
   var widest = 0
