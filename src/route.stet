@@ -232,23 +232,30 @@ fn Route.unwound(take self, mount: Mount) -> Route? {
   if has_gone_back { self } else { none }
 }
 
-// Returns the fewest and the most whole turns that are worth adding to `aims`, for a dish that's at
-// `from` and can first face the satellite at the index `rise`. They include a start beyond a stop,
-// where the dish waits for the satellite to come round.
-fn starting_turns(axis: Axis, aims: [Position], rise: Int, from: Int) -> (Int, Int) {
+// Returns the whole turns that are worth adding to `aims`, for a dish that's at `from` and can
+// first face the satellite at the index `rise`. They include a start beyond a stop, where the dish
+// waits for the satellite to come round.
+fn starting_turns(axis: Axis, aims: [Position], rise: Int, from: Int) -> List<Int> {
   require 0 <= rise < aims.size and axis.has(from)
 
   // Each costs as much memory as the pass, so their number mustn't grow with it.
-  claim 1 <= result.1 - result.0 + 1 <= 6
+  claim result.size <= 6
 
   first = aims[rise].azimuth
   var widest = 0
   for aim in aims { widest = max(widest, (aim.azimuth - first).abs()) }
 
   // Starting further off than the pass is wide would only make the lead-in longer.
-  lowest = max(axis.low, from - widest)
-  highest = min(axis.high, from + widest)
-  ((lowest - first).floor_div(full_turn), (highest - first).ceil_div(full_turn))
+  fewest = (max(axis.low, from - widest) - first).floor_div(full_turn)
+  most = (min(axis.high, from + widest) - first).ceil_div(full_turn)
+
+  // Of those, the outermost have the most cable, and the two beside the dish are reached soonest.
+  below = (from - first).floor_div(full_turn)
+  var turns = [fewest, fewest + 1, below, below + 1, most - 1, most]
+    .filter(turn => fewest <= turn <= most)
+    .sorted()
+  turns.dedup()
+  turns
 }
 
 // The routes that differ in more than their starting turn.
@@ -295,9 +302,8 @@ fn crossings(mount: Mount, pass: Pass, forward: Route, backward: Route) -> List<
 fn on_each_turn(mount: Mount, shape: Route, rise: Int, from: Position) -> List<Route> {
   claim every route in result { is_rewound(shape, route) }
 
-  (fewest, most) = starting_turns(mount.azimuth, shape.aims, rise, from.azimuth)
   var found = List<Route>()
-  for turns in fewest..most + 1 {
+  for turns in starting_turns(mount.azimuth, shape.aims, rise, from.azimuth) {
     route = shape.turned(turns)
     unwound = route.unwound(mount)
     found.push(route)
