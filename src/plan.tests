@@ -202,3 +202,12 @@ test "a later swing through the zenith goes the long way if the cable will be ne
   chosen = plan_from(mount_with(0, 450), Pass { name: "twice", start: 0, path }, 10)
   expect not chosen.unwinds and chosen.ends() == (position(10, 10), position(200, 10))
 }
+
+test "a late dish that has cable for a high pass isn't said to unwind" {
+  var mount = Mount { ..mount_with(each(150, 170, 190), 460), tolerance: 300 }
+  mount.elevation.speed = each(40, 300)
+  mount.azimuth.speed = each(200, 600)
+  chosen =
+    plan_pass(mount, arch(200, each(88.0, 89.5)), Rest { position: position(250, 0), since: 999 })
+  expect not chosen.unwinds and chosen.ends().1.azimuth == 38_000
+}
