@@ -524,6 +524,11 @@ pub fn routes(mount: Mount, pass: Pass, from: Position) -> List<Route> {
   claim offers_every_turn(mount, pass, from, result, 19_000)
   claim offers_every_turn(mount, pass, from, result, min(mount.azimuth.speed, 19_000))
 
+  // No route both goes the other way round and unwinds, since the one would undo the other.
+  claim every route in result {
+    if route.posture is :upright_about | :tipped_about { is_unbroken(route) }
+  }
+
   // A pass with several swings may have a clear route that isn't a shape on one turn. If the motor
   // can keep up with any clear route, that has to be offered too.
   clear = clear_routes(mount, pass, from, widest_swing)
