@@ -15,6 +15,8 @@ pub table Posture | words: Str {
   tipped_about    | "tipped over backward and the other way round at the peak"
 }
 
+fn Posture.turns_about(self) -> Bool { self is :upright_about | :tipped_about }
+
 // `aims` has where the dish should ideally be in each second, which may be beyond a stop.
 // Where the route unwinds, they jump back by a whole turn.
 // Between the two indexes in `crossing`, they go over the top. That takes them from one posture to
@@ -36,12 +38,7 @@ pub fn Route.is_unwinding(self, at: Int) -> Bool {
   claim result == unwinds_at(self, at)
 
   departure = if @crossing is some((from, to)) and from < at <= to { from } else { at - 1 }
-  widest_crossing = if @posture is :upright_about | :tipped_about {
-    full_turn
-  } else {
-    widest_swing
-  }
-
+  widest_crossing = if @posture.turns_about() { full_turn } else { widest_swing }
   at > 0
     and ((@aims[at].azimuth - @aims[at - 1].azimuth).abs() > widest_swing
       or (@aims[at].azimuth - @aims[departure].azimuth).abs() > widest_crossing)
@@ -315,6 +312,10 @@ fn on_each_turn(mount: Mount, shape: Route, rise: Int, from: Position) -> List<R
 
 fn turned_shapes(mount: Mount, pass: Pass, from: Position) -> List<Route> {
   claim every route in result {
+    if route.posture.turns_about() { is_unbroken(route) }
+  }
+
+  claim every route in result {
     is_along(pass, route) and turns_about_overhead(mount, pass, route)
   }
 
@@ -328,6 +329,7 @@ fn turned_shapes(mount: Mount, pass: Pass, from: Position) -> List<Route> {
     found += on_each_turn(mount, shape, rise, from)
   }
 
+  found.retain(route => not (route.posture.turns_about() and route.unwinds()))
   found
 }
 
