@@ -59,6 +59,8 @@ fn read_pass(file: cli.File) -> Pass {
 fn save(folder: Path, tracks: [Track], inputs: ProofOnly<(Mount, Position, List<Pass>)>) {
   proved require plan.is_sound_plan(inputs.0, inputs.1, inputs.2, tracks)
   claim never uses files except [file_trees.save_tree_with, file_trees.TreeWriter.add_file]
+  claim file_trees.save_tree_with.calls.size <= 1
+  claim if succeeds { file_trees.save_tree_with returned _ }
 
   options = system.TreeOptions {
     max_total_bytes: Size.largest(),

@@ -129,6 +129,7 @@ fn options_for(mount: Mount, pass: Pass, rest: Rest) -> List<Track> {
   ways = route.routes(mount, pass, rest.position)
   var options = List<Track>()
   for at, way in ways {
+    invariant every option in options { is_sound(mount, pass, rest, option) }
     invariant every done in ways[..at] {
       any option in options { is_direct(mount, done, option) }
     }
