@@ -103,10 +103,7 @@ proof fn open_turn_is_followed(
 
   way = option.route
   prove is_unbroken(way)
-  prove option.commands[option.lead_in] == option.opening
   if is_flawless(mount, pass, aims) {
-    prove swings_at_most(aims, min(mount.azimuth.speed, 19_000))
-    prove is_within_limits(mount, way.aims)
     prove every at, aim in aims { option.commands[option.lead_in + at] == way.aims[at] }
     prove every at, aim in aims {
       sky.pointing_error(way.aims[at], pass.path[at]) == sky.pointing_error(aim, pass.path[at])

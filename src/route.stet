@@ -505,7 +505,6 @@ fn clear_routes(mount: Mount, pass: Pass, from: Position, widest: Int) -> List<R
   } by {
     prove every at, aim in aims { is_within_travel(mount, aim) == in_reach[at] } by {
       prove faces(forward.aims[at], pass.path[at], false)
-      prove faces(aim, pass.path[at], turn.is_tipped)
     }
 
     if turn.is_tipped {
