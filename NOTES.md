@@ -8,6 +8,15 @@
 - **Is it unwinding if a late dish is still on its way to its starting turn?** Taken as no, even if
   it has the signal for a moment on another turn. So the summary describes the route: a late dish
   can travel a whole turn under "no unwinding", or never get to the turn that it would unwind from.
+  Its seconds can also be "at a stop" before it gets to that stop. The alternative is to describe
+  the dish's own motion, which needs a rule for where a late lead-in ends and an unwinding begins.
+- **May the dish go the other way round if the peak misses the zenith by more than the tolerance?**
+  Taken as no, since that can't keep the signal. But it can lose less than a later unwinding. With a
+  tolerance of 1°, one pass loses 27 s if it peaks at 89.1°, and unwinds for 57 s at 88.9°.
+- **Should there be a longest pass?** The spec gives none, so none is refused. But a mistyped year
+  makes a pass that needs some 30 GB to plan.
+- **Should a leap second have a row?** Taken as no. It's read as the second after it, so a file that
+  has rows for both 23:59:60 and 00:00:00 is refused as out of order.
 - **How far off is "off target"?** The spec gives no figure, so the mount file has to: `tolerance`
   is the greatest angle on the sky between the dish and the satellite that still gives a signal.
 - **Where does a lead-in begin?** At the mount file's `start` for the first pass, and after that
@@ -41,7 +50,6 @@
   its first row has the same time and position as that pass's last.
 - Speed is limited, but acceleration isn't. The dish isn't parked after the last pass.
 - A pass covers the whole seconds from its first row to its last, and its other columns are ignored.
-- Times are written in UTC. A leap second is read as the second after it. A time outside the years
-  1 to 9999, in UTC, is refused.
+- Times are written in UTC. A time outside the years 1 to 9999, in UTC, is refused.
 - A mount's elevation stays within -90° to 270°, its tolerance is 0.01° to 90°, and its other numbers
   are within ten million. A third decimal or an unknown field is refused.

@@ -54,8 +54,9 @@ skip a pass, run the command again without it.
 | arrived late | The pass before left too little time for the lead-in |
 
 It exits with 0 on success, even with gaps, 1 for invalid input, 2 for a wrong command line or an
-unreadable file, and 3 if the output can't be written. Passes may be any length, but planning takes
-about 1 KB of memory for each second of the longest. A week-long pass takes 3 s and 600 MB.
+unreadable file, and 3 if the output can't be written. If the summary's pipe is closed, it exits
+with 141, and the files are already saved. Passes may be any length, but planning takes about 1 KB
+of memory for each second of the longest. A week-long pass takes 3 s and 600 MB.
 
 ## What's proved, and what's only tested
 These are proved of every plan that's saved, for the mount that was read:
@@ -76,10 +77,13 @@ These are proved of every plan that's saved, for the mount that was read:
 - Of the routes that are tried, if one follows the whole pass, none that unwinds is chosen, and none
   that avoids unwinding loses fewer seconds than the chosen one. Only this covers a turn that
   grazes a stop within the tolerance, or tips over or goes the other way round at the peak.
-- "No unwinding" is true of the commands. The route faces the satellite in the posture that's named,
-  except while it goes over the top, and has no jump of more than 190°. It only goes the other way
-  round at a peak that's within the tolerance of the zenith. During the pass, the dish is never
-  driven to more than half a turn from that route, or further off if it's beyond that.
+- Under "no unwinding", the route has no jump of more than 190°. During the pass, the dish is then
+  never driven to more than half a turn from that route, or further off if it's beyond that. But a
+  late dish may still travel a whole turn to join its route, and "unwinds midway" is proved only of
+  the route, and not of the commands.
+- The route faces the satellite in the posture that's named, except while it goes over the top. It
+  only goes the other way round at the peak if the satellite comes within the tolerance of the
+  zenith meanwhile.
 - Each lost second's cause fits the stops, the route, and when the dish last held the signal. "Too
   fast" is proved only to mean that no other cause applies. That a motor is then at full speed is
   only tested.
@@ -92,6 +96,8 @@ given. These are only tested:
 - Reading the files, the interpolation and the trigonometry.
 - Writing the plan out as text, including the summary's totals.
 - Saving the folder whole despite crashes or a second run.
+- Keeping the signal by going the other way round at the peak. Drawn passes are compared with a
+  search over every motion in whole degrees. Only a pass's highest point is tried.
 - Breaking ties, and whether a head start, a crossing or an unwinding is well timed. The program
   doesn't promise the fewest lost seconds that any motion could achieve.
 
