@@ -211,3 +211,31 @@ test "a late dish that has cable for a high pass isn't said to unwind" {
     plan_pass(mount, arch(200, each(88.0, 89.5)), Rest { position: position(250, 0), since: 999 })
   expect not chosen.unwinds and chosen.ends().1.azimuth == 38_000
 }
+
+// Both motors move 2° a second, and the tolerance is 2°.
+fn slow_mount(low: Int) -> Mount {
+  Mount { azimuth: axis(low, 360 - low, 200), elevation: axis(0, 90, 200), tolerance: 200 }
+}
+
+// Each row begins with its minutes and seconds after 10:00.
+fn pass_through(rows: [Str]) -> Pass {
+  lines = rows.map(row => "2027-01-06T10:{row}\n").join("")
+  Pass.parse("test", "time,azimuth,elevation\n{lines}")
+}
+
+test "a high pass that has to unwind does so at the peak" {
+  pass = pass_through(["00:00Z,160,0", "05:00Z,150,45", "07:00Z,350,45", "12:00Z,340,0"])
+  chosen = plan_from(slow_mount(0), pass, 180)
+  expect chosen.misses.size <= 110
+  expect chosen.unwinds and chosen.misses.all(miss => miss.cause is :unwinding)
+}
+
+test "a turn that follows the whole pass rules out an unwinding at the peak that loses less" {
+  // It's only 70 s from 160° to 300° by the south.
+  pass = pass_through([
+    "00:00Z,160,30", "01:40Z,160,85", "01:42Z,50,85", "01:44Z,300,85", "03:24Z,300,30",
+  ])
+  chosen = plan_from(slow_mount(-90), pass, 180)
+  expect not chosen.unwinds and chosen.ends() == (position(160, 30), position(-60, 30))
+  expect chosen.misses.size == 96 and chosen.misses.all(miss => miss.cause is :too_fast)
+}
