@@ -239,3 +239,48 @@ test "a turn that follows the whole pass rules out an unwinding at the peak that
   expect not chosen.unwinds and chosen.ends() == (position(160, 30), position(-60, 30))
   expect chosen.misses.size == 96 and chosen.misses.all(miss => miss.cause is :too_fast)
 }
+
+// The seconds lost by a dish with one turn of cable, if it leaves the satellite before an arch's
+// peak, and goes straight to where it will be as long after. It knows nothing of routes.
+fn loss_by_skipping_peak(speed: Int, pass: Pass) -> Int {
+  azimuths = pass.path.map(point => sky.hundredths(point.bearing).floor_mod(36_000))
+  for half in 1..=180 {
+    (before, after) = (azimuths[..181 - half], azimuths[180 + half..])
+    can_rejoin = (after[0] - before[180 - half]).abs() <= speed * 2 * half
+    if can_rejoin and keeps_up(speed, before) and keeps_up(speed, after) { return 2 * half - 1 }
+  }
+
+  pass.path.size
+}
+
+fn keeps_up(speed: Int, azimuths: [Int]) -> Bool {
+  for at in 1..azimuths.size {
+    if (azimuths[at] - azimuths[at - 1]).abs() > speed { return false }
+  }
+
+  true
+}
+
+type Westerly = Int where 190 <= it <= 350
+type Peak = Int where 60 <= it <= 89
+type Speed = Int where 50 <= it <= 900
+
+test "a high pass across the stop loses no more than it would by going round at the peak" (
+  rise: Westerly,
+  peak: Peak,
+  speeds: (Speed, Speed),
+  is_clockwise: Bool,
+  is_tipped: Bool,
+) {
+  // A mount that can only be tipped over has its stop at the same bearing.
+  mount = Mount {
+    azimuth: axis(if is_tipped { 180 } else { 0 }, 360, speeds.0),
+    elevation: axis(if is_tipped { 90 } else { 0 }, 90, speeds.1),
+    tolerance: 100,
+  }
+
+  var pass = arch(rise, F64(peak))
+  if not is_clockwise { pass.path.reverse() }
+  chosen = plan_pass(mount, pass, Rest { position: position(180, 90) })
+  expect chosen.misses.size <= loss_by_skipping_peak(speeds.0, pass)
+}
