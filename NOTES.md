@@ -10,9 +10,6 @@
   can travel a whole turn under "no unwinding", or never get to the turn that it would unwind from.
   Its seconds can also be "at a stop" before it gets to that stop. The alternative is to describe
   the dish's own motion, which needs a rule for where a late lead-in ends and an unwinding begins.
-- **May the dish go the other way round if the peak misses the zenith by more than the tolerance?**
-  Taken as no, since that can't keep the signal. But it can lose less than a later unwinding. With a
-  tolerance of 1°, one pass loses 27 s if it peaks at 89.1°, and unwinds for 57 s at 88.9°.
 - **Should there be a longest pass?** The spec gives none, so none is refused. But a mistyped year
   makes a pass that needs some 30 GB to plan.
 - **Should a leap second have a row?** Taken as no. It's read as the second after it, so a file that
@@ -26,7 +23,8 @@
 ## Rules that must always hold
 1. The dish is never sent past a stop, on either axis.
 2. The dish is never asked to move faster than it can: in a lead-in, in a pass, or between files.
-3. If one starting turn follows the whole pass, a turn that needs unwinding is never chosen.
+3. If one starting turn follows the whole pass, the dish never unwinds, at the peak or anywhere else,
+   even where that would lose fewer seconds.
 4. Every second of a pass that's spent off target is listed, and no other is.
 5. Every second of a pass has exactly one position, in whole hundredths of a degree.
 6. I get all of a run's files or none, and nothing that I already had is overwritten.
@@ -40,8 +38,11 @@
 - Tipping over is tried for every pass, since it can also keep a low one clear of a stop.
 - If the bearing changes by 170° or more in a second, as it does through the zenith, the dish may
   swing either way, and neither counts as unwinding.
-- If a pass's highest point is within the tolerance of the zenith, the dish may also go the other
-  way round there, against the bearing. That isn't unwinding, and the summary names it.
+- The dish may also go the other way round at a pass's highest point, against the bearing, upright
+  or tipped over. The summary names it. That's an unwinding, unless the peak is within the tolerance
+  of the zenith. A route that goes the other way round doesn't unwind anywhere else.
+- The dish only unwinds at the peak if it has the cable to meet the satellite both before and after.
+  The seconds lost on the way round are "unwinding", unless it's waiting at the end of its cable.
 - The dish may lead or trail the satellite, within the tolerance, where that saves signal. Unless
   it's unwinding, a head start is at most half a turn.
 - A stop is only given as a second's cause if the dish would be off target even at that stop.

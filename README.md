@@ -49,8 +49,8 @@ skip a pass, run the command again without it.
 | out of reach | No position of the mount faces the satellite, and the stops lose the signal |
 | too fast | The satellite has outrun a motor |
 | at a stop | The chosen turn or posture has run out of travel, which loses the signal |
-| unwinding | The dish is going back a turn |
-| going over the top | The dish is changing between upright and tipped over, or going the other way round at the peak |
+| unwinding | The dish is going back a turn, or the other way round at a peak that misses the zenith by more than the tolerance |
+| going over the top | The dish is changing between upright and tipped over, or going the other way round at a peak within the tolerance of the zenith |
 | arrived late | The pass before left too little time for the lead-in |
 
 It exits with 0 on success, even with gaps, 1 for invalid input, 2 for a wrong command line or an
@@ -82,8 +82,8 @@ These are proved of every plan that's saved, for the mount that was read:
   late dish may still travel a whole turn to join its route, and "unwinds midway" is proved only of
   the route, and not of the commands.
 - The route faces the satellite in the posture that's named, except while it goes over the top. It
-  only goes the other way round at the peak if the satellite comes within the tolerance of the
-  zenith meanwhile.
+  only goes the other way round at the pass's highest point, and that counts as unwinding exactly
+  when the point misses the zenith by more than the tolerance.
 - Each lost second's cause fits the stops, the route, and when the dish last held the signal. "Too
   fast" is proved only to mean that no other cause applies. That a motor is then at full speed is
   only tested.
@@ -98,6 +98,8 @@ given. These are only tested:
 - Saving the folder whole despite crashes or a second run.
 - Keeping the signal by going the other way round at the peak. Drawn passes are compared with a
   search over every motion in whole degrees. Only a pass's highest point is tried.
+- Saving signal by unwinding at the peak. Drawn passes are compared with a dish that leaves the
+  satellite before the peak, and meets it as long after.
 - Breaking ties, and whether a head start, a crossing or an unwinding is well timed. The program
   doesn't promise the fewest lost seconds that any motion could achieve.
 

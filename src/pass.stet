@@ -8,6 +8,14 @@ pub data Pass { name: Text, start: Int, path: List<Direction> } where path.size 
 
 pub fn Pass.end(self) -> Int { @start + @path.size - 1 }
 
+// The index of the highest point.
+pub fn Pass.peak(self) -> Int {
+  claim 0 <= result < @path.size
+  claim every point in @path { not point.height > @path[result].height }
+
+  @path.find_max_by(point => point.height) else panic("a pass is never empty")
+}
+
 pub type PassError = too_short | bad_year(line: Int) | out_of_order(line: Int) | opposite(line: Int)
 
 PassError is Shown {

@@ -1,6 +1,7 @@
 import ./fixtures { arch, mount_with, position, sweep }
 import ./mount { Axis }
 import ./sky { Direction }
+import ./track { Cause }
 
 fn plan_from(mount: Mount, pass: Pass, azimuth: Int) -> Track {
   plan_pass(mount, pass, Rest { position: position(azimuth, 0) })
@@ -283,4 +284,23 @@ test "a high pass across the stop loses no more than it would by going round at 
   if not is_clockwise { pass.path.reverse() }
   chosen = plan_pass(mount, pass, Rest { position: position(180, 90) })
   expect chosen.misses.size <= loss_by_skipping_peak(speeds.0, pass)
+}
+
+test "going the other way round is an unwinding only beyond the tolerance of the zenith" {
+  (peak, cause) = each((89.0, Cause.crossing), (88.99, Cause.unwinding))
+  chosen = plan_from(mount_with(0, 360), arch(230, peak), 230)
+  expect chosen.posture is :upright_about and chosen.unwinds == (cause is :unwinding)
+  expect 0 < chosen.misses.size <= 33 and chosen.misses[0].cause == cause
+}
+
+test "a slow elevation motor doesn't lengthen an unwinding at the peak" {
+  var mount = mount_with(0, 360)
+  mount.elevation.speed = 50
+  pass = arch(200, 80.0)
+  expect plan_from(mount, pass, 180).misses.size <= loss_by_skipping_peak(600, pass)
+}
+
+test "seconds lost on the way round are unwinding, even if the peak is out of reach" {
+  chosen = plan_from(mount_with(0, 360, top: 85), arch(195, 87.0), 180)
+  expect chosen.posture is :upright_about and chosen.misses.all(miss => miss.cause is :unwinding)
 }

@@ -18,10 +18,15 @@ pub table Posture | words: Str {
 fn Posture.turns_about(self) -> Bool { self is :upright_about | :tipped_about }
 
 // `aims` has where the dish should ideally be in each second, which may be beyond a stop.
-// Where the route unwinds, they jump back by a whole turn.
+// Where the route unwinds at a stop, they jump back by a whole turn.
 // Between the two indexes in `crossing`, they go over the top. That takes them from one posture to
 // the other, or round the other side of the zenith from the satellite.
-pub data Route { aims: List<Position>, posture: Posture = :upright, crossing: (Int, Int)? = none }
+pub data Route {
+  aims: List<Position>,
+  posture: Posture = :upright,
+  crossing: (Int, Int)? = none,
+  unwinds_at_peak: Bool = false,  // Whether the whole crossing counts as an unwinding.
+}
 
 pub fn Route.is_crossing(self, at: Int) -> Bool {
   @crossing is some((from, to)) and from < at <= to
@@ -34,8 +39,8 @@ const about_face = 17_000
 const widest_swing = full_turn - about_face
 
 // Whether the aims go back a turn, in the second before `at` or since they began to cross over.
-pub fn Route.is_unwinding(self, at: Int) -> Bool {
-  claim result == unwinds_at(self, at)
+fn Route.is_jumping(self, at: Int) -> Bool {
+  claim result == jumps_at(self, at)
 
   departure = if @crossing is some((from, to)) and from < at <= to { from } else { at - 1 }
   widest_crossing = if @posture.turns_about() { full_turn } else { widest_swing }
@@ -44,19 +49,31 @@ pub fn Route.is_unwinding(self, at: Int) -> Bool {
       or (@aims[at].azimuth - @aims[departure].azimuth).abs() > widest_crossing)
 }
 
-pub fn Route.unwinds(self) -> Bool {
-  claim result == not is_unbroken(self)
+fn Route.jumps(self) -> Bool {
+  claim result == not has_no_jump(self)
 
   for at in 1..@aims.size {
-    if @is_unwinding(at) { return true }
+    if @is_jumping(at) { return true }
   }
 
   false
 }
 
+pub fn Route.is_unwinding(self, at: Int) -> Bool {
+  claim result == unwinds_at(self, at)
+
+  @is_jumping(at) or @unwinds_at_peak and @is_crossing(at)
+}
+
+pub fn Route.unwinds(self) -> Bool {
+  claim result == not is_unbroken(self)
+
+  @unwinds_at_peak or @jumps()
+}
+
 // The aims swing by more than 190°, in one second or in the course of a crossing. One that goes the
 // other way round may take up to a turn.
-pub spec fn unwinds_at(route: Route, at: Int) -> Bool {
+spec fn jumps_at(route: Route, at: Int) -> Bool {
   widest = if route.posture is :upright_about | :tipped_about { 36_000 } else { 19_000 }
   0 < at < route.aims.size
     and ((route.aims[at].azimuth - route.aims[at - 1].azimuth).abs() > 19_000
@@ -65,9 +82,15 @@ pub spec fn unwinds_at(route: Route, at: Int) -> Bool {
         and (route.aims[at].azimuth - route.aims[from].azimuth).abs() > widest)
 }
 
-pub spec fn is_unbroken(route: Route) -> Bool {
-  every at in 1..route.aims.size { not unwinds_at(route, at) }
+spec fn has_no_jump(route: Route) -> Bool {
+  every at in 1..route.aims.size { not jumps_at(route, at) }
 }
+
+pub spec fn unwinds_at(route: Route, at: Int) -> Bool {
+  jumps_at(route, at) or route.unwinds_at_peak and route.is_crossing(at)
+}
+
+pub spec fn is_unbroken(route: Route) -> Bool { has_no_jump(route) and not route.unwinds_at_peak }
 
 // Unless the route unwinds anyway, each goal is on the same turn as its aim.
 pub spec fn stays_near(route: Route, goals: [Position]) -> Bool {
@@ -91,13 +114,16 @@ pub spec fn is_along(pass: Pass, route: Route) -> Bool {
     }
 }
 
-// A route only goes the other way round where a dish that points straight up has the signal.
-// Anywhere else, that would be an unwinding by another name.
-pub spec fn turns_about_overhead(mount: Mount, pass: Pass, route: Route) -> Bool {
+// A route only goes the other way round at the pass's highest point. That's an unwinding, unless a
+// dish that points straight up has the signal there.
+pub spec fn turns_about_at_peak(mount: Mount, pass: Pass, route: Route) -> Bool {
   if route.posture is :upright_about | :tipped_about {
-    route.crossing is some((from, to)) and any at, point in pass.path {
-      from <= at <= to and sky.hundredths(point.height) + mount.tolerance >= 9000
-    }
+    peak = pass.peak()
+    route.crossing is some((from, to))
+      and from <= peak <= to
+      and route.unwinds_at_peak == (9000 - sky.hundredths(pass.path[peak].height) > mount.tolerance)
+  } else {
+    not route.unwinds_at_peak
   }
 }
 
@@ -148,8 +174,12 @@ fn cross_over(
     | (:tipped, :tipped, :tipped_about)
   claim is_along(pass, result)
   claim result.posture == posture and result.crossing is some((from, to)) and from <= peak <= to
+  claim result.unwinds_at_peak
+    == (posture.turns_about() and 9000 - sky.hundredths(pass.path[peak].height) > mount.tolerance)
 
   keeps_posture = before.posture == after.posture
+  unwinds_at_peak =
+    keeps_posture and sky.hundredths(pass.path[peak].height) + mount.tolerance < quarter_turn
   last = pass.path.size - 1
   var from = peak, to = peak, swing = half_turn
   while swing.abs() > mount.azimuth.speed * (to - from) and to - from < last {
@@ -162,21 +192,29 @@ fn cross_over(
   var aims = copy before.aims[..from]
   for at in from..to {
     azimuth = departure + swing * (at - from) / (to - from)
-    best = Position { azimuth, elevation: sky.best_elevation(azimuth, pass.path[at]) }
+    var elevation = sky.best_elevation(azimuth, pass.path[at])
+    if unwinds_at_peak {
+      // The dish has to be back at the satellite's height by the time that it has gone round.
+      (goal, reach) = (after.aims[to].elevation, mount.elevation.speed * (to - at))
+      if at > from { elevation = elevation.clamp(goal - reach, goal + reach) }
+    } else if keeps_posture {
+      // The dish has no need to pass the zenith, so that stop isn't to blame.
+      elevation = elevation.clamp(mount.elevation.low, mount.elevation.high)
+    }
 
-    // A dish that keeps its posture has no need to pass the zenith, so that stop isn't to blame.
-    aims.push(if keeps_posture { Position { ..mount.nearest(best), azimuth } } else { best })
+    aims.push(Position { azimuth, elevation })
   }
 
   turns = (departure + swing - after.aims[to].azimuth) / full_turn
   aims.extend(after.turned(turns).aims[to..])
-  Route { aims, posture, crossing: (from, to) }
+  Route { aims, posture, crossing: (from, to), unwinds_at_peak }
 }
 
 // The two differ only by whole turns.
 spec fn is_rewound(route: Route, other: Route) -> Bool {
   other.posture == route.posture
     and other.crossing == route.crossing
+    and other.unwinds_at_peak == route.unwinds_at_peak
     and other.aims.size == route.aims.size
     and every at, aim in route.aims {
       other.aims[at].elevation == aim.elevation
@@ -258,7 +296,7 @@ fn starting_turns(axis: Axis, aims: [Position], rise: Int, from: Int) -> List<In
 // The routes that differ in more than their starting turn.
 fn shapes(mount: Mount, pass: Pass) -> List<Route> {
   claim every shape in result {
-    is_along(pass, shape) and turns_about_overhead(mount, pass, shape)
+    is_along(pass, shape) and turns_about_at_peak(mount, pass, shape)
   }
 
   can_tip = mount.elevation.high > quarter_turn
@@ -274,22 +312,16 @@ fn crossings(mount: Mount, pass: Pass, forward: Route, backward: Route) -> List<
   proved require is_along(pass, forward) and forward.posture is :upright
   proved require is_along(pass, backward) and backward.posture is :tipped
   claim every shape in result {
-    is_along(pass, shape) and turns_about_overhead(mount, pass, shape)
+    is_along(pass, shape) and turns_about_at_peak(mount, pass, shape)
   }
 
   can_tip = mount.elevation.high > quarter_turn
-  peak = pass.path.find_max_by(point => point.height) else panic("a pass is never empty")
-  var found = List<Route>()
+  peak = pass.peak()
+  var found: List<Route> = [cross_over(mount, pass, peak, forward, forward, :upright_about)]
   if can_tip {
     found.push(cross_over(mount, pass, peak, forward, backward, :tips_over))
     found.push(cross_over(mount, pass, peak, backward, forward, :rights_itself))
-  }
-
-  if sky.hundredths(pass.path[peak].height) + mount.tolerance >= quarter_turn {
-    found.push(cross_over(mount, pass, peak, forward, forward, :upright_about))
-    if can_tip {
-      found.push(cross_over(mount, pass, peak, backward, backward, :tipped_about))
-    }
+    found.push(cross_over(mount, pass, peak, backward, backward, :tipped_about))
   }
 
   found
@@ -310,26 +342,36 @@ fn on_each_turn(mount: Mount, shape: Route, rise: Int, from: Position) -> List<R
   found
 }
 
+// Whether the dish can meet the satellite both before the crossing and after it. If not, it would
+// wait at a stop, and have nothing to unwind from or nothing to unwind for.
+fn Route.has_cable_on_both_sides(self, mount: Mount) -> Bool {
+  (from, to) = @crossing else return false
+  [@aims[..from + 1], @aims[to..]].all(side => {
+    side.any(aim => (mount.nearest(aim).azimuth - aim.azimuth).abs() <= mount.tolerance)
+  })
+}
+
 fn turned_shapes(mount: Mount, pass: Pass, from: Position) -> List<Route> {
   claim every route in result {
-    if route.posture.turns_about() { is_unbroken(route) }
+    if route.posture.turns_about() { has_no_jump(route) }
   }
 
   claim every route in result {
-    is_along(pass, route) and turns_about_overhead(mount, pass, route)
+    is_along(pass, route) and turns_about_at_peak(mount, pass, route)
   }
 
   rise = pass.path.find_where(point => sky.can_face(mount, point)) else 0
   var found = List<Route>()
   for shape in shapes(mount, pass) {
     invariant every route in found {
-      is_along(pass, route) and turns_about_overhead(mount, pass, route)
+      is_along(pass, route) and turns_about_at_peak(mount, pass, route)
     }
 
     found += on_each_turn(mount, shape, rise, from)
   }
 
-  found.retain(route => not (route.posture.turns_about() and route.unwinds()))
+  found.retain(route => not (route.posture.turns_about() and route.jumps()))
+  found.retain(route => not route.unwinds_at_peak or route.has_cable_on_both_sides(mount))
   found
 }
 
@@ -485,7 +527,7 @@ pub spec fn offers_every_turn(
 fn clear_routes(mount: Mount, pass: Pass, from: Position, widest: Int) -> List<Route> {
   require widest <= widest_swing
   claim every route in result {
-    is_along(pass, route) and route.posture is :upright | :tipped
+    is_along(pass, route) and route.posture is :upright | :tipped and not route.unwinds_at_peak
   }
 
   claim offers_every_turn(mount, pass, from, result, widest)
@@ -519,15 +561,15 @@ fn clear_routes(mount: Mount, pass: Pass, from: Position, widest: Int) -> List<R
 
 pub fn routes(mount: Mount, pass: Pass, from: Position) -> List<Route> {
   claim every route in result {
-    is_along(pass, route) and turns_about_overhead(mount, pass, route)
+    is_along(pass, route) and turns_about_at_peak(mount, pass, route)
   }
 
   claim offers_every_turn(mount, pass, from, result, 19_000)
   claim offers_every_turn(mount, pass, from, result, min(mount.azimuth.speed, 19_000))
 
-  // No route both goes the other way round and unwinds, since the one would undo the other.
+  // No route both goes the other way round and jumps back a turn, since one would undo the other.
   claim every route in result {
-    if route.posture is :upright_about | :tipped_about { is_unbroken(route) }
+    if route.posture is :upright_about | :tipped_about { has_no_jump(route) }
   }
 
   // A pass with several swings may have a clear route that isn't a shape on one turn. If the motor

@@ -1,14 +1,17 @@
 import ./fixtures { arch, mount_with, position, sweep }
 
-// Each route's first and last azimuths in degrees, and how often it unwinds.
+// Each route's first and last azimuths in degrees, and how often it unwinds. It leaves out those
+// that unwind at the peak.
 fn outlines(mount: Mount, pass: Pass, from: Int = 180) -> List<(Int, Int, Int)> {
-  routes(mount, pass, position(from, 0)).map(
-    route => (
-      route.aims[0].azimuth / 100,
-      route.aims[route.aims.size - 1].azimuth / 100,
-      List.filled_by(route.aims.size, at => route.is_unwinding(at)).count(jumps => jumps),
+  routes(mount, pass, position(from, 0))
+    .filter(route => not route.unwinds_at_peak)
+    .map(
+      route => (
+        route.aims[0].azimuth / 100,
+        route.aims[route.aims.size - 1].azimuth / 100,
+        List.filled_by(route.aims.size, at => route.is_unwinding(at)).count(jumps => jumps),
+      )
     )
-  )
 }
 
 test "a pass across the stop can be met there, left there or unwound" {
@@ -38,4 +41,10 @@ test "a mount with endless travel tries only the nearby turns" {
 test "a pass that circles a hundred times isn't tried on hundreds of turns" {
   mount = mount_with(each(-9_000_000, 0), 9_000_000)
   expect routes(mount, sweep(36_000, 0), position(180, 0)).size < 20
+}
+
+test "an unwinding at the peak needs cable both before it and after" {
+  (rise, expected) = each((300, 1), (100, 0))
+  found = routes(mount_with(0, 360), arch(rise, 80.0), position(180, 0))
+  expect found.count(route => route.unwinds_at_peak) == expected
 }

@@ -2,7 +2,7 @@
 import ./mount { Mount, Position, can_move, has_moved, is_within_limits, is_within_travel }
 import ./pass { Pass }
 import ./route {
-  Posture, Route, is_along, is_unbroken, stays_near, turns_about_overhead, unwinds_at,
+  Posture, Route, is_along, is_unbroken, stays_near, turns_about_at_peak, unwinds_at,
 }
 import ./sky { Direction, can_face, half_turn }
 
@@ -138,6 +138,15 @@ pub spec fn is_held_back(mount: Mount, aim: Position, target: Direction) -> Bool
     and sky.pointing_error(mount.nearest(aim), target) > mount.tolerance
 }
 
+// Whether the dish is unwinding at the peak, and isn't waiting at the end of its cable.
+spec fn is_on_way_round(mount: Mount, route: Route, at: Int, command: Position) -> Bool {
+  route.unwinds_at_peak
+    and route.is_crossing(at)
+    and route.aims.get(at) is some(aim)
+    and not (command.azimuth == mount.azimuth.low and aim.azimuth < command.azimuth)
+    and not (command.azimuth == mount.azimuth.high and aim.azimuth > command.azimuth)
+}
+
 spec fn has_true_cause(
   mount: Mount,
   pass: Pass,
@@ -147,8 +156,10 @@ spec fn has_true_cause(
   miss: Miss,
 ) -> Bool {
   at = miss.second - pass.start
-  0 <= at < min(pass.path.size, route.aims.size)
-    and if is_held_back(mount, route.aims[at], pass.path[at]) {
+  0 <= at < min(pass.path.size, min(route.aims.size, pointing.size))
+    and if is_on_way_round(mount, route, at, pointing[at]) {
+      miss.cause is :unwinding
+    } else if is_held_back(mount, route.aims[at], pass.path[at]) {
       miss.cause == if can_face(mount, pass.path[at]) { :at_stop } else { :out_of_reach }
     } else {
       is_delay(
@@ -173,7 +184,7 @@ spec fn keeps_to_turn(aims: [Position], commands: [Position], lead_in: Int) -> B
 // What the track says of its posture and its unwinding is true of its route and its commands.
 spec fn describes_route(mount: Mount, pass: Pass, track: Track) -> Bool {
   is_along(pass, track.route)
-    and turns_about_overhead(mount, pass, track.route)
+    and turns_about_at_peak(mount, pass, track.route)
     and track.posture == track.route.posture
     and track.unwinds == not is_unbroken(track.route)
     and (track.unwinds or keeps_to_turn(track.route.aims, track.commands, track.lead_in))
@@ -225,7 +236,8 @@ fn find_misses(
 
     error = sky.pointing_error(pointing[at], target)
     if error > mount.tolerance {
-      cause = cause_of_miss(mount, target, aim, pointing[at], delay)
+      is_going_round = route.unwinds_at_peak and route.is_crossing(at)
+      cause = cause_of_miss(mount, target, aim, pointing[at], delay, is_going_round)
       miss = Miss { second: pass.start + at, error, cause }
       prove has_true_cause(mount, pass, route, pointing, is_late, miss)
       misses.push(miss)
@@ -258,8 +270,12 @@ fn cause_of_miss(
   aim: Position,
   command: Position,
   delay: Cause,
+  is_going_round: Bool,
 ) -> Cause {
   nearest = mount.nearest(aim)
+  is_out_of_cable = nearest.azimuth != aim.azimuth and nearest.azimuth == command.azimuth
+  if is_going_round and not is_out_of_cable { return :unwinding }
+
   is_held =
     nearest != aim and (nearest == command or sky.pointing_error(nearest, target) > mount.tolerance)
   if not is_held { return delay }
@@ -277,7 +293,7 @@ pub spec fn keeps_to_goals(mount: Mount, goals: [Position], track: Track) -> Boo
 pub fn follow(mount: Mount, pass: Pass, route: Route, goals: [Position], rest: Rest) -> Track {
   require goals.size == pass.path.size
   proved require is_along(pass, route) and stays_near(route, goals)
-  proved require turns_about_overhead(mount, pass, route)
+  proved require turns_about_at_peak(mount, pass, route)
   proved require is_within_travel(mount, rest.position)
   proved require if rest.since is some(since) { since < pass.start }
   claim is_sound(mount, pass, rest, result)

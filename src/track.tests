@@ -65,3 +65,22 @@ test "the zenith isn't out of reach, whatever its bearing" {
   zenith = Direction { bearing: 300.0, height: 90.0 }
   expect can_face(mount_with(0, 90), zenith) and not can_face(mount_with(0, 360, top: 89), zenith)
 }
+
+test "on the way round at the peak, the cable is only blamed while the dish is at its end" {
+  // The aims get round to 0° well before the satellite does.
+  (mount, pass) = (mount_with(0, 360), arch(185, 70.0))
+  rest = Rest { position: position(180, 0) }
+  routes = route.routes(mount, pass, rest.position)
+  way = routes.first_where(found => found.unwinds_at_peak) else panic("there's no such route")
+
+  prompt = follow(mount, pass, way, way.aims, rest)
+  for miss in prompt.misses {
+    is_waiting = prompt.commands[miss.second - prompt.start].azimuth == 0
+    expect miss.cause == if is_waiting { Cause.at_stop } else { Cause.unwinding }
+  }
+
+  (_, to) = way.crossing else panic("it has a crossing")
+  behind = follow(mount, pass, way, List.filled_by(361, at => way.aims[max(at - 20, 0)]), rest)
+  expect prompt.losses().has((1000 + to, :at_stop))
+  expect behind.losses().has((1000 + to, :unwinding))
+}

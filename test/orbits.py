@@ -151,7 +151,10 @@ def check_route(mount, path, pointing, listed, posture, cable, late_until):
     bearings = dict(zip(path, unbroken_bearings(path)))
     peak = max(path, key=lambda second: path[second][1])
     swings = [at for at in path if abs(bearings[at] - bearings.get(at - 1, bearings[at])) >= 170]
-    if "other way round" in posture:
+    unwinds_at_peak = "other way round" in posture and cable == "unwinds midway"
+    if unwinds_at_peak:
+        assert path[peak][1] + mount["tolerance"] < 90
+    elif "other way round" in posture:
         assert path[peak][1] + mount["tolerance"] > 89.99
         swings.append(peak)
 
@@ -159,6 +162,11 @@ def check_route(mount, path, pointing, listed, posture, cable, late_until):
     # the satellite on the way to its starting turn.
     held = [at for at in path if at not in listed and path[at][1] < 85 - 2 * mount["tolerance"]]
     held = [at for at in held if late_until is None or at > late_until]
+
+    # Halfway round, a dish that can tip may get a glimpse of the satellite behind it.
+    way_round = [at for at in path if listed.get(at, {}).get("cause") == "unwinding"]
+    if unwinds_at_peak and way_round and mount["elevation"]["max"] > 90:
+        held = [at for at in held if not way_round[0] < at < way_round[-1]]
 
     # Tipping over adds half a turn, and swinging the other way through the zenith a whole one.
     halves = [round((pointing[at][0] - bearings[at]) / 180) for at in held]
@@ -288,7 +296,7 @@ def check_run(seed):
         check_causes(mount, path, pointing, listed, posture, late_until is not None)
         free = max(path)
         expected += expected_summary(name, rows, listed, f"{posture}, {cable}")
-        seen.update([posture, cable])
+        seen.update([posture, cable, (posture, cable)])
         if has_time and has_enough_travel(mount, path):
             seen["followed"] += 1
             # These orbits sweep at most half a turn, so unwinding would take more than that.
@@ -307,6 +315,8 @@ def main():
         seen += check_run(seed)
     assert seen["followed"] >= 100 and seen["unwinds midway"] >= 10, seen
     assert all(seen[posture] for posture in POSTURES), seen
+    for cable in ["no unwinding", "unwinds midway"]:
+        assert seen["upright and the other way round at the peak", cable], seen
 
 
 if __name__ == "__main__":
