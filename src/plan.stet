@@ -12,6 +12,12 @@ spec fn follows_whole_pass(option: Track) -> Bool {
   not option.unwinds and every miss in option.misses { miss.cause is :out_of_reach | :too_fast }
 }
 
+fn rules_out_unwinding(option: Track) -> Bool {
+  claim result == follows_whole_pass(option)
+
+  not option.unwinds and option.misses.all(miss => not miss.cause.is_routes_fault)
+}
+
 // Fewest lost seconds comes first, and the rest only breaks ties.
 fn rank(option: Track) -> (Int, Bool, Int, Bool, Int) {
   (option.misses.size, option.unwinds, Int(option.posture), option.meets_stop, option.lead_in)
@@ -37,9 +43,7 @@ fn choose(options: [Track]) -> Track {
     }
   }
 
-  can_follow = options.any(
-    option => not option.unwinds and option.misses.all(miss => not miss.cause.is_routes_fault)
-  )
+  can_follow = options.any(rules_out_unwinding)
   options.min_by(option => (can_follow and option.unwinds, rank(option)))
     else panic("every pass has a route")
 }
@@ -128,8 +132,11 @@ fn options_for(mount: Mount, pass: Pass, rest: Rest) -> List<Track> {
   for at, way in ways {
     invariant every option in options { is_sound(mount, pass, rest, option) }
     invariant every done in ways[..at] {
-      any option in options { is_direct(mount, done, option) }
+      not is_unbroken(done) or any option in options { is_direct(mount, done, option) }
     }
+
+    // A track costs time and memory, so none is made for a route that's already ruled out.
+    if way.unwinds() and options.any(rules_out_unwinding) { continue }
 
     direct = track.follow(mount, pass, way, way.aims, rest)
     has_gaps = not direct.misses.is_empty()

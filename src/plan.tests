@@ -304,3 +304,8 @@ test "seconds lost on the way round are unwinding, even if the peak is out of re
   chosen = plan_from(mount_with(0, 360, top: 85), arch(195, 87.0), 180)
   expect chosen.posture is :upright_about and chosen.misses.all(miss => miss.cause is :unwinding)
 }
+
+test "an ordinary pass isn't driven round the other way for nothing" {
+  options = options_for(mount_with(-270, 450), arch(100, 60.0), Rest { position: position(100, 0) })
+  expect not options.any(option => option.posture is :upright_about)
+}
