@@ -66,3 +66,9 @@ test "at either end of the calendar, a pass is refused or its times are written 
     expect time.parse(format_time(written)) == Moment.from_seconds(written)
   }
 }
+
+test "a row that's more than 7 days after the first is refused" {
+  text = "time,azimuth,elevation\n2027-01-06T10:00:00Z,180,30\n2027-01-13T10:00:01Z,180,30\n"
+  problem = Pass.parse("test", text).name catch e { "{e}" }
+  expect problem.contains("line 3") and problem.contains("longer than 7 days")
+}
