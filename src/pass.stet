@@ -75,6 +75,9 @@ fn interpolate(samples: [Sample], start: Int, end: Int) -> List<Direction> {
 }
 
 pub fn Pass.parse(name: Str, text: Str) -> Pass {
+  // Planning takes memory for each second, so no file may ask for more than a week of them.
+  claim if succeeds { result.path.size <= 604_801 }
+
   samples = read_samples(text)
   if samples.size < 2 { fail PassError.too_short }
 
