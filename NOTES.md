@@ -10,8 +10,6 @@
   can travel a whole turn under "no unwinding", or never get to the turn that it would unwind from.
   Its seconds can also be "at a stop" before it gets to that stop. The alternative is to describe
   the dish's own motion, which needs a rule for where a late lead-in ends and an unwinding begins.
-- **Should there be a longest pass?** The spec gives none, so none is refused. But a mistyped year
-  makes a pass that needs some 30 GB to plan.
 - **Should a leap second have a row?** Taken as no. It's read as the second after it, so a file that
   has rows for both 23:59:60 and 00:00:00 is refused as out of order.
 - **How far off is "off target"?** The spec gives no figure, so the mount file has to: `tolerance`

@@ -32,6 +32,9 @@ tipping over. The dish is off target when it points more than `tolerance` from t
 Times have a zone and increase. Bearings are 0 to 360, and heights -90 to 90. Between two rows, the
 satellite is taken to move steadily along the shortest arc, so give close rows where it's fast.
 
+A row may be at most 7 days (604,800 s) after its file's first row. Separate passes may be any time
+apart.
+
 ## Output
 The folder has to be new or empty, inside one that exists. It appears whole or not at all.
 
@@ -55,8 +58,8 @@ skip a pass, run the command again without it.
 
 It exits with 0 on success, even with gaps, 1 for invalid input, 2 for a wrong command line or an
 unreadable file, and 3 if the output can't be written. If the summary's pipe is closed, it exits
-with 141, and the files are already saved. Passes may be any length, but planning takes about 1 KB
-of memory for each second of the longest. A week-long pass takes 3 s and 600 MB.
+with 141, and the files are already saved. Planning takes about 1 KB of memory for each second of
+the longest pass. A week-long pass takes about 5 s and 600 MB, or twice that if it keeps circling.
 
 ## What's proved, and what's only tested
 These are proved of every plan that's saved, for the mount that was read:
@@ -89,7 +92,8 @@ These are proved of every plan that's saved, for the mount that was read:
   only tested.
 
 It's also proved that the summary's gaps cover just the listed seconds, with their causes and worst
-errors, and that a run writes nothing but one folder, which it never asks to have replaced.
+errors, that no pass that's accepted is longer than 7 days, and that a run writes nothing but one
+folder, which it never asks to have replaced.
 
 The proofs take the satellite's direction in each second, and the angle between it and the dish, as
 given. These are only tested:

@@ -73,6 +73,25 @@ test "bad input is explained, and nothing is written" with scenarios {
   })
 }
 
+// A satellite that stands still from the first of these times to the last.
+fn pass_at(times: [Str]) -> Text {
+  "time,azimuth,elevation\n{times.map(time => "{time}Z,180,30\n").join("")}"
+}
+
+test "a mistyped year is refused, but separate passes may be a year apart" with scenarios {
+  with_tool(() => {
+    write_file("year.csv", pass_at(["2027-01-06T10:00:00", "2028-01-06T10:10:00"]))
+    problem = "the pass is longer than 7 days, so check this row's time and the first row's"
+    expect run_command("-m mount.json -o tracks year.csv")
+      == refusal(1, "year.csv: line 3: {problem}")
+    expect read_file("tracks/summary.txt") is none
+
+    write_file("next.csv", pass_at(["2028-01-06T10:00:00", "2028-01-06T10:00:10"]))
+    ran = run_command("-m mount.json -o tracks a.csv next.csv")
+    expect ran.exit_code == 0 and ran.stdout.ends_with("Off target for 0 of 14 s.\n")
+  })
+}
+
 test "a control character in a file's name doesn't reach the output" with scenarios {
   with_tool(() => {
     write_file("a\u{1b}.csv", first_pass)

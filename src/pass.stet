@@ -16,12 +16,19 @@ pub fn Pass.peak(self) -> Int {
   @path.find_max_by(point => point.height) else panic("a pass is never empty")
 }
 
-pub type PassError = too_short | bad_year(line: Int) | out_of_order(line: Int) | opposite(line: Int)
+pub type PassError =
+  | too_short
+  | too_long(line: Int)
+  | bad_year(line: Int)
+  | out_of_order(line: Int)
+  | opposite(line: Int)
 
 PassError is Shown {
   fn text(self) -> LogLine {
     match self {
       :too_short => "a pass needs at least two rows, whose times span a whole second of the clock"
+      :too_long(line) =>
+        "line {line}: the pass is longer than 7 days, so check this row's time and the first row's"
       :bad_year(line) => "line {line}: the time is outside the years 1 to 9999, in UTC"
       :out_of_order(line) => "line {line}: the time isn't later than the one before"
       :opposite(line) =>
@@ -42,13 +49,22 @@ fn Sample.direction(self) -> Direction { Direction { bearing: @azimuth, height: 
 const earliest = time.parse("0001-01-01T00:00:00Z") else panic("it's a valid time")
 const latest = time.parse("9999-12-31T23:59:59.999999Z") else panic("it's a valid time")
 
+const longest_pass = 24h * 7
+
 fn read_samples(text: Str) -> List<Sample> {
+  claim if succeeds {
+    every sample in result { sample.time - result[0].time <= longest_pass }
+  }
+
   var reader = csv.named_reader(text, ','), samples = List<Sample>()
   while reader.next() {
+    invariant every kept in samples { kept.time - samples[0].time <= longest_pass }
+
     sample = reader.decode<Sample>(csv.RecordOptions { trim_cells: true })
     if not earliest <= sample.time <= latest { fail PassError.bad_year(reader.line) }
     if samples.last() is some(previous) {
       if sample.time <= previous.time { fail PassError.out_of_order(reader.line) }
+      if sample.time - samples[0].time > longest_pass { fail PassError.too_long(reader.line) }
       if sky.are_opposite(previous.direction(), sample.direction()) {
         fail PassError.opposite(reader.line)
       }

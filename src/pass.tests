@@ -72,3 +72,12 @@ test "a row that's more than 7 days after the first is refused" {
   problem = Pass.parse("test", text).name catch e { "{e}" }
   expect problem.contains("line 3") and problem.contains("longer than 7 days")
 }
+
+test "the 7 days are counted from the first row, and exactly 7 are accepted" {
+  week = "time,azimuth,elevation\n"
+    + "2027-01-06T10:00:00Z,180,30\n2027-01-09T22:00:00Z,180,30\n2027-01-13T11:00:00+01:00,180,30\n"
+  expect Pass.parse("test", week).path.size == 604_801
+
+  more = "2027-01-13T10:00:00.001Z,180,30\n2027-01-13T10:00:01Z,180,30\n"
+  expect Pass.parse("test", week + more) fails PassError.too_long(5)
+}

@@ -1,5 +1,5 @@
 #!/bin/sh
-# Runs the built program on a pass that lasts a day, and on a thousand ordinary ones.
+# Runs the built program on the longest pass that it allows, and on a thousand ordinary ones.
 set -eu
 
 cat > mount.json <<END
@@ -14,9 +14,9 @@ write_pass() {
   printf 'time,azimuth,elevation\n%sZ,200,0\n%sZ,290,60\n%sZ,20,0\n' "$@"
 }
 
-write_pass 2027-01-06T00:00:00 2027-01-06T12:00:00 2027-01-07T00:00:00 > day.csv
-"$PROGRAM" -m mount.json -o long day.csv > out
-grep -qF 'Off target for 0 of 86401 s.' out
+write_pass 2027-01-06T00:00:00 2027-01-09T12:00:00 2027-01-13T00:00:00 > week.csv
+"$PROGRAM" -m mount.json -o long week.csv > out
+grep -qF 'Off target for 0 of 604801 s.' out
 
 for year in $(seq 2001 3000); do
   write_pass "$year-01-06T10:00:00" "$year-01-06T10:05:00" "$year-01-06T10:10:00" > "pass$year.csv"
