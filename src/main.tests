@@ -100,6 +100,16 @@ test "a control character in a file's name doesn't reach the output" with scenar
   })
 }
 
+test "a pass whose name is too long is blamed for it" with scenarios {
+  with_tool(() => {
+    file = "more/{"n".repeat(240)}.csv"
+    write_file(file, first_pass)
+    ran = run_command("-m mount.json -o tracks {file}")
+    expect ran.exit_code == 1 and ran.stderr.contains("{file}: the name is too long")
+    expect read_file("tracks/summary.txt") is none
+  })
+}
+
 test "a folder that has files is left alone" with scenarios {
   with_tool(() => {
     expect run_command("-m mount.json -o more a.csv")
