@@ -110,6 +110,26 @@ test "a pass whose name is too long is blamed for it" with scenarios {
   })
 }
 
+test "a pass is saved if its pointing file's name fits in 255 bytes, or else refused"
+    with scenarios {
+  with_tool(() => {
+    // A character may take several bytes, and more in the output than in the input.
+    (given, written) = each(("n", "n"), ("é", "é"), ("\u{1b}", "\u{fffd}"))
+    (padding, extension) = ("n".repeat(each(231..=234)), each(".csv", ""))
+    file = "more/{padding}{given}{extension}"
+    name = "20270106T100000Z-{padding}{written}.csv"
+    write_file(file, first_pass)
+
+    ran = run_command("-m mount.json -o tracks more/b.csv {file}")
+    if name.size <= 255 {
+      expect ran.exit_code == 0 and read_file("tracks/{name}") is not none
+    } else {
+      expect ran.exit_code == 1 and ran.stderr.contains("name is too long")
+      expect read_file("tracks/summary.txt") is none
+    }
+  })
+}
+
 test "a folder that has files is left alone" with scenarios {
   with_tool(() => {
     expect run_command("-m mount.json -o more a.csv")
