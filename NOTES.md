@@ -49,6 +49,7 @@
   its first row has the same time and position as that pass's last.
 - Speed is limited, but acceleration isn't. The dish isn't parked after the last pass.
 - A pass covers the whole seconds from its first row to its last, and its other columns are ignored.
+- A control character in a pass's name is written as U+FFFD, which counts as 3 bytes of the name.
 - Times are written in UTC. A time outside the years 1 to 9999, in UTC, is refused.
 - A mount's elevation stays within -90° to 270°, its tolerance is 0.01° to 90°, and its other numbers
   are within ten million. A third decimal or an unknown field is refused.

@@ -33,7 +33,8 @@ Times have a zone and increase. Bearings are 0 to 360, and heights -90 to 90. Be
 satellite is taken to move steadily along the shortest arc, so give close rows where it's fast.
 
 A row may be at most 7 days (604,800 s) after its file's first row. Separate passes may be any time
-apart.
+apart. A pointing file's name may have at most 255 bytes, which leaves 234 for the name of the pass's
+file, without its folder or `.csv`.
 
 ## Output
 The folder has to be new or empty, inside one that exists. It appears whole or not at all.

@@ -45,13 +45,26 @@ fn read_input(file: cli.File) -> Text {
   }
 }
 
+const max_file_name_bytes = 255
+
 // A pass is named after its file, so predictions/iss.csv is "iss".
 fn read_pass(file: cli.File) -> Pass {
   name = (file.text().cut_last('/').1 else file.text()).trim_suffix(".csv")
   text = read_input(file)
-  Pass.parse(printf.replace_control_chars(name), text) catch e {
+  parsed = Pass.parse(printf.replace_control_chars(name), text) catch e {
     fail Failure { exit_code: invalid_input, message: "{file.text()}: {e}" }
   }
+
+  excess = report.file_name_for(parsed.name, parsed.start).size - max_file_name_bytes
+  if excess > 0 {
+    advice = "shorten it by {excess.with_noun("byte", "bytes")}"
+    fail Failure {
+      exit_code: invalid_input,
+      message: "{file.text()}: the name is too long for a pointing file, so {advice}",
+    }
+  }
+
+  parsed
 }
 
 // The folder appears whole or not at all, since each file starts where another ends, and a mix of

@@ -9,10 +9,12 @@ type Degrees = Decimal(2)
 fn degrees(hundredths: Int) -> Text { Degrees.units(hundredths).text() }
 
 // The pass's time comes first, so that the names are distinct and sort into the order of play.
-pub fn file_name(track: Track) -> Text {
-  stamp = format_time(track.start + track.lead_in).replace("-", "").replace(":", "")
-  "{stamp}-{track.name}.csv"
+pub fn file_name_for(pass_name: Str, pass_start: Int) -> Text {
+  stamp = format_time(pass_start).replace("-", "").replace(":", "")
+  "{stamp}-{pass_name}.csv"
 }
+
+pub fn file_name(track: Track) -> Text { file_name_for(track.name, track.start + track.lead_in) }
 
 pub fn pointing_file(track: Track) -> Text {
   var text = "time,azimuth,elevation,phase\n"
