@@ -38,8 +38,17 @@ expect_text out 'Off target for 0 of 601 s.'
 expect_text tracks/20270106T100000Z-west.csv '2027-01-06T10:05:00Z,-90.00,30.00,pass'
 
 expect_exit 3 "$PROGRAM" --mount mount.json --out tracks west.csv
+expect_text err 'name a new folder'
 
 mkdir empty
+ln -s empty link
+expect_exit 3 "$PROGRAM" --mount mount.json --out link west.csv
+expect_text err 'name a new folder'
+
+run_in_empty() { (cd empty && "$PROGRAM" "$@"); }
+expect_exit 3 run_in_empty --mount ../mount.json --out . ../west.csv
+expect_text err 'name a new folder'
+
 expect_exit 0 "$PROGRAM" --mount mount.json --out empty west.csv
 diff -r tracks empty
 
