@@ -49,6 +49,20 @@ run_in_empty() { (cd empty && "$PROGRAM" "$@"); }
 expect_exit 3 run_in_empty --mount ../mount.json --out . ../west.csv
 expect_text err 'name a new folder'
 
+# Whatever else stands in the folder's way gets the same advice, and nothing is written.
+ln -s nowhere broken
+ln -s tracks full
+before=$(ls -AR)
+for folder in west.csv link/ link/. broken full . ./ empty/. empty/./ empty/.. tracks/.; do
+  expect_exit 3 "$PROGRAM" --mount mount.json --out "$folder" west.csv
+  expect_text err 'name a new folder'
+  test "$(ls -AR)" = "$before"
+done
+
+# A new name wouldn't help here.
+expect_exit 3 "$PROGRAM" --mount mount.json --out nowhere/tracks west.csv
+test "$(cat err)" = "antenna-track: can't create nowhere/tracks: no such file or folder"
+
 expect_exit 0 "$PROGRAM" --mount mount.json --out empty west.csv
 diff -r tracks empty
 
