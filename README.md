@@ -37,7 +37,8 @@ apart. A pointing file's name may have at most 255 bytes, which leaves 234 for t
 file, without its folder or `.csv`.
 
 ## Output
-The folder has to be new or empty, inside one that exists. It appears whole or not at all.
+The folder has to be new or empty, inside one that exists. It can't be a link, and its path can't end
+in `.` or `..`. It appears whole or not at all.
 
 | File | Holds |
 |-|-|

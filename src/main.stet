@@ -1,5 +1,6 @@
 // antenna-track --mount FILE --out FOLDER PASS...
 import cli
+import error
 import file_trees
 import io
 import printf
@@ -91,6 +92,17 @@ fn save(folder: Path, tracks: [Track], inputs: ProofOnly<(Mount, Position, List<
   })
 }
 
+fn why_not_saved(folder: Str, failure: error.Error) -> Text {
+  last_name = folder.split('/').filter(name => not name.is_empty()).last() else "."
+  if failure.code == "exists" {
+    "it already exists, so name a new folder, or an empty one of yours that isn't a link"
+  } else if failure.code == "invalid" and last_name is "." | ".." {
+    "the path has to end in the folder's own name, so name a new folder"
+  } else {
+    "{failure}"
+  }
+}
+
 fn run(options: Options) {
   claim save.calls.size <= 1
   claim if succeeds { save returned _ }
@@ -113,7 +125,8 @@ fn run(options: Options) {
   }
 
   save(options.out.path(), tracks, proof_only((mount, start, passes))) catch e {
-    fail Failure { exit_code: lost_output, message: "can't create {options.out.text()}: {e}" }
+    reason = why_not_saved(options.out.text(), e)
+    fail Failure { exit_code: lost_output, message: "can't create {options.out.text()}: {reason}" }
   }
 
   io.with_stdout(add => add(report.summary(tracks))) catch e {

@@ -132,8 +132,9 @@ test "a pass is saved if its pointing file's name fits in 255 bytes, or else ref
 
 test "a folder that has files is left alone" with scenarios {
   with_tool(() => {
+    advice = "name a new folder, or an empty one of yours that isn't a link"
     expect run_command("-m mount.json -o more a.csv")
-      == refusal(3, "can't create more: it already exists")
+      == refusal(3, "can't create more: it already exists, so {advice}")
     expect read_file("more/b.csv") == second_pass and read_file("more/summary.txt") is none
   })
 }

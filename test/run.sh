@@ -53,7 +53,7 @@ expect_text err 'name a new folder'
 ln -s nowhere broken
 ln -s tracks full
 before=$(ls -AR)
-for folder in west.csv link/ link/. broken full . ./ empty/. empty/./ empty/.. tracks/.; do
+for folder in west.csv link/ link/. broken full . ./ empty/. empty/./. empty/.. tracks/.; do
   expect_exit 3 "$PROGRAM" --mount mount.json --out "$folder" west.csv
   expect_text err 'name a new folder'
   test "$(ls -AR)" = "$before"
