@@ -1,33 +1,33 @@
 # Notes
 
 ## Open questions
-- **Does a turn "follow the whole pass" if the satellite outruns the motors for a while?** Taken as
-  yes. A turn follows the pass if it never unwinds, and loses only seconds in which the satellite is
-  too fast, or is where the mount can't point at all. It then rules out unwinding, even an unwinding
-  that would lose fewer seconds. A turn that the dish can't get to in time doesn't follow the pass.
-- **Is it unwinding if a late dish is still on its way to its starting turn?** Taken as no, even if
-  it has the signal for a moment on another turn. So the summary describes the route: a late dish
-  can travel a whole turn under "no unwinding", or never get to the turn that it would unwind from.
-  Its seconds can also be "at a stop" before it gets to that stop. The alternative is to describe
-  the dish's own motion, which needs a rule for where a late lead-in ends and an unwinding begins.
-- **Should a leap second have a row?** Taken as no. It's read as the second after it, so a file that
-  has rows for both 23:59:60 and 00:00:00 is refused as out of order.
-- **How far off is "off target"?** The spec gives no figure, so the mount file has to: `tolerance`
-  is the greatest angle on the sky between the dish and the satellite that still gives a signal.
-- **Where does a lead-in begin?** At the mount file's `start` for the first pass, and after that
-  wherever the pass before left the dish. So the files of one run have to be played in order.
-- **What if two passes overlap?** The run is refused, since only the operator knows which matters.
+None.
 
 ## Rules that must always hold
 1. The dish is never sent past a stop, on either axis.
 2. The dish is never asked to move faster than it can: in a lead-in, in a pass, or between files.
-3. If one starting turn follows the whole pass, the dish never unwinds, at the peak or anywhere else,
-   even where that would lose fewer seconds.
+3. If one starting turn follows the whole pass, the dish never unwinds, at the peak or anywhere
+   else, even where that would lose fewer seconds.
 4. Every second of a pass that's spent off target is listed, and no other is.
 5. Every second of a pass has exactly one position, in whole hundredths of a degree.
 6. I get all of a run's files or none, and nothing that I already had is overwritten.
+7. A refused run writes nothing.
 
 ## Other rules that a user would notice
+- A turn follows the whole pass if it never unwinds, and loses only seconds in which the satellite
+  is too fast, or is where the mount can't point at all. A turn that the dish can't get to in time
+  doesn't follow the pass.
+- The summary describes a late dish's route, and not its motion. Getting to the starting turn isn't
+  unwinding, even if the dish has the signal for a moment on another turn. So a late dish can travel
+  a whole turn under "no unwinding", or never get to the turn that it would unwind from. Its seconds
+  can also be "at a stop" before it gets to that stop.
+- The mount file's `tolerance` is the greatest angle on the sky between the dish and the satellite
+  that still gives a signal.
+- The first lead-in begins at the mount file's `start`, and each later one wherever the pass before
+  left the dish.
+- If two passes overlap, the run is refused, since only the operator knows which matters.
+- A leap second has no row. It's read as the second after it, so a file that has rows for both
+  23:59:60 and 00:00:00 is refused as out of order.
 - Subject to rule 3, the route that loses the fewest seconds wins. So if no turn has enough cable,
   the dish waits at a stop, at either end of the pass, unless unwinding loses less.
 - Ties go to no unwinding, then to not going the other way round at the peak, then to staying

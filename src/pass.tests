@@ -81,3 +81,9 @@ test "the 7 days are counted from the first row, and exactly 7 are accepted" {
   more = "2027-01-13T10:00:00.001Z,180,30\n2027-01-13T10:00:01Z,180,30\n"
   expect Pass.parse("test", week + more) fails PassError.too_long(5)
 }
+
+test "a leap second is read as the second after it, so they can't both have a row" {
+  text = "time,azimuth,elevation\n2016-12-31T23:59:59Z,180,30\n2016-12-31T23:59:60Z,180,30\n"
+  expect format_time(Pass.parse("test", text).end()) == "2017-01-01T00:00:00Z"
+  expect Pass.parse("test", text + "2017-01-01T00:00:00Z,180,30\n") fails PassError.out_of_order(4)
+}
