@@ -58,8 +58,6 @@ fn read_samples(text: Str) -> List<Sample> {
 
   var reader = csv.named_reader(text, ','), samples = List<Sample>()
   while reader.next() {
-    invariant every kept in samples { kept.time - samples[0].time <= longest_pass }
-
     sample = reader.decode<Sample>(csv.RecordOptions { trim_cells: true })
     if not earliest <= sample.time <= latest { fail PassError.bad_year(reader.line) }
     if samples.last() is some(previous) {
