@@ -1,7 +1,9 @@
 # Notes
 
 ## Open questions
-None.
+- **Within the tolerance of the zenith, should going the other way round allow for a slow elevation
+  motor?** Taken as no, since those passes were to stay as they are. An unwinding at the peak does.
+  So at 0.51° a second, one pass loses 180 s if it peaks at 89°, and 177 s at 88.99°.
 
 ## Rules that must always hold
 1. The dish is never sent past a stop, on either axis.

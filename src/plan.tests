@@ -263,7 +263,7 @@ fn keeps_up(speed: Int, azimuths: [Int]) -> Bool {
 }
 
 type Westerly = Int where 190 <= it <= 350
-type Peak = Int where 60 <= it <= 89
+type Peak = Int where 60 <= it <= 88  // These all miss the zenith by more than the tolerance.
 type Speed = Int where 50 <= it <= 900
 
 test "a high pass across the stop loses no more than it would by going round at the peak" (
@@ -298,6 +298,12 @@ test "a slow elevation motor doesn't lengthen an unwinding at the peak" {
   mount.elevation.speed = 50
   pass = arch(200, 80.0)
   expect plan_from(mount, pass, 180).misses.size <= loss_by_skipping_peak(600, pass)
+}
+
+test "only beyond the tolerance of the zenith does the way round allow for a slow elevation motor" {
+  mount = Mount { azimuth: axis(0, 360, 102), elevation: axis(0, 90, 51), tolerance: 100 }
+  (peak, lost) = each((89.0, 180), (88.99, 177))
+  expect plan_from(mount, arch(190, peak), 180).misses.size == lost
 }
 
 test "seconds lost on the way round are unwinding, even if the peak is out of reach" {
