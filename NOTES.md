@@ -1,24 +1,31 @@
 # Notes
 
 ## Open questions
-- **Within the tolerance of the zenith, should going the other way round allow for a slow elevation
-  motor?** Taken as no, since those passes were to stay as they are. An unwinding at the peak does.
-  So at 0.51° a second, one pass loses 180 s if it peaks at 89°, and 177 s at 88.99°.
+- **With `--share`, may a stretch start on any turn?** Taken as yes. A pass run alone skips the
+  turns that are far from `start`, but only because they can't win. So a stretch also tries those
+  near the higher passes on either side, and doesn't go a whole turn out of its way.
+- **With `--share`, where does the lead-in that breaks a tie end?** Taken as the route's position in
+  the stretch's first second, even if that second gives way, since a route may keep nothing.
 
 ## Rules that must always hold
 1. The dish is never sent past a stop, on either axis.
 2. The dish is never asked to move faster than it can: in a lead-in, in a pass, or between files.
+   Played in order, the files never give one second two different positions.
 3. If one starting turn follows the whole pass, the dish never unwinds, at the peak or anywhere
-   else, even where that would lose fewer seconds.
-4. Every second of a pass that's spent off target is listed, and no other is.
-5. Every second of a pass has exactly one position, in whole hundredths of a degree.
+   else, even where that would lose fewer seconds. With `--share`, this holds of each stretch, and
+   of a turn that would follow it given time to get there.
+4. Every second of a pass that's spent off target is listed, and no other is, unless it gave way.
+5. Every second of a pass has exactly one position, in whole hundredths of a degree. With
+   `--share`, it may instead be listed once as "gave way", but never both.
 6. I get all of a run's files or none, and nothing that I already had is overwritten.
 7. A refused run writes nothing.
+8. With `--share`, adding a pass at the end of the command line never changes which seconds the
+   others keep, or where the dish points in them.
 
 ## Other rules that a user would notice
 - A turn follows the whole pass if it never unwinds, and loses only seconds in which the satellite
   is too fast, or is where the mount can't point at all. A turn that the dish can't get to in time
-  doesn't follow the pass.
+  doesn't follow the pass, except with `--share`.
 - The summary describes a late dish's route, and not its motion. Getting to the starting turn isn't
   unwinding, even if the dish has the signal for a moment on another turn. So a late dish can travel
   a whole turn under "no unwinding", or never get to the turn that it would unwind from. Its seconds
@@ -27,14 +34,15 @@
   that still gives a signal.
 - The first lead-in begins at the mount file's `start`, and each later one wherever the pass before
   left the dish.
-- If two passes overlap, the run is refused, since only the operator knows which matters.
+- If two passes overlap, the run is refused, since only the operator knows which matters. The
+  refusal suggests `--share`, which ranks the passes in the order of the command line.
 - A leap second has no row. It's read as the second after it, so a file that has rows for both
   23:59:60 and 00:00:00 is refused as out of order.
 - Subject to rule 3, the route that loses the fewest seconds wins. So if no turn has enough cable,
   the dish waits at a stop, at either end of the pass, unless unwinding loses less.
 - Ties go to no unwinding, then to not going the other way round at the peak, then to staying
   upright, then to keeping clear of the cable's stops, and then to the shorter lead-in.
-- Each pass is planned without regard to later ones.
+- Each pass is planned without regard to later ones, or with `--share`, to lower ones.
 - Tipping over is tried for every pass, since it can also keep a low one clear of a stop.
 - If the bearing changes by 170° or more in a second, as it does through the zenith, the dish may
   swing either way, and neither counts as unwinding.
@@ -43,6 +51,8 @@
   of the zenith. A route that goes the other way round doesn't unwind anywhere else.
 - The dish only unwinds at the peak if it has the cable to meet the satellite both before and after.
   The seconds lost on the way round are "unwinding", unless it's waiting at the end of its cable.
+- Going the other way round allows for a slow elevation motor only if it's an unwinding, and not
+  within the tolerance of the zenith.
 - The dish may lead or trail the satellite, within the tolerance, where that saves signal. Unless
   it's unwinding, a head start is at most half a turn.
 - A stop is only given as a second's cause if the dish would be off target even at that stop.
@@ -52,6 +62,19 @@
 - Speed is limited, but acceleration isn't. The dish isn't parked after the last pass.
 - A pass covers the whole seconds from its first row to its last, and its other columns are ignored.
 - A control character in a pass's name is written as U+FFFD, which counts as 3 bytes of the name.
+  So is one in the name of a file that gave way.
 - Times are written in UTC. A time outside the years 1 to 9999, in UTC, is refused.
 - A mount's elevation stays within -90° to 270°, its tolerance is 0.01° to 90°, and its other numbers
   are within ten million. A third decimal or an unknown field is refused.
+
+With `--share`:
+- The seconds of a pass that no higher pass kept form stretches. Each has the routes and positions
+  of a pass run alone, so it has its own peak, and may be on another turn than the stretch before.
+- A route keeps a second exactly when the motors can get to its position from the last one that a
+  higher pass kept, and on to the next in time. Every other second gives way, even if the passes are
+  only close, so none is "arrived late". A second that's kept may still be off target.
+- Routes compete with the seconds that gave way counted as lost. The tie on the lead-in is judged
+  from the last position that a higher pass kept before the stretch, or else from `start`.
+- The kept seconds of a stretch are a part, with its own file and block. Its `route` line describes
+  the whole stretch, so it may name an unwinding or a tip that falls in seconds that gave way.
+- A file that's named twice is two passes, and the second gives way to the first.
