@@ -2,9 +2,15 @@
 import ./mount { Axis, Mount, Position }
 import ./pass { Pass }
 import ./sky { Direction }
+import ./slot { Waypoint }
 
 pub fn position(azimuth: Int, elevation: Int) -> Position {
   Position { azimuth: azimuth * 100, elevation: elevation * 100 }
+}
+
+// It's as high as a sweep.
+pub fn waypoint(second: Int, azimuth: Int) -> Waypoint {
+  Waypoint { second, position: position(azimuth, 10) }
 }
 
 // Turns 6° a second between `low` and `high`, and tilts 3° a second, with a tolerance of 1°.
