@@ -8,19 +8,19 @@ import ./track { Rest, Track, has_time, is_sound, keeps_to_goals }
 import ./turn { Turn, is_clear, swings_at_most }
 
 // It never unwinds, and loses no second through its choice of route.
-spec fn follows_whole_pass(option: Track) -> Bool {
+pub spec fn follows_whole_pass(option: Track) -> Bool {
   not option.unwinds and every miss in option.misses { miss.cause is :out_of_reach | :too_fast }
 }
 
-fn rules_out_unwinding(option: Track) -> Bool {
+pub fn rules_out_unwinding(option: Track) -> Bool {
   claim result == follows_whole_pass(option)
 
   not option.unwinds and option.misses.all(miss => not miss.cause.is_routes_fault)
 }
 
 // Fewest lost seconds comes first, and the rest only breaks ties.
-fn rank(option: Track) -> (Int, Bool, Int, Bool, Int) {
-  (option.misses.size, option.unwinds, Int(option.posture), option.meets_stop, option.lead_in)
+pub fn score(option: Track, lost: Int) -> (Int, Bool, Int, Bool, Int) {
+  (lost, option.unwinds, Int(option.posture), option.meets_stop, option.lead_in)
 }
 
 spec fn is_best(chosen: Track, options: [Track]) -> Bool {
@@ -44,7 +44,7 @@ fn choose(options: [Track]) -> Track {
   }
 
   can_follow = options.any(rules_out_unwinding)
-  options.min_by(option => (can_follow and option.unwinds, rank(option)))
+  options.min_by(option => (can_follow and option.unwinds, score(option, option.misses.size)))
     else panic("every pass has a route")
 }
 
@@ -115,7 +115,7 @@ proof fn open_turn_is_followed(
   }
 }
 
-fn options_for(mount: Mount, pass: Pass, rest: Rest) -> List<Track> {
+pub fn options_for(mount: Mount, pass: Pass, rest: Rest) -> List<Track> {
   proved require is_within_travel(mount, rest.position)
   proved require if rest.since is some(since) { since < pass.start }
   claim every option in result { is_sound(mount, pass, rest, option) }

@@ -1,0 +1,31 @@
+// Chooses a route for one stretch of a pass, given the higher passes on either side of it.
+import ./mount { Mount, Position, is_within_limits, is_within_travel }
+import ./pass { Pass }
+import ./plan { follows_whole_pass, rules_out_unwinding }
+import ./slot { Slot, can_visit, is_on_mount }
+import ./track { Rest, Track, is_sound }
+
+// The seconds that give way, and those that are kept but off target.
+fn seconds_lost(mount: Mount, slot: Slot, option: Track) -> Int {
+  proved require is_on_mount(mount, slot) and is_within_limits(mount, option.commands)
+  proved require 0 <= option.lead_in <= option.commands.size
+
+  kept = slot.kept_by(mount, option)
+  gave_way = option.commands.size - option.lead_in - (kept.last + 1 - kept.first)
+  gave_way + option.misses.count(miss => kept.has(miss.second))
+}
+
+// Returns a track for the whole stretch, as if it were run alone. Some of it may have to give way.
+pub fn plan_stretch(mount: Mount, start: Position, slot: Slot, stretch: Pass) -> Track {
+  proved require is_within_travel(mount, start) and is_on_mount(mount, slot)
+  claim result.waited == Rest { position: slot.before?.position else start }
+  claim is_sound(mount, stretch, result.waited, result)
+
+  // With no `since`, the dish has all the time that it needs, so no option is late.
+  rest = Rest { position: slot.before?.position else start }
+  options = plan.options_for(mount, stretch, rest)
+  can_follow = options.any(rules_out_unwinding)
+  options.min_by(option => {
+    (can_follow and option.unwinds, plan.score(option, seconds_lost(mount, slot, option)))
+  }) else panic("every pass has a route")
+}
