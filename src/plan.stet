@@ -115,7 +115,8 @@ proof fn open_turn_is_followed(
   }
 }
 
-pub fn options_for(mount: Mount, pass: Pass, rest: Rest) -> List<Track> {
+// The turns near the dish are tried, and those near any of `others`.
+pub fn options_for(mount: Mount, pass: Pass, rest: Rest, others: [Position] = []) -> List<Track> {
   proved require is_within_travel(mount, rest.position)
   proved require if rest.since is some(since) { since < pass.start }
   claim every option in result { is_sound(mount, pass, rest, option) }
@@ -127,7 +128,7 @@ pub fn options_for(mount: Mount, pass: Pass, rest: Rest) -> List<Track> {
     }
   }
 
-  ways = route.routes(mount, pass, rest.position)
+  ways = route.routes(mount, pass, rest.position, others)
   var options = List<Track>()
   for at, way in ways {
     invariant every option in options { is_sound(mount, pass, rest, option) }

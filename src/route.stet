@@ -559,7 +559,8 @@ fn clear_routes(mount: Mount, pass: Pass, from: Position, widest: Int) -> List<R
   found
 }
 
-pub fn routes(mount: Mount, pass: Pass, from: Position) -> List<Route> {
+// Only the turns near `from` are tried, and those near any of `others`.
+pub fn routes(mount: Mount, pass: Pass, from: Position, others: [Position] = []) -> List<Route> {
   claim every route in result {
     is_along(pass, route) and turns_about_at_peak(mount, pass, route)
   }
@@ -568,6 +569,22 @@ pub fn routes(mount: Mount, pass: Pass, from: Position) -> List<Route> {
   claim offers_every_turn(mount, pass, from, result, min(mount.azimuth.speed, 19_000))
 
   // No route both goes the other way round and jumps back a turn, since one would undo the other.
+  claim every route in result {
+    if route.posture is :upright_about | :tipped_about { has_no_jump(route) }
+  }
+
+  var found = routes_near(mount, pass, from)
+  for other in others { found = union(found, routes_near(mount, pass, other)) }
+  found
+}
+
+fn routes_near(mount: Mount, pass: Pass, from: Position) -> List<Route> {
+  claim every route in result {
+    is_along(pass, route) and turns_about_at_peak(mount, pass, route)
+  }
+
+  claim offers_every_turn(mount, pass, from, result, 19_000)
+  claim offers_every_turn(mount, pass, from, result, min(mount.azimuth.speed, 19_000))
   claim every route in result {
     if route.posture is :upright_about | :tipped_about { has_no_jump(route) }
   }

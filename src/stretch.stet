@@ -15,6 +15,24 @@ fn seconds_lost(mount: Mount, slot: Slot, option: Track) -> Int {
   gave_way + option.misses.count(miss => kept.has(miss.second))
 }
 
+// A pass run alone only tries the turns near `start`, since no other could win. Here one could: it
+// may be nearer to the higher pass before, or leave more time to get to the one after.
+fn other_origins(mount: Mount, start: Position, slot: Slot, stretch: Pass) -> List<Position> {
+  from = slot.before?.position else start
+  var origins: List<Position> = [start]
+  if slot.after is some(after) {
+    // Any longer is enough to cross the whole travel, and could overflow.
+    seconds = min(after.second - stretch.end(), mount.azimuth.high - mount.azimuth.low)
+    (goal, reach) = (after.position.azimuth, mount.azimuth.speed * seconds)
+    origins.push_unique(Position {
+      ..start,
+      azimuth: from.azimuth.clamp(goal - reach, goal + reach),
+    })
+  }
+
+  origins.filter(origin => origin.azimuth != from.azimuth)
+}
+
 // Returns a track for the whole stretch, as if it were run alone. Some of it may have to give way.
 pub fn plan_stretch(mount: Mount, start: Position, slot: Slot, stretch: Pass) -> Track {
   proved require is_within_travel(mount, start) and is_on_mount(mount, slot)
@@ -23,7 +41,7 @@ pub fn plan_stretch(mount: Mount, start: Position, slot: Slot, stretch: Pass) ->
 
   // With no `since`, the dish has all the time that it needs, so no option is late.
   rest = Rest { position: slot.before?.position else start }
-  options = plan.options_for(mount, stretch, rest)
+  options = plan.options_for(mount, stretch, rest, other_origins(mount, start, slot, stretch))
   can_follow = options.any(rules_out_unwinding)
   options.min_by(option => {
     (can_follow and option.unwinds, plan.score(option, seconds_lost(mount, slot, option)))

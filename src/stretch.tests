@@ -41,3 +41,22 @@ test "a turn that would follow the stretch rules out unwinding, even if it's out
   expect not plan_in(slot, mount_with(-270, 270), sweep(200, 400), 0).unwinds
   expect plan_in(slot, mount_with(-100, 270), sweep(200, 400), 0).unwinds
 }
+
+test "the turn beside a higher pass is tried, though it isn't beside the mount's start" {
+  (mount, stretch) = (mount_with(-270, 270), sweep(150, 155))
+  slot = each(Slot { before: waypoint(999, -200) }, Slot { after: waypoint(1006, -200) })
+  expect plan_in(slot, mount, stretch, 180).first_azimuth() == -210
+}
+
+test "a turn midway between two distant higher passes is tried" {
+  slot = Slot { before: waypoint(880, 0), after: waypoint(1120, 1440) }
+  expect plan_in(slot, mount_with(0, 1440), sweep(0, 0), 0).first_azimuth() == 720
+}
+
+test "the fastest mount can wait thousands of years for a higher pass" {
+  var mount = mount_with(-10_000_000, 10_000_000)
+  mount.azimuth.speed = 1_000_000_000
+  slot = Slot { before: waypoint(-60_000_000_000, 0), after: waypoint(250_000_000_000, 1440) }
+  alone = plan.plan_pass(mount, sweep(10, 20), Rest { position: position(0, 10) })
+  expect plan_in(slot, mount, sweep(10, 20), 0).commands == alone.commands
+}
