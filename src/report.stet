@@ -14,7 +14,7 @@ pub fn file_name_for(pass_name: Str, pass_start: Int) -> Text {
   "{stamp}-{pass_name}.csv"
 }
 
-pub fn file_name(track: Track) -> Text { file_name_for(track.name, track.start + track.lead_in) }
+pub fn file_name(track: Track) -> Text { file_name_for(track.name, track.rise()) }
 
 pub fn pointing_file(track: Track) -> Text {
   var text = "time,azimuth,elevation,phase\n"
@@ -97,7 +97,7 @@ fn period(first: Int, last: Int) -> Text {
 }
 
 fn track_summary(track: Track) -> Text {
-  rise = track.start + track.lead_in
+  rise = track.rise()
   var text = "{file_name(track)}\n"
   text.add("  lead-in  {period(track.start, rise - 1)}\n")
   text.add("  pass     {period(rise, track.end())}\n")

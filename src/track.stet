@@ -30,6 +30,7 @@ pub spec fn has_time(mount: Mount, pass: Pass, rest: Rest, position: Position) -
 // `commands[n]` is for second `start + n`. The first `lead_in` of them come before the pass.
 pub data Track {
   name: Text,
+  rank: Int = 0,  // With --share, its pass's place on the command line, counted from 0.
   start: Int,
   lead_in: Int,
   commands: List<Position>,
@@ -41,6 +42,9 @@ pub data Track {
   route: ProofOnly<Route>,
   opening: ProofOnly<Position>,  // Where the lead-in heads for.
 }
+
+// The first second after the lead-in.
+pub fn Track.rise(self) -> Int { @start + @lead_in }
 
 pub fn Track.end(self) -> Int { @start + @commands.size - 1 }
 

@@ -1,0 +1,125 @@
+// Settles passes in order of rank. A part is a track for the seconds that one stretch has kept,
+// and has no lead-in yet, since a lower pass may still be put before it.
+import ./mount { Mount, Position, can_move, is_within_limits, is_within_travel }
+import ./pass { Pass }
+import ./sky
+import ./slot { Slot, Waypoint, can_visit, is_free, is_on_mount }
+import ./stretch
+import ./track { Track }
+
+// From its rise, the track has seconds of this pass. Just those that are off target are listed,
+// each once, in order and with its error, and none because the dish was late.
+pub spec fn is_part_of(mount: Mount, pass: Pass, part: Track) -> Bool {
+  part.name == pass.name
+    and 0 <= part.lead_in < part.commands.size
+    and pass.start <= part.start + part.lead_in
+    and part.start + part.commands.size <= pass.start + pass.path.size
+    and (every miss in part.misses {
+      part.lead_in <= miss.second - part.start < part.commands.size
+        and miss.error == sky.pointing_error(
+          part.commands[miss.second - part.start],
+          pass.path[miss.second - pass.start],
+        )
+        and miss.error > mount.tolerance
+        and miss.cause is not :late
+    })
+    and (every second in part.start + part.lead_in..part.start + part.commands.size {
+      if sky.pointing_error(part.commands[second - part.start], pass.path[second - pass.start])
+          > mount.tolerance {
+        any miss in part.misses { miss.second == second }
+      }
+    })
+    and every later in 1..part.misses.size {
+      part.misses[later - 1].second < part.misses[later].second
+    }
+}
+
+pub spec fn is_bare(mount: Mount, part: Track) -> Bool {
+  part.lead_in == 0 and part.commands.size > 0 and is_within_limits(mount, part.commands)
+}
+
+// `next` comes after `previous`, and the motors have time to get from one to the other.
+pub spec fn can_follow(mount: Mount, previous: Track, next: Track) -> Bool {
+  seconds = next.start - (previous.start + previous.commands.size - 1)
+  seconds > 0
+    and previous.commands.last() is some(from)
+    and next.commands.first() is some(to)
+    and can_move(mount, from, to, seconds)
+}
+
+pub spec fn is_playable(mount: Mount, parts: [Track]) -> Bool {
+  (every part in parts { is_bare(mount, part) })
+    and every at in 1..parts.size { can_follow(mount, parts[at - 1], parts[at]) }
+}
+
+// The free time before `parts[at]`, or after the last part.
+fn slot_at(parts: [Track], at: Int) -> Slot {
+  Slot {
+    before: parts.get(at - 1)
+      .map(part => Waypoint { second: part.end(), position: part.rest().position }),
+    after: parts.get(at).map(part => Waypoint { second: part.start, position: part.commands[0] }),
+  }
+}
+
+// What the pass keeps of this slot, if anything.
+fn part_in(mount: Mount, start: Position, slot: Slot, pass: Pass, rank: Int) -> Track? {
+  proved require is_within_travel(mount, start) and is_on_mount(mount, slot)
+  claim if result is some(part) {
+    part.rank == rank and is_bare(mount, part) and is_part_of(mount, pass, part)
+  }
+
+  claim if result is some(part) {
+    every at, command in part.commands {
+      is_free(slot, part.start + at) and can_visit(mount, slot, part.start + at, command)
+    }
+  }
+
+  whole = stretch.plan_stretch(mount, start, slot, try slot.stretch_of(pass))
+  kept = slot.kept_by(mount, whole)
+  if kept.last < kept.first { return none }
+  Track {
+    ..whole,
+    rank,
+    start: kept.first,
+    lead_in: 0,
+    commands: whole.commands[kept.first - whole.start..kept.last - whole.start + 1],
+    misses: whole.misses.filter(miss => kept.has(miss.second)),
+  }
+}
+
+// Adds the parts of one pass to those of the higher passes, in order of time.
+fn settle(
+  mount: Mount,
+  start: Position,
+  take parts: List<Track>,
+  pass: Pass,
+  rank: Int,
+) -> List<Track> {
+  proved require is_within_travel(mount, start) and is_playable(mount, parts)
+  claim is_playable(mount, result)
+  claim every part in result {
+    (old parts).has(part) or part.rank == rank and is_part_of(mount, pass, part)
+  }
+
+  // Going backward, a new part is never beside a slot that's still to be filled.
+  for at in reverse 0..parts.size + 1 {
+    if part_in(mount, start, slot_at(parts, at), pass, rank) is some(part) {
+      parts.insert(at, part)
+    }
+  }
+
+  parts
+}
+
+// The passes are in order of rank, highest first, and the parts in order of time.
+pub fn parts_of(mount: Mount, start: Position, passes: [Pass]) -> List<Track> {
+  proved require is_within_travel(mount, start)
+  claim is_playable(mount, result)
+  claim every part in result {
+    0 <= part.rank < passes.size and is_part_of(mount, passes[part.rank], part)
+  }
+
+  var parts = List<Track>()
+  for rank, pass in passes { parts = settle(mount, start, parts, pass, rank) }
+  parts
+}
