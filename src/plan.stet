@@ -213,7 +213,7 @@ pub spec fn is_sound_plan(mount: Mount, start: Position, passes: [Pass], tracks:
 }
 
 // The next track has the dish from the last command of the previous one.
-spec fn takes_over(next: Track, previous: Track) -> Bool {
+pub spec fn takes_over(next: Track, previous: Track) -> Bool {
   previous.commands.last() == next.waited.position
     and next.waited.since is some(since)
     and since == previous.start + previous.commands.size - 1
