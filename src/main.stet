@@ -10,7 +10,7 @@ import ./mount_file
 import ./pass { Pass }
 import ./plan
 import ./report
-import ./track { Track }
+import ./share { Schedule }
 
 // Turns predicted satellite passes into second-by-second dish pointing files.
 data Options {
@@ -70,8 +70,13 @@ fn read_pass(file: cli.File) -> Pass {
 
 // The folder appears whole or not at all, since each file starts where another ends, and a mix of
 // two runs' files could make the dish jump.
-fn save(folder: Path, tracks: [Track], inputs: ProofOnly<(Mount, Position, List<Pass>)>) {
-  proved require plan.is_sound_plan(inputs.0, inputs.1, inputs.2, tracks)
+fn save(
+  folder: Path,
+  schedule: Schedule,
+  pass_files: [Text],
+  inputs: ProofOnly<(Mount, Position, List<Pass>)>,
+) {
+  proved require plan.is_sound_plan(inputs.0, inputs.1, inputs.2, schedule.tracks)
   claim never uses files except [file_trees.save_tree_with, file_trees.TreeWriter.add_file]
   claim file_trees.save_tree_with.calls.size <= 1
   claim if succeeds { file_trees.save_tree_with returned _ }
@@ -83,12 +88,12 @@ fn save(folder: Path, tracks: [Track], inputs: ProofOnly<(Mount, Position, List<
   }
 
   file_trees.save_tree_with(folder, options, tree => {
-    for track in tracks {
+    for track in schedule.tracks {
       tree.add_file(report.file_name(track), add => add(report.pointing_file(track)))
     }
 
-    tree.add_file("off-target.csv", add => add(report.off_target_file(tracks)))
-    tree.add_file("summary.txt", add => add(report.summary(tracks)))
+    tree.add_file("off-target.csv", add => add(report.off_target_file(schedule, pass_files)))
+    tree.add_file("summary.txt", add => add(report.summary(schedule, pass_files)))
   })
 }
 
@@ -108,8 +113,8 @@ fn run(options: Options) {
   claim if succeeds { save returned _ }
 
   // What's saved was planned for the mount that was read, and leaves out no pass.
-  claim before save(_, tracks, inputs) {
-    tracks.size == options.passes.size
+  claim before save(_, schedule, _, inputs) {
+    schedule.tracks.size == options.passes.size
       and any mount_file.parse(_) returned parsed { parsed == (inputs.0, inputs.1) }
   }
 
@@ -124,12 +129,14 @@ fn run(options: Options) {
     fail Failure { exit_code: invalid_input, message: "{e}" }
   }
 
-  save(options.out.path(), tracks, proof_only((mount, start, passes))) catch e {
+  schedule = Schedule { tracks }
+  pass_files = options.passes.map(file => printf.replace_control_chars(file.text()))
+  save(options.out.path(), schedule, pass_files, proof_only((mount, start, passes))) catch e {
     reason = why_not_saved(options.out.text(), e)
     fail Failure { exit_code: lost_output, message: "can't create {options.out.text()}: {reason}" }
   }
 
-  io.with_stdout(add => add(report.summary(tracks))) catch e {
+  io.with_stdout(add => add(report.summary(schedule, pass_files))) catch e {
     fail Failure {
       exit_code: lost_output,
       message: "the files are saved, but the summary wasn't printed: {e}",

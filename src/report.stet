@@ -2,6 +2,7 @@
 import csv
 import ./mount { Position }
 import ./pass { format_time }
+import ./share { GaveWay, Schedule }
 import ./track { Cause, Miss, Track }
 
 type Degrees = Decimal(2)
@@ -27,14 +28,42 @@ pub fn pointing_file(track: Track) -> Text {
   text
 }
 
-pub fn off_target_file(tracks: [Track]) -> Text {
+// A second that's listed as off target. It has no error if it gave way.
+data Row { second: Int, rank: Int, file: Str, error: Int?, cause: Str }
+
+// `pass_files` has each pass's file as the operator named it, in order of rank.
+pub fn off_target_file(schedule: Schedule, pass_files: [Text]) -> Text {
+  names = schedule.tracks.map(file_name)
+  var rows = List<Row>()
+  for at, track in schedule.tracks {
+    for miss in track.misses {
+      rows.push(Row {
+        second: miss.second,
+        rank: track.rank,
+        file: names[at],
+        error: miss.error,
+        cause: miss.cause.words,
+      })
+    }
+  }
+
+  for run in schedule.gave_way {
+    for second in run.first..=run.last {
+      rows.push(Row {
+        second,
+        rank: run.rank,
+        file: pass_files[run.rank],
+        error: none,
+        cause: "gave way",
+      })
+    }
+  }
+
+  rows.sort_by(row => (row.second, row.rank))
   var writer = csv.Writer.for_programs(',', line_ending: :lf)
   writer.write_row(["time", "file", "error", "cause"])
-  for track in tracks {
-    name = file_name(track)
-    for miss in track.misses {
-      writer.write_row([format_time(miss.second), name, degrees(miss.error), miss.cause.words])
-    }
+  for row in rows {
+    writer.write_row([format_time(row.second), row.file, row.error.map(degrees) else "", row.cause])
   }
 
   writer.take_text()
@@ -114,8 +143,18 @@ fn track_summary(track: Track) -> Text {
   text
 }
 
-pub fn summary(tracks: [Track]) -> Text {
-  lost = tracks.sum(track => track.misses.size)
-  total = tracks.sum(track => track.commands.size - track.lead_in)
-  "{tracks.map(track_summary).join("\n")}\nOff target for {lost} of {total} s.\n"
+fn gave_way_summary(runs: [GaveWay], pass_files: [Text]) -> Text {
+  lines = runs.map(run => "  {pass_files[run.rank]}  {period(run.first, run.last)}\n")
+  "Gave way\n{lines.join("")}"
+}
+
+pub fn summary(schedule: Schedule, pass_files: [Text]) -> Text {
+  (tracks, runs) = (schedule.tracks, schedule.gave_way)
+  var paragraphs = tracks.map(track_summary)
+  if not runs.is_empty() { paragraphs.push(gave_way_summary(runs, pass_files)) }
+
+  gave_way = runs.sum(run => run.last - run.first + 1)
+  lost = gave_way + tracks.sum(track => track.misses.size)
+  total = gave_way + tracks.sum(track => track.commands.size - track.lead_in)
+  "{paragraphs.join("\n")}\nOff target for {lost} of {total} s.\n"
 }

@@ -36,7 +36,7 @@ test "a pointing file has a row for each second" {
 }
 
 test "each second off target has a row" {
-  expect off_target_file([sample()]) == """
+  expect off_target_file(Schedule { tracks: [sample()] }, []) == """
     time,file,error,cause
     1970-01-01T00:01:00Z,"19700101T000100Z-a,b.csv",2.50,arrived late
     1970-01-01T00:01:01Z,"19700101T000100Z-a,b.csv",1.01,arrived late
@@ -47,7 +47,7 @@ test "each second off target has a row" {
 }
 
 test "a gap in the summary ends when the signal returns or the cause changes" {
-  expect summary([sample()]) == """
+  expect summary(Schedule { tracks: [sample()] }, []) == """
     19700101T000100Z-a,b.csv
       lead-in  1970-01-01T00:00:59Z to 1970-01-01T00:00:59Z (1 s)
       pass     1970-01-01T00:01:00Z to 1970-01-01T00:01:04Z (5 s)
@@ -61,4 +61,42 @@ test "a gap in the summary ends when the signal returns or the cause changes" {
     Off target for 4 of 5 s.
 
     """
+}
+
+// The sample is the second of three passes, and the others both gave way.
+fn crowded() -> Schedule {
+  Schedule {
+    tracks: [Track { ..sample(), rank: 1 }],
+    gave_way: [GaveWay { rank: 2, first: 59, last: 61 }, GaveWay { rank: 0, first: 61, last: 61 }],
+  }
+}
+
+const pass_files: List<Text> = ["top.csv", "a,b.csv", "more/c,d.csv"]
+
+test "each second that gave way has a row, in order of time, then rank" {
+  expect off_target_file(crowded(), pass_files) == """
+    time,file,error,cause
+    1970-01-01T00:00:59Z,"more/c,d.csv",,gave way
+    1970-01-01T00:01:00Z,"19700101T000100Z-a,b.csv",2.50,arrived late
+    1970-01-01T00:01:00Z,"more/c,d.csv",,gave way
+    1970-01-01T00:01:01Z,top.csv,,gave way
+    1970-01-01T00:01:01Z,"19700101T000100Z-a,b.csv",1.01,arrived late
+    1970-01-01T00:01:01Z,"more/c,d.csv",,gave way
+    1970-01-01T00:01:02Z,"19700101T000100Z-a,b.csv",3.00,too fast
+    1970-01-01T00:01:04Z,"19700101T000100Z-a,b.csv",2.00,too fast
+
+    """
+}
+
+test "the seconds that gave way have a paragraph, and count toward both totals" {
+  expect summary(crowded(), pass_files).ends_with("""
+    up to 2.00° off
+
+    Gave way
+      more/c,d.csv  1970-01-01T00:00:59Z to 1970-01-01T00:01:01Z (3 s)
+      top.csv  1970-01-01T00:01:01Z to 1970-01-01T00:01:01Z (1 s)
+
+    Off target for 8 of 9 s.
+
+    """)
 }
