@@ -1,4 +1,4 @@
-// antenna-track --mount FILE --out FOLDER PASS...
+// antenna-track --mount FILE --out FOLDER [--share] PASS...
 import cli
 import error
 import file_trees
@@ -17,6 +17,7 @@ data Options {
   passes: PassFiles,  // a CSV file for each pass, with the columns time, azimuth and elevation
   mount: cli.File,    // a JSON file with the mount's limits
   out: cli.File,      // the folder to write, which has to be new or empty
+  share: Bool,        // let passes overlap, and rank them in the order given, highest first
 }
 
 type PassFiles = List<cli.File> where it.size > 0
@@ -68,15 +69,29 @@ fn read_pass(file: cli.File) -> Pass {
   parsed
 }
 
+spec fn is_fit_to_save(
+  mount: Mount,
+  start: Position,
+  passes: [Pass],
+  is_shared: Bool,
+  schedule: Schedule,
+) -> Bool {
+  if is_shared {
+    share.is_sound_schedule(mount, start, passes, schedule)
+  } else {
+    plan.is_sound_plan(mount, start, passes, schedule.tracks) and schedule.gave_way.is_empty()
+  }
+}
+
 // The folder appears whole or not at all, since each file starts where another ends, and a mix of
 // two runs' files could make the dish jump.
 fn save(
   folder: Path,
   schedule: Schedule,
   pass_files: [Text],
-  inputs: ProofOnly<(Mount, Position, List<Pass>)>,
+  inputs: ProofOnly<(Mount, Position, List<Pass>, Bool)>,
 ) {
-  proved require plan.is_sound_plan(inputs.0, inputs.1, inputs.2, schedule.tracks)
+  proved require is_fit_to_save(inputs.0, inputs.1, inputs.2, inputs.3, schedule)
   claim never uses files except [file_trees.save_tree_with, file_trees.TreeWriter.add_file]
   claim file_trees.save_tree_with.calls.size <= 1
   claim if succeeds { file_trees.save_tree_with returned _ }
@@ -114,7 +129,9 @@ fn run(options: Options) {
 
   // What's saved was planned for the mount that was read, and leaves out no pass.
   claim before save(_, schedule, _, inputs) {
-    schedule.tracks.size == options.passes.size
+    inputs.2.size == options.passes.size
+      and inputs.3 == options.share
+      and (options.share or schedule.tracks.size == options.passes.size)
       and any mount_file.parse(_) returned parsed { parsed == (inputs.0, inputs.1) }
   }
 
@@ -124,14 +141,20 @@ fn run(options: Options) {
   }
 
   var passes = options.passes.map(file => read_pass(file))
-  passes.sort_by(pass => pass.start)
-  tracks = plan.plan_passes(mount, start, passes) catch e {
-    fail Failure { exit_code: invalid_input, message: "{e}" }
+  schedule = if options.share {
+    share.share_dish(mount, start, passes)
+  } else {
+    passes.sort_by(pass => pass.start)
+    tracks = plan.plan_passes(mount, start, passes) catch e {
+      fail Failure { exit_code: invalid_input, message: "{e}" }
+    }
+
+    Schedule { tracks }
   }
 
-  schedule = Schedule { tracks }
   pass_files = options.passes.map(file => printf.replace_control_chars(file.text()))
-  save(options.out.path(), schedule, pass_files, proof_only((mount, start, passes))) catch e {
+  spec inputs = (mount, start, passes, options.share)
+  save(options.out.path(), schedule, pass_files, proof_only(inputs)) catch e {
     reason = why_not_saved(options.out.text(), e)
     fail Failure { exit_code: lost_output, message: "can't create {options.out.text()}: {reason}" }
   }

@@ -196,7 +196,7 @@ pub data Overlap { earlier: Text, later: Text }
 
 Overlap is Shown {
   fn text(self) -> LogLine {
-    "pass {@later} begins before pass {@earlier} is over, so leave one out"
+    "pass {@later} begins before pass {@earlier} is over, so leave one out, or use --share"
   }
 }
 

@@ -91,13 +91,21 @@ fn runs_given_up(pass: Pass, rank: Int, parts: [Track]) -> List<GaveWay> {
   runs
 }
 
+pub spec fn is_sound_schedule(
+  mount: Mount,
+  start: Position,
+  passes: [Pass],
+  schedule: Schedule,
+) -> Bool {
+  is_joined(mount, start, schedule.tracks) and every track in schedule.tracks {
+    0 <= track.rank < passes.size and is_part_of(mount, passes[track.rank], track)
+  }
+}
+
 // The passes are in order of rank, highest first.
 pub fn share_dish(mount: Mount, start: Position, passes: [Pass]) -> Schedule {
   proved require is_within_travel(mount, start)
-  claim is_joined(mount, start, result.tracks)
-  claim every track in result.tracks {
-    0 <= track.rank < passes.size and is_part_of(mount, passes[track.rank], track)
-  }
+  claim is_sound_schedule(mount, start, passes, result)
 
   parts = part.parts_of(mount, start, passes)
   var gave_way = List<GaveWay>()
