@@ -24,3 +24,18 @@ done
 "$PROGRAM" -m mount.json -o many pass*.csv > out
 grep -qF 'Off target for 0 of 601000 s.' out
 test "$(ls many | wc -l)" -eq 1002
+
+# With --share, the week is split around a pass in each hour, and a second week gives way to both.
+for day in 06 07 08 09 10 11 12; do
+  for hour in $(seq -w 0 23); do
+    at="2027-01-${day}T$hour"
+    write_pass "$at:20:00" "$at:25:00" "$at:30:00" > "hour$day$hour.csv"
+  done
+done
+"$PROGRAM" -m mount.json -o split --share hour*.csv week.csv week.csv > out
+grep -qF '  week.csv  2027-01-06T00:00:00Z to 2027-01-13T00:00:00Z (604801 s)' out
+grep -qF "Off target for $(($(wc -l < split/off-target.csv) - 1)) of 1310570 s." out
+test "$(ls split/*-week.csv | wc -l)" -eq 169
+
+"$PROGRAM" -m mount.json -o ranked --share pass*.csv > out
+diff -r many ranked
