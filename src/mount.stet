@@ -45,6 +45,15 @@ pub spec fn can_move(mount: Mount, from: Position, to: Position, seconds: Int) -
     and (to.elevation - from.elevation).abs() <= mount.elevation.speed * seconds
 }
 
+// Commands that are within the limits never cover more ground than the motors can.
+pub proof fn motors_keep_up(mount: Mount, commands: [Position], from: Int, to: Int) {
+  require is_within_limits(mount, commands) and 0 <= from <= to < commands.size
+  claim can_move(mount, commands[from], commands[to], to - from)
+  decreases to - from
+
+  if from < to { motors_keep_up(mount, commands, from, to - 1) }
+}
+
 // Returns `goal`, or else the stops that are nearest to it.
 pub fn Mount.nearest(self, goal: Position) -> Position {
   claim is_within_travel(self, result)

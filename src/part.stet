@@ -3,9 +3,9 @@
 import ./mount { Mount, Position, can_move, is_within_limits, is_within_travel }
 import ./pass { Pass }
 import ./sky
-import ./slot { Slot, Waypoint, can_visit, is_free, is_on_mount }
+import ./slot { Slot, Span, Waypoint, can_visit, is_free, is_on_mount }
 import ./stretch
-import ./track { Track }
+import ./track { Miss, Track }
 
 // From its rise, the track has seconds of this pass. Just those that are off target are listed,
 // each once, in order and with its error, and none because the dish was late.
@@ -29,9 +29,11 @@ pub spec fn is_part_of(mount: Mount, pass: Pass, part: Track) -> Bool {
         any miss in part.misses { miss.second == second }
       }
     })
-    and every later in 1..part.misses.size {
-      part.misses[later - 1].second < part.misses[later].second
-    }
+    and is_in_order(part.misses)
+}
+
+spec fn is_in_order(misses: [Miss]) -> Bool {
+  every later in 1..misses.size { misses[later - 1].second < misses[later].second }
 }
 
 pub spec fn is_bare(mount: Mount, part: Track) -> Bool {
@@ -61,6 +63,19 @@ fn slot_at(parts: [Track], at: Int) -> Slot {
   }
 }
 
+fn misses_in(span: Span, misses: [Miss]) -> List<Miss> {
+  claim result == misses.filter(miss => span.has(miss.second))
+  claim if is_in_order(misses) { is_in_order(result) }
+
+  prove if is_in_order(misses) {
+    every later in 0..misses.size {
+      every earlier in 0..later { misses[earlier].second < misses[later].second }
+    }
+  }
+
+  misses.filter(miss => span.has(miss.second))
+}
+
 // What the pass keeps of this slot, if anything.
 fn part_in(mount: Mount, start: Position, slot: Slot, pass: Pass, rank: Int) -> Track? {
   proved require is_within_travel(mount, start) and is_on_mount(mount, slot)
@@ -83,7 +98,7 @@ fn part_in(mount: Mount, start: Position, slot: Slot, pass: Pass, rank: Int) -> 
     start: kept.first,
     lead_in: 0,
     commands: whole.commands[kept.first - whole.start..kept.last - whole.start + 1],
-    misses: whole.misses.filter(miss => kept.has(miss.second)),
+    misses: misses_in(kept, whole.misses),
   }
 }
 

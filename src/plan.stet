@@ -243,6 +243,8 @@ pub fn plan_passes(mount: Mount, start: Position, passes: [Pass]) -> List<Track>
 
     rest = if at == 0 { Rest { position: start } } else { tracks[at - 1].rest() }
     tracks.push(plan_pass(mount, pass, rest))
+    prove every done in 0..at { is_well_planned(mount, passes[done], tracks[done]) }
+    prove is_well_planned(mount, passes[at], tracks[at])
   }
 
   tracks

@@ -1,5 +1,5 @@
 // The time that higher passes leave free, and which seconds of a lower one fit into it.
-import ./mount { Mount, Position, can_move, is_within_limits, is_within_travel }
+import ./mount { Mount, Position, can_move, is_within_limits, is_within_travel, motors_keep_up }
 import ./pass { Pass }
 import ./track { Track }
 
@@ -85,6 +85,13 @@ pub fn Slot.kept_by(self, mount: Mount, track: Track) -> Span {
   }
 
   while from <= to and not @has_time_for(mount, track.start + to, track.commands[to]) { to -= 1 }
+
+  prove every at in from..to + 1 {
+    can_visit(mount, self, track.start + at, track.commands[at])
+  } by {
+    motors_keep_up(mount, track.commands, from, at)
+    motors_keep_up(mount, track.commands, at, to)
+  }
 
   Span { first: track.start + from, last: track.start + to }
 }
