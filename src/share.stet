@@ -78,10 +78,67 @@ fn join(mount: Mount, start: Position, parts: [Track]) -> List<Track> {
   tracks
 }
 
+spec fn times_kept(tracks: [Track], rank: Int, second: Int) -> Int {
+  tracks.count(
+    track => track.rank == rank and track.lead_in <= second - track.start < track.commands.size
+  )
+}
+
+spec fn times_given_up(runs: [GaveWay], rank: Int, second: Int) -> Int {
+  runs.count(run => run.rank == rank and run.first <= second <= run.last)
+}
+
+spec fn is_run_of(pass: Pass, run: GaveWay) -> Bool {
+  pass.start <= run.first <= run.last < pass.start + pass.path.size
+}
+
+// Each second of the pass is either kept once or given up once, and never both.
+spec fn accounts_for(pass: Pass, rank: Int, tracks: [Track], runs: [GaveWay]) -> Bool {
+  every second in pass.start..pass.start + pass.path.size {
+    times_kept(tracks, rank, second) + times_given_up(runs, rank, second) == 1
+  }
+}
+
+spec fn are_apart(parts: [Track]) -> Bool {
+  every later in 0..parts.size {
+    every earlier in 0..later {
+      parts[earlier].start + parts[earlier].commands.size <= parts[later].start
+    }
+  }
+}
+
+proof fn playable_parts_are_apart(mount: Mount, parts: [Track]) {
+  require is_playable(mount, parts)
+  claim are_apart(parts)
+}
+
 // The seconds of a pass that are in none of its parts.
 fn runs_given_up(pass: Pass, rank: Int, parts: [Track]) -> List<GaveWay> {
+  proved require are_apart(parts)
+  proved require every part in parts {
+    part.lead_in == 0
+      and part.commands.size > 0
+      and if part.rank == rank {
+        pass.start <= part.start and part.start + part.commands.size <= pass.start + pass.path.size
+      }
+  }
+
+  claim every run in result { run.rank == rank and is_run_of(pass, run) }
+  claim accounts_for(pass, rank, parts, result)
+
   var runs = List<GaveWay>(), first = pass.start
-  for part in parts {
+  for at, part in parts {
+    invariant pass.start <= first <= pass.start + pass.path.size
+    invariant every later in at..parts.size {
+      if parts[later].rank == rank { first <= parts[later].start }
+    }
+
+    invariant every run in runs { run.rank == rank and is_run_of(pass, run) }
+    invariant every second in pass.start..pass.start + pass.path.size {
+      times_kept(parts[..at], rank, second) + times_given_up(runs, rank, second)
+        == if second < first { 1 } else { 0 }
+    }
+
     if part.rank != rank { continue }
     if first < part.start { runs.push(GaveWay { rank, first, last: part.start - 1 }) }
     first = part.end() + 1
@@ -91,15 +148,45 @@ fn runs_given_up(pass: Pass, rank: Int, parts: [Track]) -> List<GaveWay> {
   runs
 }
 
+fn all_given_up(mount: Mount, passes: [Pass], parts: [Track]) -> List<GaveWay> {
+  proved require is_playable(mount, parts)
+  proved require every part in parts {
+    0 <= part.rank < passes.size and is_part_of(mount, passes[part.rank], part)
+  }
+
+  claim every run in result {
+    0 <= run.rank < passes.size and is_run_of(passes[run.rank], run)
+  }
+
+  claim every rank, pass in passes { accounts_for(pass, rank, parts, result) }
+
+  proof playable_parts_are_apart(mount, parts)
+  var runs = List<GaveWay>()
+  for rank, pass in passes {
+    invariant every run in runs { 0 <= run.rank < rank and is_run_of(passes[run.rank], run) }
+    invariant every done in 0..rank { accounts_for(passes[done], done, parts, runs) }
+
+    runs += runs_given_up(pass, rank, parts)
+  }
+
+  runs.sort_by(run => (run.first, run.rank))
+  runs
+}
+
 pub spec fn is_sound_schedule(
   mount: Mount,
   start: Position,
   passes: [Pass],
   schedule: Schedule,
 ) -> Bool {
-  is_joined(mount, start, schedule.tracks) and every track in schedule.tracks {
-    0 <= track.rank < passes.size and is_part_of(mount, passes[track.rank], track)
-  }
+  is_joined(mount, start, schedule.tracks)
+    and (every track in schedule.tracks {
+      0 <= track.rank < passes.size and is_part_of(mount, passes[track.rank], track)
+    })
+    and (every run in schedule.gave_way {
+      0 <= run.rank < passes.size and is_run_of(passes[run.rank], run)
+    })
+    and every rank, pass in passes { accounts_for(pass, rank, schedule.tracks, schedule.gave_way) }
 }
 
 // The passes are in order of rank, highest first.
@@ -108,8 +195,13 @@ pub fn share_dish(mount: Mount, start: Position, passes: [Pass]) -> Schedule {
   claim is_sound_schedule(mount, start, passes, result)
 
   parts = part.parts_of(mount, start, passes)
-  var gave_way = List<GaveWay>()
-  for rank, pass in passes { gave_way += runs_given_up(pass, rank, parts) }
-  gave_way.sort_by(run => (run.first, run.rank))
-  Schedule { tracks: join(mount, start, parts), gave_way }
+  tracks = join(mount, start, parts)
+  gave_way = all_given_up(mount, passes, parts)
+  prove every rank, pass in passes { accounts_for(pass, rank, tracks, gave_way) } by {
+    prove every second in pass.start..pass.start + pass.path.size {
+      times_kept(tracks, rank, second) == times_kept(parts, rank, second)
+    }
+  }
+
+  Schedule { tracks, gave_way }
 }
