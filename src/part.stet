@@ -111,7 +111,9 @@ fn settle(
   rank: Int,
 ) -> List<Track> {
   proved require is_within_travel(mount, start) and is_playable(mount, parts)
+  proved require every part in parts { part.rank < rank }
   claim is_playable(mount, result)
+  claim identical(result.filter(part => part.rank < rank), old parts)
   claim every part in result {
     (old parts).has(part) or part.rank == rank and is_part_of(mount, pass, part)
   }
@@ -126,6 +128,43 @@ fn settle(
   parts
 }
 
+// `parts` come from settling each pass in turn, with no regard to those after it.
+spec fn are_settled(mount: Mount, start: Position, passes: [Pass], parts: [Track]) -> Bool {
+  lowest = passes.last() else return parts.size == 0
+  rank = passes.size - 1
+  higher = parts.filter(part => part.rank < rank)
+  are_settled(mount, start, passes[..rank], higher)
+    and is_within_travel(mount, start)
+    and is_playable(mount, higher)
+    and parts.size <= 1 << 48
+    and rank <= 1 << 48
+    and settle(mount, start, higher, lowest, rank) returns _
+    and identical(settle(mount, start, higher, lowest, rank), parts)
+}
+
+proof fn passes_settle_one_way(
+  mount: Mount,
+  start: Position,
+  passes: [Pass],
+  one: [Track],
+  other: [Track],
+) {
+  require are_settled(mount, start, passes, one) and are_settled(mount, start, passes, other)
+  claim identical(one, other)
+  decreases passes.size
+
+  rank = passes.size - 1
+  if rank >= 0 {
+    passes_settle_one_way(
+      mount,
+      start,
+      passes[..rank],
+      one.filter(part => part.rank < rank),
+      other.filter(part => part.rank < rank),
+    )
+  }
+}
+
 // The passes are in order of rank, highest first, and the parts in order of time.
 pub fn parts_of(mount: Mount, start: Position, passes: [Pass]) -> List<Track> {
   proved require is_within_travel(mount, start)
@@ -134,7 +173,38 @@ pub fn parts_of(mount: Mount, start: Position, passes: [Pass]) -> List<Track> {
     0 <= part.rank < passes.size and is_part_of(mount, passes[part.rank], part)
   }
 
+  claim are_settled(mount, start, passes, result)
+
   var parts = List<Track>()
-  for rank, pass in passes { parts = settle(mount, start, parts, pass, rank) }
+  for rank, pass in passes {
+    invariant are_settled(mount, start, passes[..rank], parts)
+
+    parts = settle(mount, start, parts, pass, rank)
+  }
+
   parts
+}
+
+// Adding a pass at the end changes nothing about the others' parts.
+pub proof fn lowest_pass_disturbs_none(mount: Mount, start: Position, passes: [Pass]) {
+  require is_within_travel(mount, start) and passes.size > 0
+
+  spec rank = passes.size - 1
+  claim if parts_of(mount, start, passes[..rank]) returns before {
+    if parts_of(mount, start, passes) returns after {
+      identical(after.filter(part => part.rank < rank), before)
+    }
+  }
+
+  if parts_of(mount, start, passes[..rank]) returns before {
+    if parts_of(mount, start, passes) returns after {
+      passes_settle_one_way(
+        mount,
+        start,
+        passes[..rank],
+        after.filter(part => part.rank < rank),
+        before,
+      )
+    }
+  }
 }

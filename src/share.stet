@@ -32,6 +32,10 @@ spec fn plays(track: Track, part: Track) -> Bool {
     and track.commands[track.lead_in..] == part.commands
 }
 
+spec fn plays_all(tracks: [Track], parts: [Track]) -> Bool {
+  tracks.size == parts.size and every at, track in tracks { plays(track, parts[at]) }
+}
+
 fn with_lead_in(mount: Mount, rest: Rest, part: Track) -> Track {
   proved require is_bare(mount, part) and is_within_travel(mount, rest.position)
   proved require if rest.since is some(since) {
@@ -67,7 +71,7 @@ spec fn is_joined(mount: Mount, start: Position, tracks: [Track]) -> Bool {
 fn join(mount: Mount, start: Position, parts: [Track]) -> List<Track> {
   proved require is_within_travel(mount, start) and is_playable(mount, parts)
   claim is_joined(mount, start, result)
-  claim result.size == parts.size and every at, track in result { plays(track, parts[at]) }
+  claim plays_all(result, parts)
 
   var tracks = List<Track>()
   for at, part in parts {
@@ -193,6 +197,7 @@ pub spec fn is_sound_schedule(
 pub fn share_dish(mount: Mount, start: Position, passes: [Pass]) -> Schedule {
   proved require is_within_travel(mount, start)
   claim is_sound_schedule(mount, start, passes, result)
+  claim plays_all(result.tracks, part.parts_of(mount, start, passes))
 
   parts = part.parts_of(mount, start, passes)
   tracks = join(mount, start, parts)
