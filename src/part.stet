@@ -89,6 +89,19 @@ fn part_in(mount: Mount, start: Position, slot: Slot, pass: Pass, rank: Int) -> 
     }
   }
 
+  // Every second of the stretch that the dish has time for is kept, at the stretch's own position.
+  claim if slot.stretch_of(pass) is some(free) {
+    planned = stretch.plan_stretch(mount, start, slot, free)
+    every at in planned.lead_in..planned.commands.size {
+      second = planned.start + at
+      if can_visit(mount, slot, second, planned.commands[at]) {
+        result is some(part)
+          and part.commands.get(second - part.start) == planned.commands[at]
+          and (part.posture, part.unwinds) == (planned.posture, planned.unwinds)
+      }
+    }
+  }
+
   whole = stretch.plan_stretch(mount, start, slot, try slot.stretch_of(pass))
   kept = slot.kept_by(mount, whole)
   if kept.last < kept.first { return none }

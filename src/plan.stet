@@ -49,7 +49,7 @@ fn choose(options: [Track]) -> Track {
 }
 
 // The turn has enough travel for the whole pass, and the dish has time to get to its start.
-spec fn is_open(mount: Mount, pass: Pass, rest: Rest, turn: Turn, aims: [Position]) -> Bool {
+pub spec fn is_open(mount: Mount, pass: Pass, rest: Rest, turn: Turn, aims: [Position]) -> Bool {
   is_clear(mount, pass, turn, aims) and has_time(mount, pass, rest, mount.nearest(aims[0]))
 }
 
@@ -128,6 +128,15 @@ pub fn options_for(mount: Mount, pass: Pass, rest: Rest, others: [Position] = []
     }
   }
 
+  claim every turn: Turn, aims: [Position] {
+    if is_open(mount, pass, rest, turn, aims) {
+      any option in result {
+        follows_whole_pass(option)
+          and if is_flawless(mount, pass, aims) { option.misses.is_empty() }
+      }
+    }
+  }
+
   ways = route.routes(mount, pass, rest.position, others)
   var options = List<Track>()
   for at, way in ways {
@@ -149,24 +158,6 @@ pub fn options_for(mount: Mount, pass: Pass, rest: Rest, others: [Position] = []
     }
   }
 
-  options
-}
-
-// The track is sound, and unwinds only as the rule allows.
-spec fn is_well_planned(mount: Mount, pass: Pass, chosen: Track) -> Bool {
-  opaque
-  is_sound(mount, pass, chosen.waited, chosen)
-    and uses_open_turn(mount, pass, chosen.waited, chosen)
-    and is_best(chosen, options_for(mount, pass, chosen.waited))
-}
-
-pub fn plan_pass(mount: Mount, pass: Pass, rest: Rest) -> Track {
-  proved require is_within_travel(mount, rest.position)
-  proved require if rest.since is some(since) { since < pass.start }
-  claim is_well_planned(mount, pass, result)
-  claim result.waited == rest and is_sound(mount, pass, rest, result)
-
-  options = options_for(mount, pass, rest)
   prove every turn: Turn, aims: [Position] {
     if is_open(mount, pass, rest, turn, aims) {
       any option in options {
@@ -186,6 +177,24 @@ pub fn plan_pass(mount: Mount, pass: Pass, rest: Rest) -> Track {
     }
   }
 
+  options
+}
+
+// The track is sound, and unwinds only as the rule allows.
+spec fn is_well_planned(mount: Mount, pass: Pass, chosen: Track) -> Bool {
+  opaque
+  is_sound(mount, pass, chosen.waited, chosen)
+    and uses_open_turn(mount, pass, chosen.waited, chosen)
+    and is_best(chosen, options_for(mount, pass, chosen.waited))
+}
+
+pub fn plan_pass(mount: Mount, pass: Pass, rest: Rest) -> Track {
+  proved require is_within_travel(mount, rest.position)
+  proved require if rest.since is some(since) { since < pass.start }
+  claim is_well_planned(mount, pass, result)
+  claim result.waited == rest and is_sound(mount, pass, rest, result)
+
+  options = options_for(mount, pass, rest)
   chosen = choose(options)
   prove chosen.waited == rest
   prove uses_open_turn(mount, pass, rest, chosen)
