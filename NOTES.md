@@ -1,6 +1,10 @@
 # Notes
 
 ## Open questions
+- **With `--share`, may a stretch unwind if a turn follows its whole pass, but none follows the
+  stretch run alone?** Taken as yes, since the ticket states that rule of stretches. It can happen
+  when the cut leaves too little of the pass to go the other way round at the peak. The unwinding
+  then only wins if it loses fewer seconds.
 - **With `--share`, may a stretch start on any turn?** Taken as yes. A pass run alone skips the
   turns that are far from `start`, but only because they can't win. So a stretch also tries those
   near the higher passes on either side, and doesn't go a whole turn out of its way.

@@ -1,4 +1,4 @@
-import ./fixtures { mount_with, position, sweep, waypoint }
+import ./fixtures { arch, mount_with, position, sweep, waypoint }
 
 fn plan_in(slot: Slot, mount: Mount, stretch: Pass, start: Int) -> Track {
   plan_stretch(mount, position(start, 10), slot, stretch)
@@ -59,4 +59,17 @@ test "the fastest mount can wait thousands of years for a higher pass" {
   slot = Slot { before: waypoint(-60_000_000_000, 0), after: waypoint(250_000_000_000, 1440) }
   alone = plan.plan_pass(mount, sweep(10, 20), Rest { position: position(0, 10) })
   expect plan_in(slot, mount, sweep(10, 20), 0).commands == alone.commands
+}
+
+// This is an open question in NOTES.md.
+test "a stretch that's too short for its pass's way round the zenith may unwind" {
+  var mount = Mount { ..mount_with(0, 450), tolerance: 1000 }
+  (mount.azimuth.speed, mount.elevation.speed) = (200, 600)
+  pass = arch(304, 89.35)
+  whole = plan_in(Slot {}, mount, pass, 180)
+  expect whole.posture is :upright_about and rules_out_unwinding(whole)
+
+  slot = Slot { before: waypoint(1155, 169), after: waypoint(1252, 141) }
+  stretch = slot.stretch_of(pass) else panic("the slot is in the pass")
+  expect plan_in(slot, mount, stretch, 180).unwinds
 }
