@@ -189,11 +189,7 @@ pub fn parts_of(mount: Mount, start: Position, passes: [Pass]) -> List<Track> {
   claim are_settled(mount, start, passes, result)
 
   var parts = List<Track>()
-  for rank, pass in passes {
-    invariant are_settled(mount, start, passes[..rank], parts)
-
-    parts = settle(mount, start, parts, pass, rank)
-  }
+  for rank, pass in passes { parts = settle(mount, start, parts, pass, rank) }
 
   parts
 }

@@ -111,11 +111,6 @@ spec fn are_apart(parts: [Track]) -> Bool {
   }
 }
 
-proof fn playable_parts_are_apart(mount: Mount, parts: [Track]) {
-  require is_playable(mount, parts)
-  claim are_apart(parts)
-}
-
 // The seconds of a pass that are in none of its parts.
 fn runs_given_up(pass: Pass, rank: Int, parts: [Track]) -> List<GaveWay> {
   proved require are_apart(parts)
@@ -137,7 +132,6 @@ fn runs_given_up(pass: Pass, rank: Int, parts: [Track]) -> List<GaveWay> {
       if parts[later].rank == rank { first <= parts[later].start }
     }
 
-    invariant every run in runs { run.rank == rank and is_run_of(pass, run) }
     invariant every second in pass.start..pass.start + pass.path.size {
       times_kept(parts[..at], rank, second) + times_given_up(runs, rank, second)
         == if second < first { 1 } else { 0 }
@@ -164,14 +158,8 @@ fn all_given_up(mount: Mount, passes: [Pass], parts: [Track]) -> List<GaveWay> {
 
   claim every rank, pass in passes { accounts_for(pass, rank, parts, result) }
 
-  proof playable_parts_are_apart(mount, parts)
   var runs = List<GaveWay>()
-  for rank, pass in passes {
-    invariant every run in runs { 0 <= run.rank < rank and is_run_of(passes[run.rank], run) }
-    invariant every done in 0..rank { accounts_for(passes[done], done, parts, runs) }
-
-    runs += runs_given_up(pass, rank, parts)
-  }
+  for rank, pass in passes { runs += runs_given_up(pass, rank, parts) }
 
   runs.sort_by(run => (run.first, run.rank))
   runs
