@@ -23,7 +23,8 @@ The dish tips over for the overhead pass, and loses 7 seconds.
 first pass. Azimuth runs clockwise from north, and counts turns. An elevation `max` above 90 allows
 tipping over. The dish is off target when it points more than `tolerance` from the satellite.
 
-**Each pass** is a CSV file of its own. Passes can be named in any order, but can't overlap.
+**Each pass** is a CSV file of its own. Without `--share`, passes can be named in any order, but
+can't overlap.
 
     time,azimuth,elevation
     2027-01-06T10:00:00Z,197.20,0.05
@@ -36,14 +37,34 @@ A row may be at most 7 days (604,800 s) after its file's first row. Separate pas
 apart. A pointing file's name may have at most 255 bytes, which leaves 234 for the name of the pass's
 file, without its folder or `.csv`.
 
+## Sharing the dish
+With `--share`, passes may overlap, and their order on the command line is their rank, highest
+first.
+
+    tmp/antenna-track --mount example/mount.json --out tmp/shared --share iss.csv weather.csv
+
+A pass keeps only the seconds that the dish can get to from the higher pass before, and leave in
+time for the higher pass after. The rest *give way*, even if the passes are only close, so the dish
+is never late. A pass may be cut at either end, be split around higher ones, or keep nothing.
+
+Each unbroken *stretch* that the higher passes leave free is planned like a pass run alone, with the
+seconds that give way counted as lost. What it keeps is a *part*, which has its own pointing file,
+named for its first second, and its own block in the summary. The summary then lists what gave way,
+and its total counts those seconds as off target:
+
+    Gave way
+      weather.csv  2027-01-06T10:00:41Z to 2027-01-06T10:01:30Z (50 s)
+
+    Off target for 50 of 152 s.
+
 ## Output
 The folder has to be new or empty, inside one that exists. It can't be a link, and its path can't end
 in `.` or `..`. It appears whole or not at all.
 
 | File | Holds |
 |-|-|
-| `20270106T100000Z-west.csv` | One pass's commands, as `time,azimuth,elevation,phase`. The phase is `lead-in` or `pass` |
-| `off-target.csv` | A row for each lost second, as `time,file,error,cause` |
+| `20270106T100000Z-west.csv` | One pass's or part's commands, as `time,azimuth,elevation,phase`. The phase is `lead-in` or `pass` |
+| `off-target.csv` | A row for each lost second, as `time,file,error,cause`, in order of time, then rank |
 | `summary.txt` | Each pass's route and gaps. It's also printed |
 
 **Play the pointing files in order.** Each one's first row is where the one before left the dish. To
@@ -57,14 +78,16 @@ skip a pass, run the command again without it.
 | unwinding | The dish is going back a turn, or the other way round at a peak that misses the zenith by more than the tolerance |
 | going over the top | The dish is changing between upright and tipped over, or going the other way round at a peak within the tolerance of the zenith |
 | arrived late | The pass before left too little time for the lead-in |
+| gave way | With `--share`, a higher pass needed the dish. The row's `file` is the pass's file as you named it, and its `error` is empty |
 
 It exits with 0 on success, even with gaps, 1 for invalid input, 2 for a wrong command line or an
 unreadable file, and 3 if the output can't be written. If the summary's pipe is closed, it exits
 with 141, and the files are already saved. Planning takes about 1 KB of memory for each second of
 the longest pass. A week-long pass takes about 5 s and 600 MB, or twice that if it keeps circling.
+Between higher passes, it can take up to twice as long, and half as much memory again.
 
 ## What's proved, and what's only tested
-These are proved of every plan that's saved, for the mount that was read:
+These are proved of every plan that's saved without `--share`, for the mount that was read:
 - Every position is within the mount's travel, and every move within its speed, including lead-ins
   and the joins between files.
 - There's a track for each pass, and every second of a pass has exactly one position.
@@ -93,14 +116,35 @@ These are proved of every plan that's saved, for the mount that was read:
   fast" is proved only to mean that no other cause applies. That a motor is then at full speed is
   only tested.
 
-It's also proved that the summary's gaps cover just the listed seconds, with their causes and worst
-errors, that no pass that's accepted is longer than 7 days, and that a run writes nothing but one
-folder, which it never asks to have replaced.
+These are proved of every plan that's saved with `--share`:
+- Every position is within the mount's travel, and every move within its speed, including lead-ins
+  and the joins between files. No second has two different positions.
+- Every second of every pass is either kept, with one position, or gives way, once, and never both.
+- A kept second is listed exactly when its computed pointing error is above the tolerance, once and
+  with that error, and never as "arrived late".
+- A lead-in starts where the part before ended, as late as it can, and arrives in time.
+
+These are proved of the steps that make that plan:
+- Adding a pass at the end changes nothing about the seconds that the others keep, or their
+  positions.
+- Given the higher passes' positions on either side, a stretch keeps a second of its route exactly
+  when the motors have time to get there and away. That every stretch is planned, and between the
+  right neighbors, is only tested.
+- If any starting turn has enough travel for a stretch, the stretch doesn't unwind, even if the dish
+  has no time to get to that turn. Nor does it if a route that's tried follows the whole stretch.
+  Subject to that, no route that's tried loses fewer seconds, counting those that give way. That the
+  turns near the higher passes are among those tried is only tested.
+- What's said above of a pass's route and its causes holds of a stretch, before it's cut.
+
+It's also proved that the summary's gaps cover just the kept seconds that are listed, with their
+causes and worst errors, that no pass that's accepted is longer than 7 days, and that a run writes
+nothing but one folder, which it never asks to have replaced.
 
 The proofs take the satellite's direction in each second, and the angle between it and the dish, as
 given. These are only tested:
 - Reading the files, the interpolation and the trigonometry.
-- Writing the plan out as text, including the summary's totals.
+- Writing the plan out as text, including the summary's totals, the order of the rows, and the runs
+  that gave way.
 - Saving the folder whole despite crashes or a second run.
 - Keeping the signal by going the other way round at the peak. Drawn passes are compared with a
   search over every motion in whole degrees. Only a pass's highest point is tried.
@@ -110,6 +154,7 @@ given. These are only tested:
   doesn't promise the fewest lost seconds that any motion could achieve.
 
 test/orbits.py checks the written files for 600 simulated passes, with its own geometry. It rebuilds
-the summary from the other files, and compares its postures, causes and "no unwinding" with what
-the dish does. Overflow and indexes are checked at run time, and the proofs are about runs that
-don't stop at such a check.
+the summary from the other files, and compares its postures, causes and "no unwinding" with what the
+dish does. test/share.py checks the files for 100 sets of four crowded passes, adding one pass at a
+time, and compares each stretch with a run of it alone. Overflow and indexes are checked at run
+time, and the proofs are about runs that don't stop at such a check.
