@@ -49,7 +49,7 @@ fn choose(options: [Track]) -> Track {
 }
 
 // The turn has enough travel for the whole pass, and the dish has time to get to its start.
-pub spec fn is_open(mount: Mount, pass: Pass, rest: Rest, turn: Turn, aims: [Position]) -> Bool {
+spec fn is_open(mount: Mount, pass: Pass, rest: Rest, turn: Turn, aims: [Position]) -> Bool {
   is_clear(mount, pass, turn, aims) and has_time(mount, pass, rest, mount.nearest(aims[0]))
 }
 
