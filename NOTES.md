@@ -1,15 +1,10 @@
 # Notes
 
 ## Open questions
-- **With `--share`, may a stretch unwind if a turn follows its whole pass, but none follows the
-  stretch run alone?** Taken as yes, since the ticket states that rule of stretches. It can happen
-  when the cut leaves too little of the pass to go the other way round at the peak. The unwinding
-  then only wins if it loses fewer seconds.
-- **With `--share`, may a stretch start on any turn?** Taken as yes. A pass run alone skips the
-  turns that are far from `start`, but only because they can't win. So a stretch also tries those
-  near the higher passes on either side, and doesn't go a whole turn out of its way.
-- **With `--share`, where does the lead-in that breaks a tie end?** Taken as the route's position in
-  the stretch's first second, even if that second gives way, since a route may keep nothing.
+- **With `--park`, what if there's no time to get to `start` and back out before the next pass?**
+  Taken as: the dish doesn't park there at all, and the next lead-in begins where the pass ended.
+  The ticket parks after each pass, but that would change a `pass` row or outrun a motor. It doesn't
+  go part of the way either, since the ticket's `park` rows end at `start`.
 
 ## Rules that must always hold
 1. The dish is never sent past a stop, on either axis.
@@ -25,6 +20,9 @@
 7. A refused run writes nothing.
 8. With `--share`, adding a pass at the end of the command line never changes which seconds the
    others keep, or where the dish points in them.
+9. With `--park`, the last file leaves the dish exactly at `start`, so tomorrow's run can use the
+   same mount file.
+10. `--park` never changes a `pass` row, so it never costs me a second of signal.
 
 ## Other rules that a user would notice
 - A turn follows the whole pass if it never unwinds, and loses only seconds in which the satellite
@@ -36,7 +34,7 @@
   can also be "at a stop" before it gets to that stop.
 - The mount file's `tolerance` is the greatest angle on the sky between the dish and the satellite
   that still gives a signal.
-- The first lead-in begins at the mount file's `start`, and each later one wherever the pass before
+- The first lead-in begins at the mount file's `start`, and each later one wherever the file before
   left the dish.
 - If two passes overlap, the run is refused, since only the operator knows which matters. The
   refusal suggests `--share`, which ranks the passes in the order of the command line.
@@ -61,9 +59,9 @@
   it's unwinding, a head start is at most half a turn.
 - A stop is only given as a second's cause if the dish would be off target even at that stop.
 - A lead-in moves at full speed, begins as late as it can, and has at least one row. Its seconds
-  aren't off target, since there's no target yet. If it needs all the time since the pass before,
-  its first row has the same time and position as that pass's last.
-- Speed is limited, but acceleration isn't. The dish isn't parked after the last pass.
+  aren't off target, since there's no target yet. If it needs all the time since the file before,
+  its first row has the same time and position as that file's last.
+- Speed is limited, but acceleration isn't. The dish is only parked with `--park`.
 - A pass covers the whole seconds from its first row to its last, and its other columns are ignored.
 - A control character in a pass's name is written as U+FFFD, which counts as 3 bytes of the name.
   So is one in the name of a file that gave way.
@@ -74,11 +72,27 @@
 With `--share`:
 - The seconds of a pass that no higher pass kept form stretches. Each has the routes and positions
   of a pass run alone, so it has its own peak, and may be on another turn than the stretch before.
+- A stretch may start on any turn. It tries those near the higher passes on either side, as well as
+  those near `start`, so it doesn't go a whole turn out of its way.
+- A stretch may unwind if no turn follows it when it's run alone, even if one follows its whole
+  pass, as when the cut leaves too little to go the other way round at the peak. The unwinding then
+  only wins if it loses fewer seconds.
 - A route keeps a second exactly when the motors can get to its position from the last one that a
   higher pass kept, and on to the next in time. Every other second gives way, even if the passes are
   only close, so none is "arrived late". A second that's kept may still be off target.
 - Routes compete with the seconds that gave way counted as lost. The tie on the lead-in is judged
-  from the last position that a higher pass kept before the stretch, or else from `start`.
+  from the last position that a higher pass kept before the stretch, or else from `start`. It ends
+  at the route's position in the stretch's first second, even if that second gives way.
 - The kept seconds of a stretch are a part, with its own file and block. Its `route` line describes
   the whole stretch, so it may name an unwinding or a tip that falls in seconds that gave way.
 - A file that's named twice is two passes, and the second gives way to the first.
+
+With `--park`:
+- After each pass or part, each axis moves toward `start` at full speed, and stays once it's there.
+  That's the exact position, and not the same bearing on another turn. The `park` rows end with the
+  first in which both axes are there, so there are none if the pass ends there.
+- The dish parks exactly when it can be at `start` by the first row of the next lead-in from there.
+  That lead-in has to arrive at the same first `pass` row, even if the dish is late for its route.
+- Routes are chosen as without `--park`, ties included, even if another turn is nearer to `start`.
+- Parking isn't unwinding. Its seconds aren't off target, and don't count in the total.
+- If parking would end after the year 9999, the run is refused, since its times can't be written.

@@ -61,7 +61,6 @@ test "the fastest mount can wait thousands of years for a higher pass" {
   expect plan_in(slot, mount, sweep(10, 20), 0).commands == alone.commands
 }
 
-// This is an open question in NOTES.md.
 test "a stretch that's too short for its pass's way round the zenith may unwind" {
   var mount = Mount { ..mount_with(0, 450), tolerance: 1000 }
   (mount.azimuth.speed, mount.elevation.speed) = (200, 600)
