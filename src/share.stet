@@ -1,7 +1,8 @@
 // Shares the dish between passes: joins their parts by lead-ins, and lists the seconds that gave
 // way.
-import ./mount { Mount, Position, can_move, is_within_limits, is_within_travel }
-import ./part { is_bare, is_part_of, is_playable }
+import ./lead_in { leads_in, plays_all, with_lead_in }
+import ./mount { Mount, Position, is_within_travel }
+import ./part { is_part_of, is_playable }
 import ./pass { Pass }
 import ./plan { takes_over }
 import ./track { Rest, Track }
@@ -11,50 +12,6 @@ pub data GaveWay { rank: Int, first: Int, last: Int }
 
 // The tracks are in order of time, and the runs in order of first second, then rank.
 pub data Schedule { tracks: List<Track>, gave_way: List<GaveWay> = [] }
-
-// The track begins where the dish is, once it's free, and as late as it can.
-spec fn leads_in(mount: Mount, track: Track) -> Bool {
-  1 <= track.lead_in < track.commands.size
-    and is_within_limits(mount, track.commands)
-    and track.commands[0] == track.waited.position
-    and (track.waited.since else track.start) <= track.start
-    and (track.lead_in == 1
-      or not can_move(mount, track.commands[0], track.commands[track.lead_in], track.lead_in - 1))
-}
-
-// The track has the part's seconds, with the same positions and misses.
-spec fn plays(track: Track, part: Track) -> Bool {
-  track.name == part.name
-    and track.rank == part.rank
-    and track.start + track.lead_in == part.start
-    and track.misses == part.misses
-    and 0 <= track.lead_in <= track.commands.size
-    and track.commands[track.lead_in..] == part.commands
-}
-
-spec fn plays_all(tracks: [Track], parts: [Track]) -> Bool {
-  tracks.size == parts.size and every at, track in tracks { plays(track, parts[at]) }
-}
-
-fn with_lead_in(mount: Mount, rest: Rest, part: Track) -> Track {
-  proved require is_bare(mount, part) and is_within_travel(mount, rest.position)
-  proved require if rest.since is some(since) {
-    since < part.start and can_move(mount, rest.position, part.commands[0], part.start - since)
-  }
-
-  claim result.waited == rest and leads_in(mount, result) and plays(result, part)
-
-  opening = part.commands[0]
-  lead_in = max(mount.seconds_to_move(rest.position, opening), 1)
-  Track {
-    ..part,
-    start: part.start - lead_in,
-    lead_in,
-    commands: mount.drive(rest.position, List.filled(lead_in, opening)) + part.commands[1..],
-    waited: proof_only(rest),
-    opening: proof_only(opening),
-  }
-}
 
 // The dish neither jumps nor goes back in time between the tracks.
 spec fn is_joined(mount: Mount, start: Position, tracks: [Track]) -> Bool {
