@@ -17,12 +17,19 @@ pub fn file_name_for(pass_name: Str, pass_start: Int) -> Text {
 
 pub fn file_name(track: Track) -> Text { file_name_for(track.name, track.rise()) }
 
+fn pointing_row(second: Int, command: Position, phase: Str) -> Text {
+  "{format_time(second)},{degrees(command.azimuth)},{degrees(command.elevation)},{phase}\n"
+}
+
 pub fn pointing_file(track: Track) -> Text {
   var text = "time,azimuth,elevation,phase\n"
   for at, command in track.commands {
-    time = format_time(track.start + at)
     phase = if at < track.lead_in { "lead-in" } else { "pass" }
-    text.add("{time},{degrees(command.azimuth)},{degrees(command.elevation)},{phase}\n")
+    text.add(pointing_row(track.start + at, command, phase))
+  }
+
+  for at, command in track.park {
+    text.add(pointing_row(track.end() + 1 + at, command, "park"))
   }
 
   text
@@ -130,6 +137,10 @@ fn track_summary(track: Track) -> Text {
   var text = "{file_name(track)}\n"
   text.add("  lead-in  {period(track.start, rise - 1)}\n")
   text.add("  pass     {period(rise, track.end())}\n")
+  if not track.park.is_empty() {
+    text.add("  park     {period(track.end() + 1, track.end() + track.park.size)}\n")
+  }
+
   text.add("  begins   {describe(track.commands[track.lead_in])}\n")
   text.add("  ends     {describe(track.rest().position)}\n")
   cable = if track.unwinds { "unwinds midway" } else { "no unwinding" }

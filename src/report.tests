@@ -63,6 +63,27 @@ test "a gap in the summary ends when the signal returns or the cause changes" {
     """
 }
 
+fn parked() -> Track {
+  Track {
+    ..sample(),
+    park: [Position { azimuth: 95, elevation: 0 }, Position { azimuth: -105, elevation: 0 }],
+  }
+}
+
+test "the park rows follow the last row of the pass" {
+  expect pointing_file(parked()) == pointing_file(sample()) + """
+    1970-01-01T00:01:05Z,0.95,0.00,park
+    1970-01-01T00:01:06Z,-1.05,0.00,park
+
+    """
+}
+
+test "parking adds one line to the summary, and changes nothing else in it" {
+  line = "  park     1970-01-01T00:01:05Z to 1970-01-01T00:01:06Z (2 s)\n"
+  expect summary(Schedule { tracks: [parked()] }, [])
+    == summary(Schedule { tracks: [sample()] }, []).replace("  begins", "{line}  begins")
+}
+
 // The sample is the second of three passes, and the others both gave way.
 fn crowded() -> Schedule {
   Schedule {

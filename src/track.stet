@@ -34,6 +34,7 @@ pub data Track {
   start: Int,
   lead_in: Int,
   commands: List<Position>,
+  park: List<Position> = [],  // With --park, the way back to `start`, in the seconds that follow.
   misses: List<Miss>,
   posture: Posture,
   unwinds: Bool,
@@ -46,8 +47,10 @@ pub data Track {
 // The first second after the lead-in.
 pub fn Track.rise(self) -> Int { @start + @lead_in }
 
+// The last second of the pass.
 pub fn Track.end(self) -> Int { @start + @commands.size - 1 }
 
+// Where and when the pass ends, before any parking.
 pub fn Track.rest(self) -> Rest {
   Rest { position: @commands[@commands.size - 1], since: @end() }
 }
