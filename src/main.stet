@@ -1,4 +1,4 @@
-// antenna-track --mount FILE --out FOLDER [--share] PASS...
+// antenna-track --mount FILE --out FOLDER [--share] [--park] PASS...
 import cli
 import error
 import file_trees
@@ -7,6 +7,7 @@ import printf
 import system
 import ./mount { Mount, Position }
 import ./mount_file
+import ./park
 import ./pass { Pass }
 import ./plan
 import ./report
@@ -18,6 +19,7 @@ data Options {
   mount: cli.File,    // a JSON file with the mount's limits
   out: cli.File,      // the folder to write, which has to be new or empty
   share: Bool,        // let passes overlap, and rank them in the order given, highest first
+  park: Bool,         // send the dish back to its start after each pass, where there's time
 }
 
 type PassFiles = List<cli.File> where it.size > 0
@@ -141,7 +143,7 @@ fn run(options: Options) {
   }
 
   var passes = options.passes.map(file => read_pass(file))
-  schedule = if options.share {
+  var schedule = if options.share {
     share.share_dish(mount, start, passes)
   } else {
     passes.sort_by(pass => pass.start)
@@ -150,6 +152,10 @@ fn run(options: Options) {
     }
 
     Schedule { tracks }
+  }
+
+  if options.park {
+    schedule.tracks = park.park_dish(mount, start, schedule.tracks)
   }
 
   pass_files = options.passes.map(file => printf.replace_control_chars(file.text()))
