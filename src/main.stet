@@ -8,7 +8,7 @@ import system
 import ./mount { Mount, Position }
 import ./mount_file
 import ./park
-import ./pass { Pass }
+import ./pass { Pass, last_second }
 import ./plan
 import ./report
 import ./share { Schedule }
@@ -156,6 +156,12 @@ fn run(options: Options) {
 
   if options.park {
     schedule.tracks = park.park_dish(mount, start, schedule.tracks)
+    if schedule.tracks.last() is some(track) and track.end() + track.park.size > last_second {
+      fail Failure {
+        exit_code: invalid_input,
+        message: "parking after pass {track.name} would end after the year 9999, in UTC",
+      }
+    }
   }
 
   pass_files = options.passes.map(file => printf.replace_control_chars(file.text()))

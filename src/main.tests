@@ -658,3 +658,16 @@ test "a parked run's files join up, and end at start" with scenarios {
       """
   })
 }
+
+test "parking may use the last second of the year 9999, but no later one" with scenarios {
+  with_tool(() => {
+    // It's 30 s back from this satellite.
+    write_file("fits.csv", pass_at(["9999-12-31T23:59:00", "9999-12-31T23:59:29"]))
+    write_file("over.csv", pass_at(["9999-12-31T23:59:00", "9999-12-31T23:59:30"]))
+    sharing = each("", "--share ")
+    expect run_parked("{sharing}over.csv a.csv")
+      == refusal(1, "parking after pass over would end after the year 9999, in UTC")
+    expect read_file("out/summary.txt") is none
+    expect run_parked("{sharing}fits.csv a.csv").stdout.contains("9999-12-31T23:59:59Z (30 s)")
+  })
+}

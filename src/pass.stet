@@ -48,6 +48,7 @@ fn Sample.direction(self) -> Direction { Direction { bearing: @azimuth, height: 
 // Only the years 0 to 9999 can be written, and a lead-in can begin in the year before its pass.
 const earliest = time.parse("0001-01-01T00:00:00Z") else panic("it's a valid time")
 const latest = time.parse("9999-12-31T23:59:59.999999Z") else panic("it's a valid time")
+pub const last_second = latest.round_down(1s).seconds()
 
 const longest_pass = 24h * 7
 
