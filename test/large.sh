@@ -18,6 +18,9 @@ write_pass 2027-01-06T00:00:00 2027-01-09T12:00:00 2027-01-13T00:00:00 > week.cs
 "$PROGRAM" -m mount.json -o long week.csv > out
 grep -qF 'Off target for 0 of 604801 s.' out
 
+"$PROGRAM" -m mount.json -o long-parked --park week.csv > out
+tail -n 1 long-parked/*-week.csv | grep -q ',0.00,90.00,park$'
+
 for year in $(seq 2001 3000); do
   write_pass "$year-01-06T10:00:00" "$year-01-06T10:05:00" "$year-01-06T10:10:00" > "pass$year.csv"
 done
@@ -39,3 +42,7 @@ test "$(ls split/*-week.csv | wc -l)" -eq 169
 
 "$PROGRAM" -m mount.json -o ranked --share pass*.csv > out
 diff -r many ranked
+
+"$PROGRAM" -m mount.json -o parked --park pass*.csv > out
+grep -qF 'Off target for 0 of 601000 s.' out
+test "$(grep -c '^  park ' out)" -eq 1000
