@@ -44,6 +44,7 @@ pub fn with_lead_in(mount: Mount, rest: Rest, planned: Track) -> Track {
   }
 
   claim result.waited == rest and leads_in(mount, result) and plays(result, planned)
+  claim result.park == planned.park
 
   opening = planned.commands[planned.lead_in]
   rows = rows_needed(mount, rest.position, opening)

@@ -71,29 +71,40 @@ fn read_pass(file: cli.File) -> Pass {
   parsed
 }
 
-spec fn is_fit_to_save(
+// What a schedule was made from. `planned` is the schedule before any parking.
+data Inputs {
   mount: Mount,
   start: Position,
-  passes: [Pass],
+  passes: List<Pass>,
   is_shared: Bool,
-  schedule: Schedule,
-) -> Bool {
-  if is_shared {
-    share.is_sound_schedule(mount, start, passes, schedule)
+  is_parked: Bool,
+  planned: Schedule,
+}
+
+spec fn is_well_planned(inputs: Inputs) -> Bool {
+  Inputs { mount, start, passes, planned, .. } = inputs
+  if inputs.is_shared {
+    share.is_sound_schedule(mount, start, passes, planned)
   } else {
-    plan.is_sound_plan(mount, start, passes, schedule.tracks) and schedule.gave_way.is_empty()
+    plan.is_sound_plan(mount, start, passes, planned.tracks) and planned.gave_way.is_empty()
   }
+}
+
+spec fn is_fit_to_save(inputs: Inputs, schedule: Schedule) -> Bool {
+  Inputs { mount, start, planned, .. } = inputs
+  is_well_planned(inputs)
+    and if inputs.is_parked {
+      park.is_sound_parking(mount, start, planned.tracks, schedule.tracks)
+        and schedule.gave_way == planned.gave_way
+    } else {
+      identical(schedule, planned)
+    }
 }
 
 // The folder appears whole or not at all, since each file starts where another ends, and a mix of
 // two runs' files could make the dish jump.
-fn save(
-  folder: Path,
-  schedule: Schedule,
-  pass_files: [Text],
-  inputs: ProofOnly<(Mount, Position, List<Pass>, Bool)>,
-) {
-  proved require is_fit_to_save(inputs.0, inputs.1, inputs.2, inputs.3, schedule)
+fn save(folder: Path, schedule: Schedule, pass_files: [Text], inputs: ProofOnly<Inputs>) {
+  proved require is_fit_to_save(inputs, schedule)
   claim never uses files except [file_trees.save_tree_with, file_trees.TreeWriter.add_file]
   claim file_trees.save_tree_with.calls.size <= 1
   claim if succeeds { file_trees.save_tree_with returned _ }
@@ -131,10 +142,11 @@ fn run(options: Options) {
 
   // What's saved was planned for the mount that was read, and leaves out no pass.
   claim before save(_, schedule, _, inputs) {
-    inputs.2.size == options.passes.size
-      and inputs.3 == options.share
+    inputs.passes.size == options.passes.size
+      and inputs.is_shared == options.share
+      and inputs.is_parked == options.park
       and (options.share or schedule.tracks.size == options.passes.size)
-      and any mount_file.parse(_) returned parsed { parsed == (inputs.0, inputs.1) }
+      and any mount_file.parse(_) returned parsed { parsed == (inputs.mount, inputs.start) }
   }
 
   mount_text = read_input(options.mount)
@@ -154,6 +166,16 @@ fn run(options: Options) {
     Schedule { tracks }
   }
 
+  spec inputs = Inputs {
+    mount,
+    start,
+    passes,
+    is_shared: options.share,
+    is_parked: options.park,
+    planned: schedule,
+  }
+
+  prove is_well_planned(inputs)
   if options.park {
     schedule.tracks = park.park_dish(mount, start, schedule.tracks)
     if schedule.tracks.last() is some(track) and track.end() + track.park.size > last_second {
@@ -165,7 +187,6 @@ fn run(options: Options) {
   }
 
   pass_files = options.passes.map(file => printf.replace_control_chars(file.text()))
-  spec inputs = (mount, start, passes, options.share)
   save(options.out.path(), schedule, pass_files, proof_only(inputs)) catch e {
     reason = why_not_saved(options.out.text(), e)
     fail Failure { exit_code: lost_output, message: "can't create {options.out.text()}: {reason}" }

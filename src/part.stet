@@ -37,7 +37,10 @@ spec fn is_in_order(misses: [Miss]) -> Bool {
 }
 
 pub spec fn is_bare(mount: Mount, part: Track) -> Bool {
-  part.lead_in == 0 and part.commands.size > 0 and is_within_limits(mount, part.commands)
+  part.lead_in == 0
+    and part.commands.size > 0
+    and is_within_limits(mount, part.commands)
+    and part.park.is_empty()
 }
 
 // `next` comes after `previous`, and the motors have time to get from one to the other.

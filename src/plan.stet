@@ -4,7 +4,7 @@ import ./pass { Pass }
 import ./route { is_unbroken, stands_for }
 import ./sky
 import ./steering
-import ./track { Rest, Track, has_time, is_sound, keeps_to_goals }
+import ./track { Rest, Track, can_play_all, has_time, is_sound, keeps_to_goals, never_parks }
 import ./turn { Turn, is_clear, swings_at_most }
 
 // It never unwinds, and loses no second through its choice of route.
@@ -221,6 +221,17 @@ pub spec fn is_sound_plan(mount: Mount, start: Position, passes: [Pass], tracks:
   }
 }
 
+proof fn sound_plan_can_be_played(mount: Mount, start: Position, passes: [Pass], tracks: [Track]) {
+  require is_sound_plan(mount, start, passes, tracks)
+  claim can_play_all(mount, start, tracks) and never_parks(tracks)
+
+  prove every at in 0..tracks.size {
+    is_sound(mount, passes[at], tracks[at].waited, tracks[at])
+  } by {
+    unfold is_well_planned(mount, passes[at], tracks[at])
+  }
+}
+
 // The next track has the dish from the last command of the previous one.
 pub spec fn takes_over(next: Track, previous: Track) -> Bool {
   previous.commands.last() == next.waited.position
@@ -236,6 +247,7 @@ pub fn plan_passes(mount: Mount, start: Position, passes: [Pass]) -> List<Track>
   }
 
   claim if succeeds { is_sound_plan(mount, start, passes, result) }
+  claim if succeeds { can_play_all(mount, start, result) and never_parks(result) }
 
   for at in 1..passes.size {
     if passes[at].start <= passes[at - 1].end() {
@@ -256,5 +268,6 @@ pub fn plan_passes(mount: Mount, start: Position, passes: [Pass]) -> List<Track>
     prove is_well_planned(mount, passes[at], tracks[at])
   }
 
+  proof sound_plan_can_be_played(mount, start, passes, tracks)
   tracks
 }

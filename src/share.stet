@@ -5,7 +5,7 @@ import ./mount { Mount, Position, is_within_travel }
 import ./part { is_part_of, is_playable }
 import ./pass { Pass }
 import ./plan { takes_over }
-import ./track { Rest, Track }
+import ./track { Rest, Track, can_play_all, never_parks }
 
 // An unbroken run of seconds, from `first` through `last`, that the pass of this rank didn't keep.
 pub data GaveWay { rank: Int, first: Int, last: Int }
@@ -17,6 +17,7 @@ pub data Schedule { tracks: List<Track>, gave_way: List<GaveWay> = [] }
 spec fn is_joined(mount: Mount, start: Position, tracks: [Track]) -> Bool {
   every at, track in tracks {
     leads_in(mount, track)
+      and track.park.is_empty()
       and if at == 0 {
         track.waited == Rest { position: start }
       } else {
@@ -142,6 +143,7 @@ pub spec fn is_sound_schedule(
 pub fn share_dish(mount: Mount, start: Position, passes: [Pass]) -> Schedule {
   proved require is_within_travel(mount, start)
   claim is_sound_schedule(mount, start, passes, result)
+  claim can_play_all(mount, start, result.tracks) and never_parks(result.tracks)
   claim plays_all(result.tracks, part.parts_of(mount, start, passes))
 
   parts = part.parts_of(mount, start, passes)

@@ -55,12 +55,43 @@ pub fn Track.rest(self) -> Rest {
   Rest { position: @commands[@commands.size - 1], since: @end() }
 }
 
-// After a lead-in, there's one command for each second of the pass.
+// The track's last command, which may be a parking one.
+pub spec fn leaves_dish_at(track: Track, position: Position) -> Bool {
+  (if track.park.is_empty() { track.commands.last() } else { track.park.last() }) == position
+}
+
+// The mount can carry out all of the track's commands, and it has both a lead-in and a pass.
+pub spec fn can_play(mount: Mount, track: Track) -> Bool {
+  1 <= track.lead_in < track.commands.size and is_within_limits(mount, track.commands + track.park)
+}
+
+// The next track begins where the previous one left the dish, and not before it did.
+pub spec fn carries_on(next: Track, previous: Track) -> Bool {
+  next.commands.first() is some(first)
+    and leaves_dish_at(previous, first)
+    and next.start >= previous.start + previous.commands.size + previous.park.size - 1
+}
+
+// Played in order from `start`, the tracks keep to the mount's limits, and never give one second
+// two different positions.
+pub spec fn can_play_all(mount: Mount, start: Position, tracks: [Track]) -> Bool {
+  every at, track in tracks {
+    can_play(mount, track)
+      and if at == 0 { track.commands[0] == start } else { carries_on(track, tracks[at - 1]) }
+  }
+}
+
+pub spec fn never_parks(tracks: [Track]) -> Bool {
+  every track in tracks { track.park.is_empty() }
+}
+
+// After a lead-in, there's one command for each second of the pass, and no more.
 pub spec fn covers(track: Track, pass: Pass) -> Bool {
   track.name == pass.name
     and track.lead_in >= 1
     and track.start + track.lead_in == pass.start
     and track.commands.size == track.lead_in + pass.path.size
+    and track.park.is_empty()
 }
 
 // The first command is where the dish already is, and doesn't come before the dish is free.
