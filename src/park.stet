@@ -90,7 +90,6 @@ pub fn park_dish(mount: Mount, start: Position, take tracks: List<Track>) -> Lis
     invariant plays_all(tracks, planned) and can_play_all(mount, start, tracks)
     invariant every later in at..tracks.size { tracks[later].park.is_empty() }
     invariant every later in at + 1..tracks.size { identical(tracks[later], planned[later]) }
-    invariant tracks.is_empty() or tracks[0].commands == planned[0].commands
     invariant every next in 1..min(at + 1, tracks.size) {
       parks_if_it_can(mount, start, tracks[next - 1], tracks[next], planned[next])
     }

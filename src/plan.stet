@@ -224,12 +224,6 @@ pub spec fn is_sound_plan(mount: Mount, start: Position, passes: [Pass], tracks:
 proof fn sound_plan_can_be_played(mount: Mount, start: Position, passes: [Pass], tracks: [Track]) {
   require is_sound_plan(mount, start, passes, tracks)
   claim can_play_all(mount, start, tracks) and never_parks(tracks)
-
-  prove every at in 0..tracks.size {
-    is_sound(mount, passes[at], tracks[at].waited, tracks[at])
-  } by {
-    unfold is_well_planned(mount, passes[at], tracks[at])
-  }
 }
 
 // The next track has the dish from the last command of the previous one.
