@@ -57,13 +57,27 @@ and its total counts those seconds as off target:
 
     Off target for 50 of 152 s.
 
+## Parking the dish
+With `--park`, the dish goes back to `start` after each pass, or with `--share`, after each part.
+The last file always leaves it there, so the next run can use the same mount file.
+
+The pointing file goes on with a `park` row each second, at full speed, until both axes are exactly
+at `start`. The next lead-in begins from there, and the summary gives those rows a line:
+
+      pass     2027-01-06T10:00:00Z to 2027-01-06T10:01:00Z (61 s)
+      park     2027-01-06T10:01:01Z to 2027-01-06T10:01:41Z (41 s)
+
+Parking never changes a `pass` row, a route, a file's name or the off-target list. So if there's no
+time to get to `start` and back out for the next pass, the dish goes straight on to that pass. That
+file then has no `park` rows and no `park` line, and nor does one whose pass ends at `start`.
+
 ## Output
 The folder has to be new or empty, inside one that exists. It can't be a link, and its path can't end
 in `.` or `..`. It appears whole or not at all.
 
 | File | Holds |
 |-|-|
-| `20270106T100000Z-west.csv` | One pass's or part's commands, as `time,azimuth,elevation,phase`. The phase is `lead-in` or `pass` |
+| `20270106T100000Z-west.csv` | One pass's or part's commands, as `time,azimuth,elevation,phase`. The phase is `lead-in`, `pass` or `park` |
 | `off-target.csv` | A row for each lost second, as `time,file,error,cause`, in order of time, then rank |
 | `summary.txt` | Each pass's route and gaps. It's also printed |
 
@@ -136,6 +150,19 @@ These are proved of the steps that make that plan:
   turns near the higher passes are among those tried is only tested.
 - What's said above of a pass's route and its causes holds of a stretch, before it's cut.
 
+With `--park`, all of the above is proved of the plan before parking, and these of what's saved:
+- Every second of a pass has the same position as in that plan, and the same seconds are listed,
+  with the same errors and causes.
+- The last file leaves the dish exactly at `start`.
+- Every position is within the mount's travel, and every move within its speed, including parking,
+  lead-ins and the joins between files. No second has two different positions.
+- Between two passes, the dish parks exactly when the motors can have it at `start` in some second
+  before the later one, and still keep to both. The next lead-in then begins from `start`, as late
+  as it can. Otherwise there are no `park` rows, and that lead-in is unchanged.
+- Each axis parks at full speed, and the last `park` row is the first in which both are at `start`.
+
+Without `--park`, it's proved that there are no `park` rows.
+
 It's also proved that the summary's gaps cover just the kept seconds that are listed, with their
 causes and worst errors, that no pass that's accepted is longer than 7 days, and that a run writes
 nothing but one folder, which it never asks to have replaced.
@@ -145,6 +172,7 @@ given. These are only tested:
 - Reading the files, the interpolation and the trigonometry.
 - Writing the plan out as text, including the summary's totals, the order of the rows, and the runs
   that gave way.
+- Refusing to park after the year 9999.
 - Saving the folder whole despite crashes or a second run.
 - Keeping the signal by going the other way round at the peak. Drawn passes are compared with a
   search over every motion in whole degrees. Only a pass's highest point is tried.
@@ -156,5 +184,6 @@ given. These are only tested:
 test/orbits.py checks the written files for 600 simulated passes, with its own geometry. It rebuilds
 the summary from the other files, and compares its postures, causes and "no unwinding" with what the
 dish does. test/share.py checks the files for 100 sets of four crowded passes, adding one pass at a
-time, and compares each stretch with a run of it alone. Overflow and indexes are checked at run
-time, and the proofs are about runs that don't stop at such a check.
+time, and compares each stretch with a run of it alone. test/park.py runs 200 sets of four passes
+with and without `--park`, and rebuilds the one's files from the other's. Overflow and indexes are
+checked at run time, and the proofs are about runs that don't stop at such a check.
