@@ -101,85 +101,88 @@ the longest pass. A week-long pass takes about 5 s and 600 MB, or twice that if 
 Between higher passes, it can take up to twice as long, and half as much memory again.
 
 ## What's proved, and what's only tested
-These are proved of every plan that's saved without `--share`, for the mount that was read:
-- Every position is within the mount's travel, and every move within its speed, including lead-ins
-  and the joins between files.
-- There's a track for each pass, and every second of a pass has exactly one position.
-- A second is listed exactly when its computed pointing error is above the tolerance. It's listed
-  once, in order and with that error, so the list's length is the number of seconds lost.
+The proofs are about the plan: where the dish points in each second, and which seconds are lost.
+They take the satellite's direction, and the angle between it and the dish, as given. Reading your
+files, working out those angles and writing the plan out as text are only tested.
+
+A *route* is the way that's chosen round a pass: its starting turn, its posture (upright or tipped),
+and any unwinding. The dish follows it as closely as the stops and the motors allow.
+
+**Proved of every run:**
+- Every position is within the mount's travel, and every move within its speed, including lead-ins,
+  parking and the joins between files. No second has two different positions.
+- Every second of every pass has exactly one position. With `--share`, it may instead be listed once
+  as giving way, but never both.
+- A second that has a position is listed exactly when its pointing error is above the tolerance,
+  once and with that error. The summary's gaps cover just those seconds, with their causes and worst
+  errors.
+- No pass longer than 7 days is accepted.
+- A run writes nothing but one folder, and never asks to replace one that has anything in it.
+
+**Proved of the choice of route, without `--share`:**
+- If any starting turn has enough travel, and the dish has time to get to it, the route doesn't
+  unwind. If the dish can also point straight at the satellite in every second on that turn, nothing
+  is lost.
+  - This covers every turn: upright or tipped, and either way round wherever the bearing changes by
+    170° or more in a second.
+  - A turn has *enough travel* if the mount can face the satellite at some time, and the turn is
+    within the stops whenever it can.
+- Of the routes that are tried, the one that loses the fewest seconds is chosen. But if one follows
+  the whole pass, losing only seconds that are too fast or out of reach, those that unwind are left
+  out.
 - A lead-in arrives just as the pass begins if there's time, and otherwise takes all the time there
-  is. That it heads for a place that has the signal is only tested, except in the case below where
-  nothing is lost.
-- If any starting turn has enough travel, and the dish has time to get to it, the dish doesn't
-  unwind. If that turn also holds the signal throughout, within the motors' speed, nothing is lost.
-  This covers every turn, whether or not it's tried: upright or tipped, and either way round
-  wherever the bearing changes by 170° or more in a second. "Enough travel" means that it's within
-  the stops in each second in which any position faces the satellite, and that there's such a
-  second (src/turn.stet).
-- Of the routes that are tried, if one follows the whole pass, none that unwinds is chosen, and none
-  that avoids unwinding loses fewer seconds than the chosen one. Only this covers a turn that
-  grazes a stop within the tolerance, or tips over or goes the other way round at the peak.
-- Under "no unwinding", the route has no jump of more than 190°. During the pass, the dish is then
-  never driven to more than half a turn from that route, or further off if it's beyond that. But a
-  late dish may still travel a whole turn to join its route, and "unwinds midway" is proved only of
-  the route, and not of the commands.
-- The route faces the satellite in the posture that's named, except while it goes over the top. It
-  only goes the other way round at the pass's highest point, and that counts as unwinding exactly
-  when the point misses the zenith by more than the tolerance.
+  is. If the pass loses any signal, it's only tested that the lead-in heads for the right place.
+
+**Proved of the summary's words for a route and its gaps,** or with `--share`, for a whole stretch
+before any of it gives way:
+- The route faces the satellite in the posture that's named, except while it goes over the top.
+- It only goes the other way round at the highest point. That counts as unwinding exactly when the
+  point misses the zenith by more than the tolerance.
+- "No unwinding" means that the route never jumps by more than 190° in a second, and that the dish
+  is never driven to more than half a turn from it. But a dish that's late or outrun can be further
+  off, and travel a whole turn to join it. "Unwinds midway" is proved only of the route.
 - Each lost second's cause fits the stops, the route, and when the dish last held the signal. "Too
   fast" is proved only to mean that no other cause applies. That a motor is then at full speed is
   only tested.
 
-These are proved of every plan that's saved with `--share`:
-- Every position is within the mount's travel, and every move within its speed, including lead-ins
-  and the joins between files. No second has two different positions.
-- Every second of every pass is either kept, with one position, or gives way, once, and never both.
-- A kept second is listed exactly when its computed pointing error is above the tolerance, once and
-  with that error, and never as "arrived late".
-- A lead-in starts where the part before ended, as late as it can, and arrives in time.
-
-These are proved of the steps that make that plan:
-- Adding a pass at the end changes nothing about the seconds that the others keep, or their
+**Proved of `--share`:**
+- A lead-in starts where the part before ended, as late as it can, and arrives in time. No second is
+  listed as "arrived late".
+- Adding a pass of the lowest rank changes nothing about the seconds that the others keep, or their
   positions.
-- Given the higher passes' positions on either side, a stretch keeps a second of its route exactly
-  when the motors have time to get there and away. That every stretch is planned, and between the
-  right neighbors, is only tested.
-- If any starting turn has enough travel for a stretch, the stretch doesn't unwind, even if the dish
-  has no time to get to that turn. Nor does it if a route that's tried follows the whole stretch.
-  Subject to that, no route that's tried loses fewer seconds, counting those that give way. That the
-  turns near the higher passes are among those tried is only tested.
-- What's said above of a pass's route and its causes holds of a stretch, before it's cut.
+- A stretch keeps a second of its route exactly when the motors have time to get there from the
+  higher pass before, and on to the one after.
+- A stretch doesn't unwind if any starting turn has enough travel for it, even one that the dish has
+  no time to get to. Nor does it if a route that's tried follows the whole stretch. Subject to that,
+  no route that's tried loses fewer seconds, counting those that give way.
 
-With `--park`, all of the above is proved of the plan before parking, and these of what's saved:
-- Every second of a pass has the same position as in that plan, and the same seconds are listed,
-  with the same errors and causes.
+The last three are proved of the planner's steps, and not of the run that joins them up. It's only
+tested that the ranks follow the command line, and that every stretch is planned, between the right
+neighbors. So it's only tested that no pass, even the highest, gives way when it needn't.
+
+**Proved of `--park`,** which plans the passes as above, and then adds the parking:
+- Adding it changes no `pass` row, and no listed second, error or cause. That the plan is the same
+  one that a run without `--park` makes is only tested.
 - The last file leaves the dish exactly at `start`.
-- Every position is within the mount's travel, and every move within its speed, including parking,
-  lead-ins and the joins between files. No second has two different positions.
-- Between two passes, the dish parks exactly when the motors can have it at `start` in some second
-  before the later one, and still keep to both. The next lead-in then begins from `start`, as late
-  as it can. Otherwise there are no `park` rows, and that lead-in is unchanged.
+- Between two passes, the dish parks exactly when it has time to get to `start` and back out. The
+  next lead-in then begins from `start`, as late as it can. Otherwise there are no `park` rows, and
+  that lead-in is unchanged.
 - Each axis parks at full speed, and the last `park` row is the first in which both are at `start`.
+- Without `--park`, there are no `park` rows.
 
-Without `--park`, it's proved that there are no `park` rows.
-
-It's also proved that the summary's gaps cover just the kept seconds that are listed, with their
-causes and worst errors, that no pass that's accepted is longer than 7 days, and that a run writes
-nothing but one folder, which it never asks to have replaced.
-
-The proofs take the satellite's direction in each second, and the angle between it and the dish, as
-given. These are only tested:
-- Reading the files, the interpolation and the trigonometry.
-- Writing the plan out as text, including the summary's totals, the order of the rows, and the runs
-  that gave way.
-- Refusing to park after the year 9999.
-- Saving the folder whole despite crashes or a second run.
+**Also only tested:**
+- Which routes are tried, apart from turns with enough travel. That includes a turn that grazes a
+  stop within the tolerance, tipping over at the peak, unwinding, and with `--share`, the turns near
+  the higher passes.
 - Keeping the signal by going the other way round at the peak. Drawn passes are compared with a
-  search over every motion in whole degrees. Only a pass's highest point is tried.
+  search over every motion in whole degrees.
 - Saving signal by unwinding at the peak. Drawn passes are compared with a dish that leaves the
   satellite before the peak, and meets it as long after.
-- Breaking ties, and whether a head start, a crossing or an unwinding is well timed. The program
-  doesn't promise the fewest lost seconds that any motion could achieve.
+- Breaking ties, and whether a head start, going over the top or an unwinding is well timed. The
+  program doesn't promise the fewest lost seconds that any motion could achieve.
+- The summary's totals, its list of what gave way, and the order of the rows in the files.
+- Refusing to park after the year 9999.
+- Saving the folder whole despite crashes or a second run.
 
 test/orbits.py checks the written files for 600 simulated passes, with its own geometry. It rebuilds
 the summary from the other files, and compares its postures, causes and "no unwinding" with what the
