@@ -671,3 +671,78 @@ test "parking may use the last second of the year 9999, but no later one" with s
     expect run_parked("{sharing}fits.csv a.csv").stdout.contains("9999-12-31T23:59:59Z (30 s)")
   })
 }
+
+// The summary of a pass that's run alone, from its `begins` line on.
+fn outcome_of(rows: [Str]) -> Text {
+  write_pass("a.csv", rows)
+  ran = run_command("--mount mount.json --out out a.csv")
+  expect ran.exit_code == 0
+  ran.stdout.lines()[3..].map(line => line.trim_start()).join("\n")
+}
+
+fn write_raised_mount() { write_axes([0, 360, 6, 180], [10, 90, 3, 90], "5") }
+
+test "the dish unwinds for a satellite that's just below its lowest elevation" with scenarios {
+  with_tool(() => {
+    write_raised_mount()
+    expect outcome_of(["10:00:00Z,320,6", "10:05:00Z,0,9.5", "10:10:00Z,40,6"]) == """
+      begins   azimuth 320.00, elevation 10.00
+      ends     azimuth 40.00, elevation 10.00
+      route    upright, unwinds midway
+      gap      2027-01-06T10:05:38Z to 2027-01-06T10:06:34Z (57 s): unwinding, up to 160.71° off
+
+      Off target for 57 of 601 s.
+      """
+  })
+}
+
+test "a dish with a fixed elevation unwinds too" with scenarios {
+  with_tool(() => {
+    write_axes([0, 360, 6, 180], [20, 20, 3, 20], "25")
+    outcome = outcome_of(["10:00:00Z,270,0", "10:05:00Z,0,40", "10:10:00Z,90,0"])
+    expect outcome.contains("unwinds midway") and outcome.ends_with("for 49 of 601 s.")
+  })
+}
+
+test "a second is at a stop if another position has the signal" with scenarios {
+  with_tool(() => {
+    write_raised_mount()
+    expect outcome_of(["10:00:00Z,340,7", "10:02:00Z,10,7"]) == """
+      begins   azimuth 340.00, elevation 10.00
+      ends     azimuth 360.00, elevation 10.00
+      route    upright, no unwinding
+      gap      2027-01-06T10:01:37Z to 2027-01-06T10:02:00Z (24 s): at a stop, up to 10.34° off
+
+      Off target for 24 of 121 s.
+      """
+  })
+}
+
+test "a satellite that sets beyond a stop goes out of reach" with scenarios {
+  with_tool(() => {
+    write_raised_mount()
+    expect outcome_of(["10:00:00Z,340,9", "10:01:30Z,10,7", "10:02:00Z,20,2.1"]) == """
+      begins   azimuth 340.00, elevation 10.00
+      ends     azimuth 360.00, elevation 10.00
+      route    upright, no unwinding
+      gap      2027-01-06T10:01:14Z to 2027-01-06T10:01:42Z (29 s): at a stop, up to 14.75° off
+      gap      2027-01-06T10:01:43Z to 2027-01-06T10:02:00Z (18 s): out of reach, up to 21.39° off
+
+      Off target for 47 of 121 s.
+      """
+  })
+}
+
+test "the dish doesn't unwind for a satellite that stays out of reach" with scenarios {
+  with_tool(() => {
+    write_raised_mount()
+    expect outcome_of(["10:00:00Z,320,1", "10:05:00Z,0,4", "10:10:00Z,40,1"]) == """
+      begins   azimuth 320.00, elevation 10.00
+      ends     azimuth 360.00, elevation 10.00
+      route    upright, no unwinding
+      gap      2027-01-06T10:00:00Z to 2027-01-06T10:10:00Z (601 s): out of reach, up to 40.78° off
+
+      Off target for 601 of 601 s.
+      """
+  })
+}
