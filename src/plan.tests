@@ -315,3 +315,82 @@ test "an ordinary pass isn't driven round the other way for nothing" {
   options = options_for(mount_with(-270, 450), arch(100, 60.0), Rest { position: position(100, 0) })
   expect not options.any(option => option.posture is :upright_about)
 }
+
+// The least error of any position in whole degrees, which is under 0.72° more than the least of
+// all.
+fn least_error(mount: Mount, target: Direction) -> Int {
+  var least = 18_000
+  for azimuth in mount.azimuth.low..=mount.azimuth.high by 100 {
+    for elevation in mount.elevation.low..=mount.elevation.high by 100 {
+      least = min(least, sky.pointing_error(Position { azimuth, elevation }, target))
+    }
+  }
+
+  least
+}
+
+type Elevation = Int where -90 <= it <= 270
+
+test "a second is out of reach just when no position has the signal" (
+  azimuth: (Degrees, Bearing),
+  elevations: (Elevation, Elevation),
+  point: (Bearing, Height),
+) {
+  lowest = min(elevations.0, elevations.1)
+  var mount = Mount {
+    azimuth: axis(azimuth.0, azimuth.1, 600),
+    elevation: axis(lowest, (elevations.0 - elevations.1).abs(), 300),
+    tolerance: 1,
+  }
+
+  target = Direction { bearing: F64(point.0) * 0.999, height: F64(point.1) * 0.999 }
+  least = least_error(mount, target)
+  pass = Pass { name: "point", start: 0, path: [target] }
+  for tolerance in [least + 1, least - 73].filter(angle => 1 <= angle <= 9000) {
+    mount.tolerance = tolerance
+    for option in options_for(mount, pass, Rest { position: position(azimuth.0, lowest) }) {
+      expect option.misses.any(miss => miss.cause is :out_of_reach) == (tolerance < least)
+    }
+  }
+}
+
+// A sweep that's `offset` degrees outside the elevation's travel, but within the tolerance. The
+// satellite gets there after `laps` turns far below the horizon.
+fn near_miss(low: Int, high: Int, first: Int, last: Int, offset: Int, laps: Int) -> (Mount, Pass) {
+  mount = Mount {
+    azimuth: axis(low, high - low, 600),
+    elevation: axis(10 + offset, 0, 300),
+    tolerance: offset.abs() * 100 + 100,
+  }
+
+  var pass = sweep(first + laps * 360 * if first < last { -1 } else { 1 }, last)
+  for edit point in pass.path[..laps * 360] { point.height = -60.0 }
+  (mount, pass)
+}
+
+type Offset = Int where -10 <= it <= 10
+type Laps = Int where 0 <= it <= 3
+
+test "a satellite that's held within the tolerance is followed on a turn that has the cable" (
+  first: Degrees,
+  last: Degrees,
+  spare: (Spare, Spare),
+  offset: Offset,
+  laps: Laps,
+) {
+  (low, high) = (min(first, last) - spare.0, max(first, last) + spare.1)
+  (mount, pass) = near_miss(low, high, first, last, offset, laps)
+  chosen = plan_pass(mount, pass, Rest { position: position(low, 10 + offset) })
+  expect not chosen.unwinds and chosen.misses.size == laps * 360
+}
+
+test "one that crosses the stop costs no more than the time for a turn" (
+  before: Tilt,
+  after: Tilt,
+  offset: Offset,
+  is_clockwise: Bool,
+) {
+  (first, last) = if is_clockwise { (-before, after) } else { (before, -after) }
+  (mount, pass) = near_miss(0, 360, first, last, offset, 0)
+  expect plan_pass(mount, pass, Rest { position: position(180, 10 + offset) }).misses.size <= 60
+}

@@ -185,18 +185,21 @@ def check_route(mount, path, pointing, listed, posture, cable, late_until):
         assert cable == "unwinds midway" and (goes_back or late_until is not None)
 
 
-def can_face(mount, target, margin):
-    """Whether a position faces the target, with each stop moved outward by `margin`."""
+def least_error(mount, target):
+    """The least angle between the target and any position within the mount's travel."""
 
-    def has(name, angle):
-        return mount[name]["min"] - margin <= angle <= mount[name]["max"] + margin
+    def choices(name, ideals):
+        low, high = mount[name]["min"], mount[name]["max"]
+        turned = [low + (angle - low) % 360 for angle in ideals]
+        return [low, high] + [angle for angle in turned if angle <= high]
 
     bearing, height = target
-    return any(
-        has("azimuth", bearing + 180 * halves)
-        and has("elevation", 180 - height if halves % 2 else height)
-        for halves in range(-6, 7)
-    )
+    errors = []
+    for azimuth in choices("azimuth", [bearing, bearing + 180]):
+        ahead = cos(radians(height)) * cos(radians(bearing - azimuth))
+        for elevation in choices("elevation", [degrees(atan2(sin(radians(height)), ahead))]):
+            errors.append(degrees(course((azimuth, elevation), target)[0]))
+    return min(errors)
 
 
 def check_causes(mount, path, pointing, listed, posture, may_be_late):
@@ -209,9 +212,9 @@ def check_causes(mount, path, pointing, listed, posture, may_be_late):
     for second, target in path.items():
         cause = listed.get(second, {}).get("cause")
         if cause == "out of reach":
-            assert not can_face(mount, target, -0.01), stamp(second)
+            assert least_error(mount, target) > mount["tolerance"] - 0.01, stamp(second)
         if cause == "at a stop":
-            assert can_face(mount, target, 0.01), stamp(second)
+            assert least_error(mount, target) < mount["tolerance"] + 0.01, stamp(second)
         if cause == "going over the top":
             assert posture.endswith("the peak"), stamp(second)
         if cause == "arrived late":
