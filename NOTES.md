@@ -23,11 +23,13 @@
 9. With `--park`, the last file leaves the dish exactly at `start`, so tomorrow's run can use the
    same mount file.
 10. `--park` never changes a `pass` row, so it never costs me a second of signal.
+11. A second is only "out of reach" if no position within the mount's travel has the signal, give or
+    take a hundredth of a degree.
 
 ## Other rules that a user would notice
 - A turn follows the whole pass if it never unwinds, and loses only seconds in which the satellite
-  is too fast, or is where the mount can't point at all. A turn that the dish can't get to in time
-  doesn't follow the pass, except with `--share`.
+  is too fast or out of reach. One that loses a second "at a stop" doesn't follow the pass, and nor
+  does one that the dish can't get to in time, except with `--share`.
 - The summary describes a late dish's route, and not its motion. Getting to the starting turn isn't
   unwinding, even if the dish has the signal for a moment on another turn. So a late dish can travel
   a whole turn under "no unwinding", or never get to the turn that it would unwind from. Its seconds

@@ -86,9 +86,9 @@ skip a pass, run the command again without it.
 
 | Cause | Means |
 |-|-|
-| out of reach | No position of the mount faces the satellite, and the stops lose the signal |
+| out of reach | The stops lose the signal, and no position within the mount's travel has it |
 | too fast | The satellite has outrun a motor |
-| at a stop | The chosen turn or posture has run out of travel, which loses the signal |
+| at a stop | The chosen turn or posture has run out of travel, which loses the signal, though some other position has it |
 | unwinding | The dish is going back a turn, or the other way round at a peak that misses the zenith by more than the tolerance |
 | going over the top | The dish is changing between upright and tipped over, or going the other way round at a peak within the tolerance of the zenith |
 | arrived late | The pass before left too little time for the lead-in |
@@ -125,8 +125,9 @@ and any unwinding. The dish follows it as closely as the stops and the motors al
   is lost.
   - This covers every turn: upright or tipped, and either way round wherever the bearing changes by
     170° or more in a second.
-  - A turn has *enough travel* if the mount can face the satellite at some time, and the turn is
-    within the stops whenever it can.
+  - A turn has *enough travel* if it's within the stops whenever the mount can face the satellite.
+    Whenever the mount can only get within the tolerance, the turn has to have the signal too, at
+    the nearest that the stops allow, and as it would with endless cable.
 - Of the routes that are tried, the one that loses the fewest seconds is chosen. But if one follows
   the whole pass, losing only seconds that are too fast or out of reach, those that unwind are left
   out.

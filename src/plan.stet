@@ -79,10 +79,11 @@ spec fn is_direct(mount: Mount, way: route.Route, option: Track) -> Bool {
 }
 
 // The route stands for `aims`, and the motor can keep up with it if it can with them.
-spec fn serves(mount: Mount, rest: Rest, way: route.Route, aims: [Position]) -> Bool {
+spec fn serves(mount: Mount, pass: Pass, rest: Rest, way: route.Route, aims: [Position]) -> Bool {
   speed = min(mount.azimuth.speed, 19_000)
   stands_for(
     mount,
+    pass,
     rest.position,
     way,
     aims,
@@ -101,7 +102,7 @@ proof fn open_turn_is_followed(
 ) {
   require is_within_travel(mount, rest.position) and is_open(mount, pass, rest, turn, aims)
   require is_sound(mount, pass, rest, option) and is_direct(mount, option.route, option)
-  require serves(mount, rest, option.route, aims)
+  require serves(mount, pass, rest, option.route, aims)
   claim follows_whole_pass(option)
   claim if is_flawless(mount, pass, aims) { option.misses.is_empty() }
 
@@ -123,7 +124,7 @@ pub fn options_for(mount: Mount, pass: Pass, rest: Rest, others: [Position] = []
   claim every turn: Turn, aims: [Position] {
     if is_clear(mount, pass, turn, aims) {
       any option in result {
-        is_direct(mount, option.route, option) and serves(mount, rest, option.route, aims)
+        is_direct(mount, option.route, option) and serves(mount, pass, rest, option.route, aims)
       }
     }
   }
@@ -167,7 +168,7 @@ pub fn options_for(mount: Mount, pass: Pass, rest: Rest, others: [Position] = []
     }
   } by {
     prove every option in options {
-      if is_direct(mount, option.route, option) and serves(mount, rest, option.route, aims) {
+      if is_direct(mount, option.route, option) and serves(mount, pass, rest, option.route, aims) {
         follows_whole_pass(option)
           and if is_flawless(mount, pass, aims) { option.misses.is_empty() }
       }

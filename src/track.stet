@@ -1,10 +1,11 @@
 // Drives the mount along one route, and finds the seconds in which it's off target.
 import ./mount { Mount, Position, can_move, has_moved, is_within_limits, is_within_travel }
 import ./pass { Pass }
+import ./reach { can_reach }
 import ./route {
   Posture, Route, is_along, is_unbroken, stays_near, turns_about_at_peak, unwinds_at,
 }
-import ./sky { Direction, can_face, half_turn }
+import ./sky { Direction, half_turn }
 
 // Why a second is lost. `is_routes_fault` says whether another route might have saved it.
 pub table Cause | words: Str           | is_routes_fault: Bool {
@@ -193,12 +194,13 @@ spec fn has_true_cause(
   is_late: Bool,
   miss: Miss,
 ) -> Bool {
+  opaque
   at = miss.second - pass.start
   0 <= at < min(pass.path.size, min(route.aims.size, pointing.size))
     and if is_on_way_round(mount, route, at, pointing[at]) {
       miss.cause is :unwinding
     } else if is_held_back(mount, route.aims[at], pass.path[at]) {
-      miss.cause == if can_face(mount, pass.path[at]) { :at_stop } else { :out_of_reach }
+      miss.cause == if can_reach(mount, pass.path[at]) { :at_stop } else { :out_of_reach }
     } else {
       is_delay(
         miss.cause,
@@ -317,7 +319,7 @@ fn cause_of_miss(
   is_held =
     nearest != aim and (nearest == command or sky.pointing_error(nearest, target) > mount.tolerance)
   if not is_held { return delay }
-  if can_face(mount, target) { :at_stop } else { :out_of_reach }
+  if can_reach(mount, target) { :at_stop } else { :out_of_reach }
 }
 
 // If the goals are within the limits, a dish that arrives in time is commanded to just those.

@@ -63,7 +63,8 @@ test "a satellite that's within the tolerance of a stop isn't lost because of th
 
 test "the zenith isn't out of reach, whatever its bearing" {
   zenith = Direction { bearing: 300.0, height: 90.0 }
-  expect can_face(mount_with(0, 90), zenith) and not can_face(mount_with(0, 360, top: 89), zenith)
+  expect sky.can_face(mount_with(0, 90), zenith)
+    and not sky.can_face(mount_with(0, 360, top: 89), zenith)
 }
 
 test "on the way round at the peak, the cable is only blamed while the dish is at its end" {

@@ -2,7 +2,8 @@
 // depend on how the routes are built.
 import ./mount { Mount, Position, is_within_travel }
 import ./pass { Pass }
-import ./sky { can_face, hundredths }
+import ./reach { can_reach, has_signal }
+import ./sky { Direction, can_face, hundredths }
 
 // A way to face the satellite for a whole pass, which adds `turns[n]` to the bearing in second n.
 pub data Turn { turns: List<Int>, is_tipped: Bool }
@@ -34,14 +35,23 @@ pub spec fn swings_at_most(aims: [Position], widest: Int) -> Bool {
   every at in 1..aims.size { -widest <= aims[at].azimuth - aims[at - 1].azimuth <= widest }
 }
 
-// The aims are within the mount's travel whenever any position could face the satellite, which
-// one can at some time.
-spec fn has_enough_travel(mount: Mount, pass: Pass, aims: [Position]) -> Bool {
+// The aim is within the mount's travel if any position could face the satellite. If one could only
+// have the signal, the stops leave the aim that, and so would the elevation's stops alone.
+pub spec fn has_travel_for(mount: Mount, aim: Position, target: Direction) -> Bool {
+  opaque
+  if can_face(mount, target) {
+    is_within_travel(mount, aim)
+  } else if can_reach(mount, target) {
+    has_signal(mount, mount.nearest(aim), target)
+      and has_signal(mount, Position { ..mount.nearest(aim), azimuth: aim.azimuth }, target)
+  } else {
+    true
+  }
+}
+
+pub spec fn has_enough_travel(mount: Mount, pass: Pass, aims: [Position]) -> Bool {
   aims.size == pass.path.size
-    and (any point in pass.path { can_face(mount, point) })
-    and every at, aim in aims {
-      is_within_travel(mount, aim) or not can_face(mount, pass.path[at])
-    }
+    and every at, aim in aims { has_travel_for(mount, aim, pass.path[at]) }
 }
 
 // The mount can take this turn, whose aims are `aims`, and never runs out of travel on it. It may

@@ -9,13 +9,11 @@ pub spec fn is_between(number: Int, one: Int, other: Int) -> Bool {
   min(one, other) <= number <= max(one, other)
 }
 
-spec fn has_cable(cable: Turns?, turns: Int) -> Bool {
-  if cable is some(range) { range.fewest <= turns <= range.most }
-}
+spec fn has_cable(cable: Turns, turns: Int) -> Bool { cable.fewest <= turns <= cable.most }
 
-// `cable` has the turns that each second allows, if it matters, and `swings` has the turns that
-// may be gained since the second before.
-pub spec fn fits(cable: [Turns?], swings: [Turns], turns: [Int]) -> Bool {
+// `cable` has the turns that each second allows, and `swings` has the turns that may be gained
+// since the second before.
+pub spec fn fits(cable: [Turns], swings: [Turns], turns: [Int]) -> Bool {
   turns.size == cable.size == swings.size
     and (every at in 0..turns.size { has_cable(cable[at], turns[at]) })
     and every at in 1..turns.size {
@@ -26,7 +24,7 @@ pub spec fn fits(cable: [Turns?], swings: [Turns], turns: [Int]) -> Bool {
 // From the index `from`, `needs` leaves `preferred` no further than `other` does, and only makes a
 // swing that's too wide where `other` is further off still.
 spec fn asks_no_more(
-  cable: [Turns?],
+  cable: [Turns],
   swings: [Turns],
   preferred: Int,
   needs: [Int],
@@ -45,7 +43,7 @@ spec fn asks_no_more(
 }
 
 // For each second, the turn nearest to `preferred` that has cable for the rest of the pass.
-fn look_ahead(cable: [Turns?], swings: [Turns], preferred: Int) -> List<Int> {
+fn look_ahead(cable: [Turns], swings: [Turns], preferred: Int) -> List<Int> {
   require cable.size == swings.size
   proved require every swing in swings { swing.fewest <= 0 <= swing.most }
   claim result.size == cable.size
@@ -64,13 +62,13 @@ fn look_ahead(cable: [Turns?], swings: [Turns], preferred: Int) -> List<Int> {
       need = needs[at + 1] - swings[at + 1].nearest(needs[at + 1] - preferred)
     }
 
-    needs[at] = if cable[at] is some(range) { range.nearest(need) } else { need }
+    needs[at] = cable[at].nearest(need)
   }
 
   needs
 }
 
-pub fn fit(cable: [Turns?], swings: [Turns], preferred: Int) -> List<Int> {
+pub fn fit(cable: [Turns], swings: [Turns], preferred: Int) -> List<Int> {
   require cable.size == swings.size > 0
   proved require every swing in swings { swing.fewest <= 0 <= swing.most }
   claim result.size == cable.size

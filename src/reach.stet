@@ -1,0 +1,43 @@
+// Finds where a mount can have the signal of a satellite that its stops keep it from facing.
+import ./mount { Mount, Position, is_within_travel }
+import ./sky { Direction, can_face, hundredths, nearest_turn, quarter_turn, tip }
+
+pub fn has_signal(mount: Mount, position: Position, target: Direction) -> Bool {
+  sky.pointing_error(position, target) <= mount.tolerance
+}
+
+// The lowest and highest elevations that the mount has in the aim's posture.
+fn elevations_for(mount: Mount, aim: Position) -> (Int, Int) {
+  (low, high) = (mount.elevation.low, mount.elevation.high)
+  zenith = quarter_turn.clamp(low, high)
+  if aim.elevation > quarter_turn { (zenith, high) } else { (low, zenith) }
+}
+
+// Points as near to `target` as the aim's posture allows, from the nearest azimuth to the aim's.
+fn closest(mount: Mount, aim: Position, target: Direction) -> Position {
+  claim is_within_travel(mount, result)
+
+  azimuth = mount.nearest(aim).azimuth
+  (low, high) = elevations_for(mount, aim)
+  best = nearest_turn(sky.best_elevation(azimuth, target), (low + high) / 2)
+  Position { azimuth, elevation: best.clamp(low, high) }
+}
+
+// Whether any position within the mount's travel has the signal, give or take a hundredth.
+pub fn can_reach(mount: Mount, target: Direction) -> Bool {
+  claim if can_face(mount, target) { result }
+  claim if result and not can_face(mount, target) {
+    any position: Position {
+      is_within_travel(mount, position) and has_signal(mount, position, target)
+    }
+  }
+
+  // In each posture, the azimuth that's nearest to the bearing is the best at every elevation.
+  middle = (mount.azimuth.low + mount.azimuth.high) / 2
+  upright = Position { azimuth: hundredths(target.bearing), elevation: hundredths(target.height) }
+  can_face(mount, target) or [upright, tip(upright)].any(facing => {
+    aim = Position { ..facing, azimuth: nearest_turn(facing.azimuth, middle) }
+    (mount.nearest(aim).elevation - aim.elevation).abs() <= mount.tolerance
+      and has_signal(mount, closest(mount, aim, target), target)
+  })
+}
