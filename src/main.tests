@@ -746,3 +746,29 @@ test "the dish doesn't unwind for a satellite that stays out of reach" with scen
       """
   })
 }
+
+test "near the zenith, the dish waits at the stop and points higher" with scenarios {
+  with_tool(() => {
+    write_axes([0, 360, 6, 180], [0, 90, 3, 90], "3")
+    rows = List.filled_by(6, at => "10:{at}0:00Z,{(10 + 90 * at) % 360},87.5")
+    expect outcome_of(rows).contains("route    upright, no unwinding\nno gaps\n")
+  })
+}
+
+test "it comes back from the stop with the satellite" with scenarios {
+  with_tool(() => {
+    write_axes([0, 360, 6, 180], [0, 90, 3, 90], "3")
+    rows = [
+      "10:00:00Z,300,60", "10:10:00Z,300,87.5", "10:20:00Z,30,87.5", "10:30:00Z,120,87.5",
+      "10:40:00Z,30,87.5", "10:50:00Z,300,87.5", "11:00:00Z,300,60",
+    ]
+    expect outcome_of(rows) == """
+      begins   azimuth 300.00, elevation 60.00
+      ends     azimuth 300.00, elevation 60.00
+      route    upright, no unwinding
+      no gaps
+
+      Off target for 0 of 3601 s.
+      """
+  })
+}
