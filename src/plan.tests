@@ -394,3 +394,81 @@ test "one that crosses the stop costs no more than the time for a turn" (
   (mount, pass) = near_miss(0, 360, first, last, offset, 0)
   expect plan_pass(mount, pass, Rest { position: position(180, 10 + offset) }).misses.size <= 60
 }
+
+// A mount that only has one posture, with its stops at the same bearings in either.
+fn one_posture(travel: Int, is_tipped: Bool, elevation_speed: Int, tolerance: Int) -> Mount {
+  Mount {
+    azimuth: axis(if is_tipped { 180 } else { 0 }, travel, 600),
+    elevation: axis(if is_tipped { 90 } else { 0 }, 90, elevation_speed),
+    tolerance,
+  }
+}
+
+// Goes through these bearings and heights, by at most 2° of the one and 0.2° of the other a second.
+fn tour(corners: [(Int, F64)]) -> Pass {
+  var path = List<Direction>()
+  for at in 1..corners.size {
+    (from, to) = (corners[at - 1], corners[at])
+    seconds = max((to.0 - from.0).abs() / 2, sky.hundredths(to.1 - from.1).abs() / 20) + 1
+    for second in 0..seconds {
+      share = F64(second) / F64(seconds)
+      path.push(Direction {
+        bearing: F64(from.0) + F64(to.0 - from.0) * share,
+        height: from.1 + (to.1 - from.1) * share,
+      })
+    }
+  }
+
+  Pass { name: "tour", start: 0, path }
+}
+
+type Loop = Int where -1500 <= it <= 1500
+type Tilting = Int where 25 <= it <= 300
+
+test "loops within the tolerance of the zenith lose nothing, whenever they come" (
+  bearing: Bearing,
+  loops: [Loop; 3],
+  beam: Beam,
+  inside: Percent,
+  speed: Tilting,
+  is_tipped: Bool,
+) {
+  // The satellite comes down twice, on the same turn.
+  top = 90.0 - F64(beam) * (0.5 + F64(inside) * 0.0049)
+  dip: List<(Int, F64)> = [(bearing, top), (bearing, 60.0), (bearing, top)]
+  far: List<(Int, F64)> = loops.map(swing => (bearing + swing, top))
+  mount = one_posture(360, is_tipped, speed, beam * 100)
+  pass = tour(far[0..1] + dip + far[1..2] + dip + far[2..3])
+  chosen = plan_pass(mount, pass, Rest { position: position(180, 90) })
+  expect not chosen.unwinds and chosen.misses.size == 0
+}
+
+test "a dish that has to unwind later doesn't also unwind for a loop" (
+  swing: Loop,
+  is_tipped: Bool,
+) {
+  pass =
+    tour([(300, 20.0), (300, 87.5), (300 + swing, 87.5), (300, 87.5), (300, 20.0), (540, 20.0)])
+  mount = one_posture(360, is_tipped, 300, 300)
+  chosen = plan_pass(mount, pass, Rest { position: position(180, 90) })
+  expect chosen.unwinds and chosen.misses.all(miss => miss.second > pass.end() - 120)
+}
+
+type High = Int where 30 <= it <= 89
+
+test "no second is lost at a cable stop if another elevation has the signal there" (
+  corners: [(Degrees, High); 3],
+  travel: Bearing,
+  beam: Beam,
+  is_tipped: Bool,
+) {
+  mount = one_posture(travel, is_tipped, 9000, beam * 200)
+  pass = tour(corners.map(((bearing, height)) => (bearing, F64(height))))
+  chosen = plan_pass(mount, pass, Rest { position: position(mount.azimuth.low / 100, 90) })
+  for miss in chosen.misses.filter(found => found.cause is :at_stop) {
+    stop = chosen.commands[miss.second - chosen.start].azimuth
+    if stop != mount.azimuth.low and stop != mount.azimuth.high { continue }
+    waiting = Mount { ..mount, azimuth: Axis { low: stop, high: stop, speed: 1 } }
+    expect least_error(waiting, pass.path[miss.second]) >= mount.tolerance
+  }
+}
