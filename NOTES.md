@@ -59,7 +59,13 @@
   within the tolerance of the zenith.
 - The dish may lead or trail the satellite, within the tolerance, where that saves signal. Unless
   it's unwinding, a head start is at most half a turn.
-- A stop is only given as a second's cause if the dish would be off target even at that stop.
+- At a cable stop, the dish moves its elevation wherever that keeps the signal, but not past the
+  zenith. A turn that keeps the signal that way follows the whole pass. The dish leaves the
+  elevation alone if the signal is lost either way, or if a slow motor would lose more coming back.
+- A dish that has to unwind does so once the bearing is past the stop by the tolerance. It only waits
+  longer, moving its elevation, if that spares it an unwinding.
+- A stop is only given as a second's cause if the dish would be off target even at that stop, without
+  moving its elevation to help. So a second is "at a stop" if that move is too slow to keep it.
 - A lead-in moves at full speed, begins as late as it can, and has at least one row. Its seconds
   aren't off target, since there's no target yet. If it needs all the time since the file before,
   its first row has the same time and position as that file's last.

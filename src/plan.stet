@@ -1,7 +1,7 @@
 // Chooses a track for each pass, each of which starts where the one before left the dish.
 import ./mount { Mount, Position, is_within_limits, is_within_travel }
 import ./pass { Pass }
-import ./route { is_unbroken, stands_for }
+import ./route { is_along, is_unbroken, stands_for, turns_about_at_peak }
 import ./sky
 import ./steering
 import ./track { Rest, Track, can_play_all, has_time, is_sound, keeps_to_goals, never_parks }
@@ -116,6 +116,15 @@ proof fn open_turn_is_followed(
   }
 }
 
+fn refined_tracks(mount: Mount, pass: Pass, way: route.Route, rest: Rest) -> List<Track> {
+  proved require is_along(pass, way) and turns_about_at_peak(mount, pass, way)
+  proved require is_within_travel(mount, rest.position)
+  proved require if rest.since is some(since) { since < pass.start }
+  claim every option in result { is_sound(mount, pass, rest, option) }
+
+  steering.refinements(mount, pass, way).map(goals => track.follow(mount, pass, way, goals, rest))
+}
+
 // The turns near the dish are tried, and those near any of `others`.
 pub fn options_for(mount: Mount, pass: Pass, rest: Rest, others: [Position] = []) -> List<Track> {
   proved require is_within_travel(mount, rest.position)
@@ -152,11 +161,7 @@ pub fn options_for(mount: Mount, pass: Pass, rest: Rest, others: [Position] = []
     direct = track.follow(mount, pass, way, way.aims, rest)
     has_gaps = not direct.misses.is_empty()
     options.push(direct)
-
-    // A head start usually shortens a gap that it can't close, but not always, so both compete.
-    if has_gaps {
-      options.push(track.follow(mount, pass, way, steering.steer(mount, pass, way), rest))
-    }
+    if has_gaps { options += refined_tracks(mount, pass, way, rest) }
   }
 
   prove every turn: Turn, aims: [Position] {

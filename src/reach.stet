@@ -23,6 +23,32 @@ fn closest(mount: Mount, aim: Position, target: Direction) -> Position {
   Position { azimuth, elevation: best.clamp(low, high) }
 }
 
+// Where a dish that can't get to `aim` has the signal, if moving its elevation is enough. It only
+// leaves the nearest position to the aim if it has to.
+pub fn hold(mount: Mount, aim: Position, target: Direction) -> Position? {
+  claim if result is some(position) {
+    is_within_travel(mount, position) and has_signal(mount, position, target)
+  }
+
+  nearest = mount.nearest(aim)
+  error = sky.pointing_error(nearest, target)
+  if error <= mount.tolerance { return nearest }
+
+  // Leaving the satellite's height can at best halve the error, as it does across the zenith.
+  if error > 2 * mount.tolerance + 1 { return none }
+  best = closest(mount, aim, target)
+  if has_signal(mount, best, target) { best } else { none }
+}
+
+// The lowest and highest elevations in the aim's posture that have the signal, from the nearest
+// azimuth to the aim's.
+pub fn elevations_that_hold(mount: Mount, aim: Position, target: Direction) -> (Int, Int)? {
+  held = try hold(mount, aim, target)
+  (low, high) = elevations_for(mount, aim)
+  (lowest, highest) = try sky.elevations_on_target(held, target, mount.tolerance)
+  (max(low, lowest), min(high, highest))
+}
+
 // Whether any position within the mount's travel has the signal, give or take a hundredth.
 pub fn can_reach(mount: Mount, target: Direction) -> Bool {
   claim if can_face(mount, target) { result }

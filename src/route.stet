@@ -1,7 +1,7 @@
 // Lists the ways that a mount could go about a pass, before its speed is taken into account.
 import ./mount { Axis, Mount, Position, is_within_travel }
 import ./pass { Pass }
-import ./reach { can_reach, has_signal }
+import ./reach { can_reach, has_signal, hold }
 import ./sky { Direction, faces, full_turn, half_turn, quarter_turn, tip }
 import ./turn { Turn, bearing_at, has_enough_travel, has_travel_for, is_clear, swings_at_most }
 import ./winding { Turns, is_between }
@@ -246,26 +246,42 @@ fn Route.other_way_round(self) -> Route? {
 }
 
 // Goes back a turn whenever the cable has run out, the signal is about to be lost, and the turn
-// before can reach the satellite. It's none if that never happens.
-fn Route.unwound(take self, mount: Mount) -> Route? {
-  claim if result is some(other) { is_rewound(old self, other) }
+// before can reach the satellite. A dish that `waits` stays at the stop while any elevation has the
+// signal, so it may have several turns to make up. Also returns how often it went back.
+fn Route.unwound(take self, mount: Mount, pass: Pass, waits: Bool) -> (Route, Int) {
+  claim is_rewound(old self, result.0)
 
   axis = mount.azimuth
-  var shift = 0, has_begun = false, has_gone_back = false
+  var shift = 0, has_begun = false, times = 0
   for at in 0..@aims.size {
-    azimuth = @aims[at].azimuth + shift
-    overrun = azimuth - azimuth.clamp(axis.low, axis.high)
-    back = -overrun.sign() * full_turn
-    if has_begun and overrun.abs() > mount.tolerance and axis.has(azimuth + back) {
+    aim = Position { ..@aims[at], azimuth: @aims[at].azimuth + shift }
+    overrun = aim.azimuth - aim.azimuth.clamp(axis.low, axis.high)
+    turns = if waits { overrun.abs().ceil_div(full_turn) } else { 1 }
+    back = -overrun.sign() * turns * full_turn
+    if has_begun
+        and overrun.abs() > mount.tolerance
+        and axis.has(aim.azimuth + back)
+        and not (waits and hold(mount, aim, pass.path[at]) is not none) {
       shift += back
-      has_gone_back = true
+      times += 1
     }
 
     has_begun = has_begun or overrun.abs() <= mount.tolerance
     @aims[at].azimuth += shift
   }
 
-  if has_gone_back { self } else { none }
+  (self, times)
+}
+
+// The ways to unwind a route, if it ever runs out of cable. Waiting at the stop is only worth
+// trying if it saves an unwinding.
+fn Route.unwindings(self, mount: Mount, pass: Pass) -> List<Route> {
+  claim every route in result { is_rewound(self, route) }
+
+  (prompt, times) = @unwound(mount, pass, waits: false)
+  if times == 0 { return [] }
+  (patient, fewer) = @unwound(mount, pass, waits: true)
+  if 0 < fewer < times { [prompt, patient] } else { [prompt] }
 }
 
 // Returns the whole turns that are worth adding to `aims`, for a dish that's at `from` and can
@@ -329,15 +345,15 @@ fn crossings(mount: Mount, pass: Pass, forward: Route, backward: Route) -> List<
 }
 
 // The shape on each turn that's worth trying, with and without unwinding.
-fn on_each_turn(mount: Mount, shape: Route, rise: Int, from: Position) -> List<Route> {
+fn on_each_turn(mount: Mount, pass: Pass, shape: Route, rise: Int, from: Position) -> List<Route> {
   claim every route in result { is_rewound(shape, route) }
 
   var found = List<Route>()
   for turns in starting_turns(mount.azimuth, shape.aims, rise, from.azimuth) {
     route = shape.turned(turns)
-    unwound = route.unwound(mount)
+    unwound = route.unwindings(mount, pass)
     found.push(route)
-    if unwound is some(other) { found.push(other) }
+    found += unwound
   }
 
   found
@@ -368,7 +384,7 @@ fn turned_shapes(mount: Mount, pass: Pass, from: Position) -> List<Route> {
       is_along(pass, route) and turns_about_at_peak(mount, pass, route)
     }
 
-    found += on_each_turn(mount, shape, rise, from)
+    found += on_each_turn(mount, pass, shape, rise, from)
   }
 
   found.retain(route => not (route.posture.turns_about() and route.jumps()))
@@ -403,6 +419,16 @@ fn stops_to_hold(mount: Mount, aim: Position, target: Direction) -> Stops {
   Stops {
     minds_low: not has_signal(mount, Position { ..nearest, azimuth: mount.azimuth.low }, target),
     minds_high: not has_signal(mount, Position { ..nearest, azimuth: mount.azimuth.high }, target),
+  }
+}
+
+// If the dish may move its elevation, a stop only matters if that can't keep the signal there.
+fn stops_to_lean(mount: Mount, aim: Position, target: Direction) -> Stops {
+  is_in_reach = can_reach(mount, target)
+  (low, high) = (mount.azimuth.low, mount.azimuth.high)
+  Stops {
+    minds_low: is_in_reach and hold(mount, Position { ..aim, azimuth: low }, target) is none,
+    minds_high: is_in_reach and hold(mount, Position { ..aim, azimuth: high }, target) is none,
   }
 }
 
@@ -567,8 +593,8 @@ pub spec fn offers_every_turn(
   }
 }
 
-// The shape fitted so as to face the satellite, and so as to hold its signal. If no turn can hold
-// it throughout, the first of those may lose less.
+// The shape fitted so as to face the satellite, to hold its signal, and to hold it by leaning at
+// the stops. Any of those may lose the least.
 fn fitted(mount: Mount, pass: Pass, from: Position, shape: Route, widest: Int) -> List<Route> {
   proved require is_along(pass, shape) and shape.posture is :upright | :tipped
   claim every route in result { is_rewound(shape, route) }
@@ -580,6 +606,7 @@ fn fitted(mount: Mount, pass: Pass, from: Position, shape: Route, widest: Int) -
 
   to_face = pass.path.map(target => stops_to_face(mount, target))
   to_hold = List.filled_by(to_face.size, at => stops_to_hold(mount, shape.aims[at], pass.path[at]))
+  to_lean = List.filled_by(to_face.size, at => stops_to_lean(mount, shape.aims[at], pass.path[at]))
   holding = nearest_fits(mount.azimuth, to_hold, from, shape, widest)
   prove every turns: [Int], aims: [Position] {
     if is_turned(shape, turns, aims, widest) and has_enough_travel(mount, pass, aims) {
@@ -608,8 +635,17 @@ fn fitted(mount: Mount, pass: Pass, from: Position, shape: Route, widest: Int) -
     }
   }
 
-  if to_face == to_hold { return holding }
-  nearest_fits(mount.azimuth, to_face, from, shape, widest) + holding
+  var found = List<Route>()
+  if to_face != to_hold {
+    found += nearest_fits(mount.azimuth, to_face, from, shape, widest)
+  }
+
+  found += holding
+  if to_lean != to_hold {
+    found += nearest_fits(mount.azimuth, to_lean, from, shape, widest)
+  }
+
+  found
 }
 
 // The routes that keep one posture, and have cable for the whole pass if any such route does.

@@ -105,6 +105,22 @@ pub fn best_elevation(azimuth: Int, target: Direction) -> Int {
   quarter_turn - hundredths(seen.x.atan2(seen.z).to_degrees())
 }
 
+// The lowest and highest elevations, on the turn nearest to `near`, at which a dish with its
+// azimuth is on target.
+pub fn elevations_on_target(near: Position, target: Direction, tolerance: Int) -> (Int, Int)? {
+  seen = Direction { ..target, bearing: target.bearing - F64(near.azimuth) / 100.0 }.vector()
+  (needed, best) = ((F64(tolerance) / 100.0).to_radians().cos(), seen.x.hypot(seen.z))
+  if best <= needed { return none }
+  slack = (needed / best).acos().to_degrees()
+  rounded_inward(seen.z.atan2(seen.x).to_degrees(), slack, near.elevation)
+}
+
+// The angles within `slack` of `middle`, on the turn nearest to `near`.
+fn rounded_inward(middle: F64, slack: F64, near: Int) -> (Int, Int) {
+  shift = nearest_turn(hundredths(middle), near) - hundredths(middle)
+  (hundredths(middle - slack + 0.005) + shift, hundredths(middle + slack - 0.005) + shift)
+}
+
 fn haversine(degrees: F64) -> F64 { (degrees / 2.0).to_radians().sin().powi(2) }
 
 // The lowest and highest azimuths, on the turn nearest to `near`, at which a dish with its
@@ -122,9 +138,5 @@ pub fn azimuths_on_target(near: Position, target: Direction, tolerance: Int) -> 
   room = haversine(F64(tolerance) / 100.0) - haversine(height - target.height)
   widest = height.to_radians().cos() * target.height.to_radians().cos()
   if room < 0.0 or room >= widest { return none }
-  slack = 2.0 * (room / widest).sqrt().asin().to_degrees()
-
-  // Taking off half a hundredth makes both ends round inward.
-  shift = nearest_turn(hundredths(middle), near.azimuth) - hundredths(middle)
-  (hundredths(middle - slack + 0.005) + shift, hundredths(middle + slack - 0.005) + shift)
+  rounded_inward(middle, 2.0 * (room / widest).sqrt().asin().to_degrees(), near.azimuth)
 }

@@ -55,3 +55,14 @@ test "the azimuths on target end where the error passes the tolerance" (
   expect error_at(each(low, high), elevation, target) <= 100
   expect error_at(each(low - 1, high + 1), elevation, target) > 100
 }
+
+test "the elevations on target end where the error passes the tolerance" (
+  bearing: Bearing,
+  height: Height,
+) {
+  target = toward(F64(bearing) + 0.123, 70.0 + F64(height) / 5.0)
+  near = Position { azimuth: 50_000, elevation: 9000 }
+  (low, high) = elevations_on_target(near, target, 2000) else panic("some elevations are on target")
+  expect error_at(50_000, each(low, high), target) <= 2000
+  expect separation(toward(140.0, F64(each(low - 1, high + 1)) / 100.0), target) > 20.0
+}

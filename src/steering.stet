@@ -1,7 +1,8 @@
-// Looks ahead along a route, and uses the tolerance to get a head start where the satellite is
-// about to outrun a motor. It only proposes goals: `Mount.drive` enforces the limits.
+// Uses the tolerance to get a head start where the satellite is about to outrun a motor, and to
+// keep the signal at a cable stop. It only proposes goals: `Mount.drive` enforces the limits.
 import ./mount { Axis, Mount, Position }
 import ./pass { Pass }
+import ./reach
 import ./route { Route, stays_near }
 import ./sky { Direction, half_turn }
 
@@ -98,14 +99,22 @@ fn elevations_on_target(aim: Position, target: Direction, tolerance: Int) -> (In
   (aim.elevation - tolerance + 1, aim.elevation + tolerance - 1)
 }
 
-// The elevation is steered first, and the azimuth gets whatever tolerance that leaves.
-pub fn steer(mount: Mount, pass: Pass, route: Route) -> List<Position> {
+// The elevation is steered first, and the azimuth gets whatever tolerance that leaves. If the dish
+// `leans`, its elevation is also steered to keep the signal at a cable stop.
+fn steer(mount: Mount, pass: Pass, route: Route, leans: Bool = false) -> List<Position> {
   require route.aims.size == pass.path.size
   claim stays_near(route, result)
 
   seconds = pass.path.size
   elevation_windows = List.filled_by(seconds, at => {
-    window_on(mount.elevation, elevations_on_target(route.aims[at], pass.path[at], mount.tolerance))
+    (aim, target) = (route.aims[at], pass.path[at])
+    on_target = if leans and not mount.azimuth.has(aim.azimuth) {
+      reach.elevations_that_hold(mount, aim, target)
+    } else {
+      elevations_on_target(aim, target, mount.tolerance)
+    }
+
+    window_on(mount.elevation, on_target)
   })
 
   elevations =
@@ -130,4 +139,31 @@ pub fn steer(mount: Mount, pass: Pass, route: Route) -> List<Position> {
 
     Position { azimuth, elevation: elevations[at] }
   })
+}
+
+// Moves the elevation at a cable stop, in just the seconds in which that keeps the signal.
+fn lean(mount: Mount, pass: Pass, route: Route) -> List<Position> {
+  require route.aims.size == pass.path.size
+  claim stays_near(route, result)
+
+  List.filled_by(pass.path.size, at => {
+    aim = route.aims[at]
+    held = if mount.azimuth.has(aim.azimuth) { none } else { reach.hold(mount, aim, pass.path[at]) }
+    if held is some(position) and position != mount.nearest(aim) {
+      Position { ..aim, elevation: position.elevation }
+    } else {
+      aim
+    }
+  })
+}
+
+// Goals that may lose fewer seconds than the route's aims. A head start usually shortens a gap that
+// it can't close, but not always, and a slow motor may be late back from leaning. So all compete.
+pub fn refinements(mount: Mount, pass: Pass, route: Route) -> List<List<Position>> {
+  require route.aims.size == pass.path.size
+  claim every goals in result { stays_near(route, goals) }
+
+  (steered, leaning) = (steer(mount, pass, route), lean(mount, pass, route))
+  if leaning == route.aims { return [steered] }
+  [steered, leaning, steer(mount, pass, route, leans: true)]
 }

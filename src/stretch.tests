@@ -68,7 +68,7 @@ test "a stretch that's too short for its pass's way round the zenith may unwind"
   whole = plan_in(Slot {}, mount, pass, 180)
   expect whole.posture is :upright_about and rules_out_unwinding(whole)
 
-  slot = Slot { before: waypoint(1155, 169), after: waypoint(1252, 141) }
+  slot = Slot { before: waypoint(1150, 169), after: waypoint(1252, 141) }
   stretch = slot.stretch_of(pass) else panic("the slot is in the pass")
   expect plan_in(slot, mount, stretch, 180).unwinds
 }
