@@ -772,3 +772,47 @@ test "it comes back from the stop with the satellite" with scenarios {
       """
   })
 }
+
+fn write_half_turn_mount() { write_axes([0, 180, 6, 90], [0, 180, 3, 90], "1") }
+
+test "with half a turn of cable, the dish tips over where that runs out" with scenarios {
+  with_tool(() => {
+    write_half_turn_mount()
+    outcome =
+      outcome_of(["10:00:00Z,100,10", "10:30:00Z,140,60", "11:00:00Z,180,50", "12:00:00Z,250,10"])
+    [_, ends, route, gap, _, total] = outcome.lines() else panic("expected one gap: {outcome}")
+    expect ends == "ends     azimuth 70.00, elevation 170.00"
+    expect route == "route    tips over backward at a stop, no unwinding"
+    expect gap.contains(": going over the top,")
+    expect total.words().get(3)?.to_int() is some(lost) and lost <= 40
+  })
+}
+
+test "it doesn't tip at a stop if that saves nothing" with scenarios {
+  with_tool(() => {
+    write_half_turn_mount()
+    expect outcome_of(["10:00:00Z,150,10", "10:02:00Z,170,30", "10:03:00Z,184,10"]) == """
+      begins   azimuth 150.00, elevation 10.00
+      ends     azimuth 180.00, elevation 10.00
+      route    upright, no unwinding
+      gap      2027-01-06T10:02:47Z to 2027-01-06T10:03:00Z (14 s): at a stop, up to 3.94° off
+
+      Off target for 14 of 181 s.
+      """
+  })
+}
+
+test "tipping at the peak wins a tie with tipping at a stop" with scenarios {
+  with_tool(() => {
+    write_half_turn_mount()
+    rows = ["10:00:00Z,100,10", "10:04:00Z,100,80", "10:05:00Z,280,80", "10:09:00Z,280,10"]
+    expect outcome_of(rows) == """
+      begins   azimuth 100.00, elevation 10.00
+      ends     azimuth 100.00, elevation 170.00
+      route    tips over backward at the peak, no unwinding
+      no gaps
+
+      Off target for 0 of 541 s.
+      """
+  })
+}
