@@ -472,3 +472,36 @@ test "no second is lost at a cable stop if another elevation has the signal ther
     expect least_error(waiting, pass.path[miss.second]) >= mount.tolerance
   }
 }
+
+type Narrow = Int where 180 <= it < 360
+type Graze = Int where -10 <= it <= 5
+type Low = Int where 0 <= it <= 60
+
+test "a pass that needs both postures costs no more than the time to go over the top" (
+  cable: (Degrees, Narrow),
+  sweeps: (Tilt, Graze, Tilt),
+  heights: [Low; 3],
+  speeds: (Speed, Speed),
+  is_clockwise: Bool,
+  starts_tipped: Bool,
+) {
+  mount = Mount {
+    azimuth: axis(cable.0, cable.1, 300 + speeds.0),
+    elevation: axis(0, 180, 300 + speeds.1),
+    tolerance: 100,
+  }
+
+  // The satellite comes up to the stop, and may be past it for a moment before it goes for good.
+  (stop, way) = if is_clockwise { (cable.0 + cable.1, 1) } else { (cable.0, -1) }
+  edge = stop + if starts_tipped { 180 } else { 0 }
+  corner = (edge - way * 20, F64(heights[1]))
+  approach =
+    tour([(edge - way * sweeps.0, F64(heights[0])), (edge + way * sweeps.1, corner.1), corner])
+  departure = tour([corner, (edge + way * sweeps.2, F64(heights[2]))])
+  pass = Pass { ..approach, path: approach.path + departure.path }
+
+  grazing = approach.path.count(point => (point.bearing - F64(edge)) * F64(way) > 0.0)
+  over_the_top = 18_000.ceil_div(min(mount.azimuth.speed, mount.elevation.speed))
+  chosen = plan_pass(mount, pass, Rest { position: position(cable.0, 90) })
+  expect chosen.misses.size <= grazing + over_the_top
+}
