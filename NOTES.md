@@ -44,10 +44,16 @@
   23:59:60 and 00:00:00 is refused as out of order.
 - Subject to rule 3, the route that loses the fewest seconds wins. So if no turn has enough cable,
   the dish waits at a stop, at either end of the pass, unless unwinding loses less.
-- Ties go to no unwinding, then to not going the other way round at the peak, then to staying
-  upright, then to keeping clear of the cable's stops, and then to the shorter lead-in.
+- Ties go to no unwinding, then to not changing posture at a stop, then to not going the other way
+  round at the peak, then to staying upright, then to keeping clear of the cable's stops, and then to
+  the shorter lead-in.
 - Each pass is planned without regard to later ones, or with `--share`, to lower ones.
 - Tipping over is tried for every pass, since it can also keep a low one clear of a stop.
+- A mount that can tip, and has less than a turn of cable, may change posture where the cable runs
+  out, instead of at the peak. That isn't unwinding, and its lost seconds are "going over the top",
+  even if the satellite is out of reach meanwhile.
+- Such a route changes posture once, and never unwinds. It leaves the stop when that leaves the most
+  seconds within its two postures' travel, and as early as that allows.
 - If the bearing changes by 170° or more in a second, as it does through the zenith, the dish may
   swing either way, and neither counts as unwinding.
 - The dish may also go the other way round at a pass's highest point, against the bearing, upright

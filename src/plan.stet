@@ -1,7 +1,7 @@
 // Chooses a track for each pass, each of which starts where the one before left the dish.
 import ./mount { Mount, Position, is_within_limits, is_within_travel }
 import ./pass { Pass }
-import ./route { is_along, is_unbroken, stands_for, turns_about_at_peak }
+import ./route { is_along, is_unbroken, stands_for, crosses_as_named }
 import ./sky
 import ./steering
 import ./track { Rest, Track, can_play_all, has_time, is_sound, keeps_to_goals, never_parks }
@@ -117,7 +117,7 @@ proof fn open_turn_is_followed(
 }
 
 fn refined_tracks(mount: Mount, pass: Pass, way: route.Route, rest: Rest) -> List<Track> {
-  proved require is_along(pass, way) and turns_about_at_peak(mount, pass, way)
+  proved require is_along(pass, way) and crosses_as_named(mount, pass, way)
   proved require is_within_travel(mount, rest.position)
   proved require if rest.since is some(since) { since < pass.start }
   claim every option in result { is_sound(mount, pass, rest, option) }

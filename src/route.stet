@@ -1,4 +1,6 @@
 // Lists the ways that a mount could go about a pass, before its speed is taken into account.
+part tipping
+
 import ./mount { Axis, Mount, Position, is_within_travel }
 import ./pass { Pass }
 import ./reach { can_reach, has_signal, hold }
@@ -14,6 +16,8 @@ pub table Posture | words: Str {
   rights_itself   | "tipped over backward until the peak"
   upright_about   | "upright and the other way round at the peak"
   tipped_about    | "tipped over backward and the other way round at the peak"
+  tips_at_stop    | "tips over backward at a stop"
+  rights_at_stop  | "tipped over backward until a stop"
 }
 
 fn Posture.turns_about(self) -> Bool { self is :upright_about | :tipped_about }
@@ -103,8 +107,8 @@ pub spec fn stays_near(route: Route, goals: [Position]) -> Bool {
 
 // Except while they go over the top, the aims face the satellite in the posture that's named.
 pub spec fn is_along(pass: Pass, route: Route) -> Bool {
-  starts_tipped = route.posture is :tipped | :rights_itself | :tipped_about
-  ends_tipped = route.posture is :tipped | :tips_over | :tipped_about
+  starts_tipped = route.posture is :tipped | :rights_itself | :tipped_about | :rights_at_stop
+  ends_tipped = route.posture is :tipped | :tips_over | :tipped_about | :tips_at_stop
   (from, to) = route.crossing else (pass.path.size, pass.path.size)
   route.aims.size == pass.path.size
     and (route.crossing is none) == (route.posture is :upright | :tipped)
@@ -116,13 +120,18 @@ pub spec fn is_along(pass: Pass, route: Route) -> Bool {
 }
 
 // A route only goes the other way round at the pass's highest point. That's an unwinding, unless a
-// dish that points straight up has the signal there.
-pub spec fn turns_about_at_peak(mount: Mount, pass: Pass, route: Route) -> Bool {
+// dish that points straight up has the signal there. It only changes posture at a stop if the mount
+// can tip and has less than a turn of cable, and then it never unwinds.
+pub spec fn crosses_as_named(mount: Mount, pass: Pass, route: Route) -> Bool {
   if route.posture is :upright_about | :tipped_about {
     peak = pass.peak()
     route.crossing is some((from, to))
       and from <= peak <= to
       and route.unwinds_at_peak == (9000 - sky.hundredths(pass.path[peak].height) > mount.tolerance)
+  } else if route.posture is :tips_at_stop | :rights_at_stop {
+    mount.elevation.high > 9000
+      and mount.azimuth.high - mount.azimuth.low < 36_000
+      and is_unbroken(route)
   } else {
     not route.unwinds_at_peak
   }
@@ -313,7 +322,7 @@ fn starting_turns(axis: Axis, aims: [Position], rise: Int, from: Int) -> List<In
 // The routes that differ in more than their starting turn.
 fn shapes(mount: Mount, pass: Pass) -> List<Route> {
   claim every shape in result {
-    is_along(pass, shape) and turns_about_at_peak(mount, pass, shape)
+    is_along(pass, shape) and crosses_as_named(mount, pass, shape)
   }
 
   can_tip = mount.elevation.high > quarter_turn
@@ -329,7 +338,7 @@ fn crossings(mount: Mount, pass: Pass, forward: Route, backward: Route) -> List<
   proved require is_along(pass, forward) and forward.posture is :upright
   proved require is_along(pass, backward) and backward.posture is :tipped
   claim every shape in result {
-    is_along(pass, shape) and turns_about_at_peak(mount, pass, shape)
+    is_along(pass, shape) and crosses_as_named(mount, pass, shape)
   }
 
   can_tip = mount.elevation.high > quarter_turn
@@ -368,20 +377,24 @@ fn Route.has_cable_on_both_sides(self, mount: Mount) -> Bool {
   })
 }
 
+fn rise_of(mount: Mount, pass: Pass) -> Int {
+  pass.path.find_where(point => sky.can_face(mount, point)) else 0
+}
+
 fn turned_shapes(mount: Mount, pass: Pass, from: Position) -> List<Route> {
   claim every route in result {
     if route.posture.turns_about() { has_no_jump(route) }
   }
 
   claim every route in result {
-    is_along(pass, route) and turns_about_at_peak(mount, pass, route)
+    is_along(pass, route) and crosses_as_named(mount, pass, route)
   }
 
-  rise = pass.path.find_where(point => sky.can_face(mount, point)) else 0
+  rise = rise_of(mount, pass)
   var found = List<Route>()
   for shape in shapes(mount, pass) {
     invariant every route in found {
-      is_along(pass, route) and turns_about_at_peak(mount, pass, route)
+      is_along(pass, route) and crosses_as_named(mount, pass, route)
     }
 
     found += on_each_turn(mount, pass, shape, rise, from)
@@ -680,7 +693,7 @@ fn clear_routes(mount: Mount, pass: Pass, from: Position, widest: Int) -> List<R
 // Only the turns near `from` are tried, and those near any of `others`.
 pub fn routes(mount: Mount, pass: Pass, from: Position, others: [Position] = []) -> List<Route> {
   claim every route in result {
-    is_along(pass, route) and turns_about_at_peak(mount, pass, route)
+    is_along(pass, route) and crosses_as_named(mount, pass, route)
   }
 
   claim offers_every_turn(mount, pass, from, result, 19_000)
@@ -698,7 +711,7 @@ pub fn routes(mount: Mount, pass: Pass, from: Position, others: [Position] = [])
 
 fn routes_near(mount: Mount, pass: Pass, from: Position) -> List<Route> {
   claim every route in result {
-    is_along(pass, route) and turns_about_at_peak(mount, pass, route)
+    is_along(pass, route) and crosses_as_named(mount, pass, route)
   }
 
   claim offers_every_turn(mount, pass, from, result, 19_000)
@@ -711,7 +724,8 @@ fn routes_near(mount: Mount, pass: Pass, from: Position) -> List<Route> {
   // can keep up with any clear route, that has to be offered too.
   clear = clear_routes(mount, pass, from, widest_swing)
   within_speed = clear_routes(mount, pass, from, min(mount.azimuth.speed, widest_swing))
-  union(union(turned_shapes(mount, pass, from), clear), within_speed)
+  found = union(union(turned_shapes(mount, pass, from), clear), within_speed)
+  union(found, tips_at_stops(mount, pass, from))
 }
 
 fn union(take found: List<Route>, more: [Route]) -> List<Route> {

@@ -15,8 +15,10 @@ from pathlib import Path
 
 EARTH_KM = 6371
 MARGIN = 1e-5  # Nearer than this to the tolerance, floats may fairly disagree.
+WIDE_CABLES = [(0, 360), (0, 450), (-180, 180), (-270, 270), (-360, 360), (10, 350)]
+NARROW_CABLES = [(0, 180), (-90, 90), (10, 170), (0, 200), (45, 315)]
 
-# Whether the dish is tipped over before the peak, and after it.
+# Whether the dish is tipped over before it goes over the top, and after.
 POSTURES = {
     "upright": (False, False),
     "tipped over backward": (True, True),
@@ -24,6 +26,8 @@ POSTURES = {
     "tipped over backward until the peak": (True, False),
     "upright and the other way round at the peak": (False, False),
     "tipped over backward and the other way round at the peak": (True, True),
+    "tips over backward at a stop": (False, True),
+    "tipped over backward until a stop": (True, False),
 }
 
 
@@ -81,14 +85,14 @@ def draw_pass(rng, start):
     return samples
 
 
-def draw_mount(rng):
+def draw_mount(rng, cables=WIDE_CABLES):
     def axis(travels):
         low, high = rng.choice(travels)
         speed = rng.choice([0.5, 2, 3.25, 6, 15])
         return {"min": low, "max": high, "speed": speed, "start": rng.randint(low, high)}
 
     return {
-        "azimuth": axis([(0, 360), (0, 450), (-180, 180), (-270, 270), (-360, 360), (10, 350)]),
+        "azimuth": axis(cables),
         "elevation": axis([(0, 90), (0, 90), (5, 85), (0, 180), (5, 175), (0, 120)]),
         "tolerance": rng.choice([0.1, 1, 3, 10]),
     }
@@ -170,8 +174,13 @@ def check_route(mount, path, pointing, listed, posture, cable, late_until):
 
     # Tipping over adds half a turn, and swinging the other way through the zenith a whole one.
     halves = [round((pointing[at][0] - bearings[at]) / 180) for at in held]
-    for at, half in zip(held, halves):
-        assert half % 2 == POSTURES[posture][at > peak], stamp(at)
+    if posture.endswith("a stop"):
+        assert mount["azimuth"]["max"] - mount["azimuth"]["min"] < 360 and cable == "no unwinding"
+        postures = [tipped for tipped, _ in groupby(half % 2 for half in halves)]
+        assert len(postures) < 2 or tuple(postures) == POSTURES[posture]
+    else:
+        for at, half in zip(held, halves):
+            assert half % 2 == POSTURES[posture][at > peak], stamp(at)
     changes = [
         (abs(new - old), any(then < at <= now for at in swings))
         for then, now, old, new in zip(held, held[1:], halves, halves[1:])
@@ -216,7 +225,7 @@ def check_causes(mount, path, pointing, listed, posture, may_be_late):
         if cause == "at a stop":
             assert least_error(mount, target) < mount["tolerance"] + 0.01, stamp(second)
         if cause == "going over the top":
-            assert posture.endswith("the peak"), stamp(second)
+            assert posture.endswith(("the peak", "a stop")), stamp(second)
         if cause == "arrived late":
             assert may_be_late, stamp(second)
         if cause == "too fast":
@@ -260,11 +269,11 @@ def read_rows(file):
     return list(csv.DictReader(file.read_text().splitlines()))
 
 
-def check_run(seed):
+def check_run(seed, cables):
     """Counts the kinds of route that were seen, and the passes that had to be followed whole."""
     rng, folder = random.Random(seed), Path(str(seed))
     folder.mkdir()
-    mount = draw_mount(rng)
+    mount = draw_mount(rng, cables)
     (folder / "mount.json").write_text(json.dumps(mount))
     now, passes = 1_800_000_000, []
     for name in "abc":
@@ -313,9 +322,9 @@ def check_run(seed):
 
 def main():
     seen = Counter()
-    for seed in range(200):
+    for seed in range(300):
         print("seed", seed)
-        seen += check_run(seed)
+        seen += check_run(seed, WIDE_CABLES if seed < 200 else NARROW_CABLES)
     assert seen["followed"] >= 100 and seen["unwinds midway"] >= 10, seen
     assert all(seen[posture] for posture in POSTURES), seen
     for cable in ["no unwinding", "unwinds midway"]:
