@@ -1,4 +1,5 @@
 // These tests run the real main on a simulated machine.
+import file_details
 import server/scenarios {
   CommandResult, check_all_or_nothing, check_concurrent, read_file, run_command, write_file,
 }
@@ -814,5 +815,33 @@ test "tipping at the peak wins a tie with tipping at a stop" with scenarios {
 
       Off target for 0 of 541 s.
       """
+  })
+}
+
+fn make_empty_folder(path: Path, mode: Int, group: Int) {
+  scenarios.main_host().run_function(() => {
+    {
+      io.make_folders(path)
+      file_details.chown(path, none, group)
+      file_details.chmod(path, mode)
+    } catch e {
+      panic("{e}")
+    }
+  })
+}
+
+fn mode_and_group(path: Path) -> (Int, Int)? {
+  scenarios.main_host().run_function(() => {
+    found = file_details.metadata(path, follow: false) catch e { panic("{e}") }
+    found.map(entry => (entry.mode, entry.group))
+  })
+}
+
+test "an empty folder keeps its group and mode, and its files get that group" with scenarios {
+  with_tool(() => {
+    make_empty_folder("tracks", 0o2770, 77)
+    expect run_command("-m mount.json -o {each("tracks", "tracks/")} a.csv").exit_code == 0
+    expect mode_and_group("tracks") == (0o2770, 77)
+    expect mode_and_group("tracks/summary.txt")?.1 == 77
   })
 }
