@@ -818,12 +818,14 @@ test "tipping at the peak wins a tie with tipping at a stop" with scenarios {
   })
 }
 
-fn make_empty_folder(path: Path, mode: Int, group: Int) {
+fn make_empty_folder(path: Path, mode: Int, group: Int, user: Int = 0) {
   scenarios.main_host().run_function(() => {
     {
       io.make_folders(path)
-      file_details.chown(path, none, group)
-      file_details.chmod(path, mode)
+      file_details.chown(path, user, group)
+      opened = io.Folder.open_to_edit(path)
+      file_details.set_metadata(opened, mode: mode)
+      opened.sync()
     } catch e {
       panic("{e}")
     }
@@ -843,5 +845,42 @@ test "an empty folder keeps its group and mode, and its files get that group" wi
     expect run_command("-m mount.json -o {each("tracks", "tracks/")} a.csv").exit_code == 0
     expect mode_and_group("tracks") == (0o2770, 77)
     expect mode_and_group("tracks/summary.txt")?.1 == 77
+  })
+}
+
+type Mode = Int where 0 <= it <= 0o7777
+type Change = Int where 0 <= it <= 30
+type Mishap = nothing | disk_error(Change) | power_cut(Change)
+
+test "no run changes a folder's group or mode, and a run that can't keep them is refused" (
+  mode: Mode,
+  is_open_to_owner: Bool,
+  is_own_group: Bool,
+  is_root: Bool,
+  mishap: Mishap,
+) with scenarios {
+  with_tool(() => {
+    rights = (if is_open_to_owner { mode | 0o700 } else { mode }, if is_own_group { 0 } else { 77 })
+    user = if is_root { 0 } else { 1000 }
+    make_empty_folder("tracks", rights.0, rights.1, user)
+    host = scenarios.main_host()
+    host.edit_disk(disk => {
+      disk.user = user
+      match mishap {
+        :nothing => {}
+        :disk_error(after) => disk.failing_changes = [after]
+        :power_cut(after) => disk.power_loss_after = after
+      }
+    })
+
+    ran = run_command("-m mount.json -o tracks a.csv")
+    host.edit_disk(disk => disk.restart(mode))
+    expect mode_and_group("tracks") == rights
+    if mishap is :nothing {
+      is_saved = host.edit_disk(disk => disk.files.has("tracks/summary.txt"))
+      expect is_saved == (ran.exit_code == 0)
+      expect is_saved or ran.exit_code == 3 and ran.stderr.contains("name a new folder")
+      expect is_saved or not is_open_to_owner or not (is_root or is_own_group)
+    }
   })
 }
