@@ -25,6 +25,7 @@
 10. `--park` never changes a `pass` row, so it never costs me a second of signal.
 11. A second is only "out of reach" if no position within the mount's travel has the signal, give or
     take a hundredth of a degree.
+12. A run never changes the group or permissions of my folder.
 
 ## Other rules that a user would notice
 - A turn follows the whole pass if it never unwinds, and loses only seconds in which the satellite

@@ -75,6 +75,15 @@ file then has no `park` rows and no `park` line, and nor does one whose pass end
 The folder has to be new or empty, inside one that exists. It can't be a link, and its path can't end
 in `.` or `..`. It appears whole or not at all.
 
+An empty folder has to be yours, and keeps its group and permissions, including any access lists.
+It's swapped for a full one that has the same, so a program that has it open must open it again.
+Where they can't be kept, the folder is left untouched, and the run exits with 3 and asks you to name
+a new folder. That happens if:
+- you aren't in the folder's group, unless you're root or a new folder there would be just like it;
+- its mode doesn't let you read, write and enter it;
+- it lacks an access list that its parent gives to new folders; or
+- its name has more than 238 bytes.
+
 | File | Holds |
 |-|-|
 | `20270106T100000Z-west.csv` | One pass's or part's commands, as `time,azimuth,elevation,phase`. The phase is `lead-in`, `pass` or `park` |

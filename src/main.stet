@@ -11,6 +11,7 @@ import ./park
 import ./pass { Pass, last_second }
 import ./plan
 import ./report
+import ./rights
 import ./share { Schedule }
 
 // Turns predicted satellite passes into second-by-second dish pointing files.
@@ -105,17 +106,29 @@ spec fn is_fit_to_save(inputs: Inputs, schedule: Schedule) -> Bool {
 // two runs' files could make the dish jump.
 fn save(folder: Path, schedule: Schedule, pass_files: [Text], inputs: ProofOnly<Inputs>) {
   proved require is_fit_to_save(inputs, schedule)
-  claim never uses files except [file_trees.save_tree_with, file_trees.TreeWriter.add_file]
+  claim never uses files except [
+    file_trees.save_tree_with,
+    file_trees.TreeWriter.add_file,
+    io.exists,
+    rights.keep,
+  ]
   claim file_trees.save_tree_with.calls.size <= 1
   claim if succeeds { file_trees.save_tree_with returned _ }
 
+  // A folder is only replaced if the new one has been given its group and permissions.
+  claim rights.keep(folder) returned _
+    or every file_trees.save_tree_with(_, options, _) returned _ { not options.allow_empty_target }
+
+  // A folder that's made after this isn't replaced. If it can't be looked for, the save says why.
+  is_there = io.exists(folder) catch _ { false }
   options = system.TreeOptions {
     max_total_bytes: Size.largest(),
     mode: 0o666,
-    allow_empty_target: true,
+    allow_empty_target: is_there,
   }
 
   file_trees.save_tree_with(folder, options, tree => {
+    if is_there { rights.keep(folder) }
     for track in schedule.tracks {
       tree.add_file(report.file_name(track), add => add(report.pointing_file(track)))
     }
@@ -188,7 +201,11 @@ fn run(options: Options) {
 
   pass_files = options.passes.map(file => printf.replace_control_chars(file.text()))
   save(options.out.path(), schedule, pass_files, proof_only(inputs)) catch e {
-    reason = why_not_saved(options.out.text(), e)
+    reason = match e {
+      rights.NotKept(_) => "its group and permissions can't be kept, so name a new folder"
+      error.Error(failure) => why_not_saved(options.out.text(), failure)
+    }
+
     fail Failure { exit_code: lost_output, message: "can't create {options.out.text()}: {reason}" }
   }
 

@@ -884,3 +884,29 @@ test "no run changes a folder's group or mode, and a run that can't keep them is
     }
   })
 }
+
+test "a folder that its owner can't write to is left as it is" with scenarios {
+  with_tool(() => {
+    make_empty_folder("tracks", 0o500, 0)
+    advice = "its group and permissions can't be kept, so name a new folder"
+    expect run_command("-m mount.json -o tracks a.csv")
+      == refusal(3, "can't create tracks: {advice}")
+    expect mode_and_group("tracks") == (0o500, 0)
+  })
+}
+
+test "whatever fails, an empty folder gets all the files or none" with scenarios {
+  with_tool(() => {
+    make_empty_folder("tracks", 0o2770, 77)
+    check_all_or_nothing("-m mount.json -o tracks a.csv more/b.csv")
+  })
+}
+
+test "two runs into one empty folder don't mix their files" with scenarios {
+  with_tool(() => {
+    make_empty_folder("tracks", 0o2770, 77)
+    check_concurrent("-m mount.json -o tracks a.csv", "-m mount.json -o tracks more/b.csv", busy: [
+      "busy",
+    ])
+  })
+}
