@@ -6,6 +6,10 @@ pub fn has_signal(mount: Mount, position: Position, target: Direction) -> Bool {
   sky.pointing_error(position, target) <= mount.tolerance
 }
 
+fn facing(target: Direction) -> Position {
+  Position { azimuth: hundredths(target.bearing), elevation: hundredths(target.height) }
+}
+
 // The lowest and highest elevations that the mount has in the aim's posture.
 fn elevations_for(mount: Mount, aim: Position) -> (Int, Int) {
   (low, high) = (mount.elevation.low, mount.elevation.high)
@@ -23,6 +27,20 @@ fn closest(mount: Mount, aim: Position, target: Direction) -> Position {
   Position { azimuth, elevation: best.clamp(low, high) }
 }
 
+// Whether no elevation in the aim's posture could have the signal, from the nearest azimuth to the
+// aim's. It misses some such seconds, but rules out most without the cost of trigonometry.
+fn is_far_off(mount: Mount, aim: Position, target: Direction) -> Bool {
+  upright = facing(target)
+  ideal = if aim.elevation > quarter_turn { tip(upright) } else { upright }
+  nearest = mount.nearest(Position { ..ideal, azimuth: aim.azimuth })
+  aside = min((nearest_turn(nearest.azimuth, ideal.azimuth) - ideal.azimuth).abs(), quarter_turn)
+
+  // The error in radians is at least the product of these angles' sines, and so of their shares of
+  // a quarter turn. A radian is over 57°.
+  across = aside * (quarter_turn - upright.elevation.abs()) * 5700 / (quarter_turn * quarter_turn)
+  max(across, (nearest.elevation - ideal.elevation).abs()) > mount.tolerance + 1
+}
+
 // Where a dish that can't get to `aim` has the signal, if moving its elevation is enough. It only
 // leaves the nearest position to the aim if it has to.
 pub fn hold(mount: Mount, aim: Position, target: Direction) -> Position? {
@@ -30,12 +48,9 @@ pub fn hold(mount: Mount, aim: Position, target: Direction) -> Position? {
     is_within_travel(mount, position) and has_signal(mount, position, target)
   }
 
+  if is_far_off(mount, aim, target) { return none }
   nearest = mount.nearest(aim)
-  error = sky.pointing_error(nearest, target)
-  if error <= mount.tolerance { return nearest }
-
-  // Leaving the satellite's height can at best halve the error, as it does across the zenith.
-  if error > 2 * mount.tolerance + 1 { return none }
+  if has_signal(mount, nearest, target) { return nearest }
   best = closest(mount, aim, target)
   if has_signal(mount, best, target) { best } else { none }
 }
@@ -60,10 +75,8 @@ pub fn can_reach(mount: Mount, target: Direction) -> Bool {
 
   // In each posture, the azimuth that's nearest to the bearing is the best at every elevation.
   middle = (mount.azimuth.low + mount.azimuth.high) / 2
-  upright = Position { azimuth: hundredths(target.bearing), elevation: hundredths(target.height) }
-  can_face(mount, target) or [upright, tip(upright)].any(facing => {
-    aim = Position { ..facing, azimuth: nearest_turn(facing.azimuth, middle) }
-    (mount.nearest(aim).elevation - aim.elevation).abs() <= mount.tolerance
-      and has_signal(mount, closest(mount, aim, target), target)
+  upright = facing(target)
+  can_face(mount, target) or [upright, tip(upright)].any(aim => {
+    hold(mount, Position { ..aim, azimuth: nearest_turn(aim.azimuth, middle) }, target) is not none
   })
 }

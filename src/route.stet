@@ -496,6 +496,18 @@ spec fn has_cable(axis: Axis, stops: [Stops], aims: [Position]) -> Bool {
   aims.size == stops.size and every at, aim in aims { keeps_within(axis, stops[at], aim.azimuth) }
 }
 
+fn Route.keeps_to(self, axis: Axis, stops: [Stops]) -> Bool {
+  require @aims.size == stops.size
+  claim result == has_cable(axis, stops, @aims)
+
+  for at, aim in @aims {
+    if stops[at].minds_low and aim.azimuth < axis.low { return false }
+    if stops[at].minds_high and aim.azimuth > axis.high { return false }
+  }
+
+  true
+}
+
 // `aims` adds `turns` to the shape, and has no swing above `widest`.
 spec fn is_turned(shape: Route, turns: [Int], aims: [Position], widest: Int) -> Bool {
   shape.crossing is none
@@ -566,6 +578,24 @@ fn turns_of_swing(swing: Int, widest: Int) -> Turns {
   }
 }
 
+// If the shape can be kept within the stops, one of these routes does that as well.
+spec fn offers_fit(
+  axis: Axis,
+  stops: [Stops],
+  from: Position,
+  shape: Route,
+  widest: Int,
+  found: [Route],
+) -> Bool {
+  every turns: [Int], aims: [Position] {
+    if is_turned(shape, turns, aims, widest) and has_cable(axis, stops, aims) {
+      any route in found {
+        does_as_well(from.azimuth, route, aims, widest) and has_cable(axis, stops, route.aims)
+      }
+    }
+  }
+}
+
 // The shape fitted to the cable, from the turn on each side of the dish.
 fn nearest_fits(
   axis: Axis,
@@ -576,19 +606,28 @@ fn nearest_fits(
 ) -> List<Route> {
   require shape.aims.size == stops.size > 0
   claim every route in result { is_rewound(shape, route) }
-  claim every turns: [Int], aims: [Position] {
-    if is_turned(shape, turns, aims, widest) and has_cable(axis, stops, aims) {
-      any route in result {
-        does_as_well(from.azimuth, route, aims, widest) and has_cable(axis, stops, route.aims)
-      }
-    }
-  }
+  claim offers_fit(axis, stops, from, shape, widest, result)
 
   below = (from.azimuth - shape.aims[0].azimuth).floor_div(full_turn)
   [
     fit_to_cable(axis, stops, shape, below, widest),
     fit_to_cable(axis, stops, shape, below + 1, widest),
   ]
+}
+
+// Leaves out a fit that couldn't be kept within the stops, since each route costs time and memory.
+fn exact_fits(
+  axis: Axis,
+  stops: [Stops],
+  from: Position,
+  shape: Route,
+  widest: Int,
+) -> List<Route> {
+  require shape.aims.size == stops.size > 0
+  claim every route in result { is_rewound(shape, route) }
+  claim offers_fit(axis, stops, from, shape, widest, result)
+
+  nearest_fits(axis, stops, from, shape, widest).filter(route => route.keeps_to(axis, stops))
 }
 
 // Any turn that has enough travel, and no swing above `widest`, has a route that stands for it.
@@ -620,7 +659,7 @@ fn fitted(mount: Mount, pass: Pass, from: Position, shape: Route, widest: Int) -
   to_face = pass.path.map(target => stops_to_face(mount, target))
   to_hold = List.filled_by(to_face.size, at => stops_to_hold(mount, shape.aims[at], pass.path[at]))
   to_lean = List.filled_by(to_face.size, at => stops_to_lean(mount, shape.aims[at], pass.path[at]))
-  holding = nearest_fits(mount.azimuth, to_hold, from, shape, widest)
+  holding = exact_fits(mount.azimuth, to_hold, from, shape, widest)
   prove every turns: [Int], aims: [Position] {
     if is_turned(shape, turns, aims, widest) and has_enough_travel(mount, pass, aims) {
       any route in holding { stands_for(mount, pass, from, route, aims, widest) }
@@ -648,17 +687,8 @@ fn fitted(mount: Mount, pass: Pass, from: Position, shape: Route, widest: Int) -
     }
   }
 
-  var found = List<Route>()
-  if to_face != to_hold {
-    found += nearest_fits(mount.azimuth, to_face, from, shape, widest)
-  }
-
-  found += holding
-  if to_lean != to_hold {
-    found += nearest_fits(mount.azimuth, to_lean, from, shape, widest)
-  }
-
-  found
+  facing = nearest_fits(mount.azimuth, to_face, from, shape, widest)
+  facing + holding + exact_fits(mount.azimuth, to_lean, from, shape, widest)
 }
 
 // The routes that keep one posture, and have cable for the whole pass if any such route does.

@@ -4,7 +4,7 @@ import ./mount { Axis, Mount, Position }
 import ./pass { Pass }
 import ./reach
 import ./route { Route, stays_near }
-import ./sky { Direction, half_turn }
+import ./sky { half_turn }
 
 // The angles that one axis may take in one second.
 data Window { low: Int, high: Int } where low <= high
@@ -93,10 +93,13 @@ fn steer_axis(speed: Int, aims: [Int], windows: [Window]) -> List<Int> {
   angles
 }
 
-// One hundredth of the tolerance is held back, for the rounding of the aim.
-fn elevations_on_target(aim: Position, target: Direction, tolerance: Int) -> (Int, Int)? {
-  if sky.pointing_error(aim, target) > tolerance { return none }
-  (aim.elevation - tolerance + 1, aim.elevation + tolerance - 1)
+// An aim can only be off target while it goes over the top. One hundredth of the tolerance is held
+// back, for the rounding of the aim.
+fn elevations_near_aim(mount: Mount, pass: Pass, route: Route, at: Int) -> (Int, Int)? {
+  aim = route.aims[at]
+  may_miss = route.is_crossing(at) or route.is_crossing(at + 1)
+  if may_miss and not reach.has_signal(mount, aim, pass.path[at]) { return none }
+  (aim.elevation - mount.tolerance + 1, aim.elevation + mount.tolerance - 1)
 }
 
 // The elevation is steered first, and the azimuth gets whatever tolerance that leaves. If the dish
@@ -107,11 +110,11 @@ fn steer(mount: Mount, pass: Pass, route: Route, leans: Bool = false) -> List<Po
 
   seconds = pass.path.size
   elevation_windows = List.filled_by(seconds, at => {
-    (aim, target) = (route.aims[at], pass.path[at])
+    aim = route.aims[at]
     on_target = if leans and not mount.azimuth.has(aim.azimuth) {
-      reach.elevations_that_hold(mount, aim, target)
+      reach.elevations_that_hold(mount, aim, pass.path[at])
     } else {
-      elevations_on_target(aim, target, mount.tolerance)
+      elevations_near_aim(mount, pass, route, at)
     }
 
     window_on(mount.elevation, on_target)

@@ -1,4 +1,5 @@
 import ./fixtures { mount_with, position }
+import ./sky { Direction }
 
 test "a head start stops at half a turn" {
   // The satellite waits below the horizon, and then rises 300° further round within three seconds.

@@ -1,6 +1,11 @@
 // The routes that change posture where the cable runs out.
 part of route
 
+// The aim has to face the satellite.
+fn can_hold(mount: Mount, aim: Position, target: Direction) -> Bool {
+  mount.has(aim) or hold(mount, aim, target) is not none
+}
+
 // The index from which changing to `after` saves the most seconds, as if that took no time. In the
 // next second, `before` is past the low stop if `side` is -1, or the high one if it's 1.
 fn best_departure(mount: Mount, pass: Pass, before: Route, after: Route, side: Int) -> Int? {
@@ -9,13 +14,13 @@ fn best_departure(mount: Mount, pass: Pass, before: Route, after: Route, side: I
 
   // Until it has had the signal, the dish might as well have begun in the other posture.
   var met = 0
-  while met < pass.path.size and hold(mount, before.aims[met], pass.path[met]) is none { met += 1 }
+  while met < pass.path.size and not can_hold(mount, before.aims[met], pass.path[met]) { met += 1 }
 
   var saved = 0, most = 1, best: Int? = none
   for at in reverse met + 1..pass.path.size {
     (aim, target) = (before.aims[at], pass.path[at])
-    if hold(mount, aim, target) is not none { saved -= 1 }
-    if hold(mount, after.aims[at], target) is not none { saved += 1 }
+    if can_hold(mount, aim, target) { saved -= 1 }
+    if can_hold(mount, after.aims[at], target) { saved += 1 }
     if saved >= most and (aim.azimuth - mount.nearest(aim).azimuth).sign() == side {
       (most, best) = (saved, at - 1)
     }
