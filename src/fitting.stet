@@ -1,0 +1,317 @@
+// The routes that keep one posture, on a turn that has cable for the whole pass if any has.
+part of route
+
+// Whether a route has to keep within the cable's low stop in one second, and within its high one.
+data Stops { minds_low: Bool, minds_high: Bool }
+
+spec fn keeps_within(axis: Axis, stops: Stops, azimuth: Int) -> Bool {
+  (not stops.minds_low or axis.low <= azimuth) and (not stops.minds_high or azimuth <= axis.high)
+}
+
+// The stops matter whenever the mount can face the satellite.
+fn stops_to_face(mount: Mount, target: Direction) -> Stops {
+  is_faced = sky.can_face(mount, target)
+  Stops { minds_low: is_faced, minds_high: is_faced }
+}
+
+spec fn faces_alike(one: Position, other: Position) -> Bool {
+  one.elevation == other.elevation and (one.azimuth - other.azimuth).floor_mod(36_000) == 0
+}
+
+// When it can only have the signal, a stop also matters if the dish would lose that there.
+fn stops_to_hold(mount: Mount, aim: Position, target: Direction) -> Stops {
+  if sky.can_face(mount, target) or not can_reach(mount, target) {
+    return stops_to_face(mount, target)
+  }
+
+  nearest = mount.nearest(aim)
+  Stops {
+    minds_low: not has_signal(mount, Position { ..nearest, azimuth: mount.azimuth.low }, target),
+    minds_high: not has_signal(mount, Position { ..nearest, azimuth: mount.azimuth.high }, target),
+  }
+}
+
+// If the dish may move its elevation, a stop only matters if that can't keep the signal there.
+fn stops_to_lean(mount: Mount, aim: Position, target: Direction) -> Stops {
+  is_in_reach = can_reach(mount, target)
+  (low, high) = (mount.azimuth.low, mount.azimuth.high)
+  Stops {
+    minds_low: is_in_reach and hold(mount, Position { ..aim, azimuth: low }, target) is none,
+    minds_high: is_in_reach and hold(mount, Position { ..aim, azimuth: high }, target) is none,
+  }
+}
+
+// If the aim has enough travel on the turn of `one`, it has on just those that keep to its stops.
+proof fn stops_decide_travel(
+  mount: Mount,
+  aim: Position,
+  target: Direction,
+  stops: Stops,
+  one: Position,
+  other: Position,
+) {
+  require stops_to_hold(mount, aim, target) == stops
+  require faces_alike(one, aim) and faces_alike(other, aim) and has_travel_for(mount, one, target)
+  claim has_travel_for(mount, other, target) == keeps_within(mount.azimuth, stops, other.azimuth)
+
+  elevation = mount.nearest(aim).elevation
+  prove one.azimuth.floor_mod(36_000) == other.azimuth.floor_mod(36_000)
+  prove has_signal(mount, Position { ..one, elevation }, target)
+    == has_signal(mount, Position { ..other, elevation }, target)
+}
+
+// The route faces the same way as `aims`, and has no swing that's wider than `widest`. It starts no
+// further from the azimuth `from`.
+spec fn does_as_well(from: Int, route: Route, aims: [Position], widest: Int) -> Bool {
+  route.crossing is none
+    and route.aims.size == aims.size > 0
+    and swings_at_most(route.aims, widest)
+    and is_between(route.aims[0].azimuth, from, aims[0].azimuth)
+    and every at, aim in route.aims { faces_alike(aim, aims[at]) }
+}
+
+// It also has enough travel, and is within the stops wherever they are.
+pub spec fn stands_for(
+  mount: Mount,
+  pass: Pass,
+  from: Position,
+  route: Route,
+  aims: [Position],
+  widest: Int,
+) -> Bool {
+  opaque
+  does_as_well(from.azimuth, route, aims, widest)
+    and route.aims.size == pass.path.size
+    and every at, aim in route.aims {
+      has_travel_for(mount, aim, pass.path[at])
+        and (is_within_travel(mount, aim) or not is_within_travel(mount, aims[at]))
+    }
+}
+
+spec fn has_cable(axis: Axis, stops: [Stops], aims: [Position]) -> Bool {
+  aims.size == stops.size and every at, aim in aims { keeps_within(axis, stops[at], aim.azimuth) }
+}
+
+fn Route.keeps_to(self, axis: Axis, stops: [Stops]) -> Bool {
+  require @aims.size == stops.size
+  claim result == has_cable(axis, stops, @aims)
+
+  for at, aim in @aims {
+    if stops[at].minds_low and aim.azimuth < axis.low { return false }
+    if stops[at].minds_high and aim.azimuth > axis.high { return false }
+  }
+
+  true
+}
+
+// `aims` adds `turns` to the shape, and has no swing above `widest`.
+spec fn is_turned(shape: Route, turns: [Int], aims: [Position], widest: Int) -> Bool {
+  shape.crossing is none
+    and swings_at_most(shape.aims, 18_000)
+    and shape.aims.size == turns.size == aims.size
+    and widest <= 19_000
+    and swings_at_most(aims, widest)
+    and every at, aim in aims {
+      aim.elevation == shape.aims[at].elevation
+        and aim.azimuth == shape.aims[at].azimuth + turns[at] * 36_000
+    }
+}
+
+// Adds `preferred` turns, or as near to that as has cable for the whole pass. To that end, any
+// swing may go the long way round, if that's no wider than `widest`.
+fn fit_to_cable(axis: Axis, stops: [Stops], shape: Route, preferred: Int, widest: Int) -> Route {
+  require shape.aims.size == stops.size > 0
+  claim is_rewound(shape, result)
+  claim every turns: [Int], aims: [Position] {
+    if is_turned(shape, turns, aims, widest) and has_cable(axis, stops, aims) {
+      does_as_well(shape.aims[0].azimuth + preferred * 36_000, result, aims, widest)
+        and has_cable(axis, stops, result.aims)
+    }
+  }
+
+  seconds = stops.size
+  cable = List.filled_by(seconds, at => turns_with_cable(axis, stops[at], shape.aims[at].azimuth))
+  swings = List.filled_by(seconds, at => {
+    turns_of_swing(shape.aims[at].azimuth - shape.aims[max(at - 1, 0)].azimuth, widest)
+  })
+
+  added = winding.fit(cable, swings, preferred)
+  prove every turns: [Int], aims: [Position] {
+    if is_turned(shape, turns, aims, widest) and has_cable(axis, stops, aims) {
+      winding.fits(cable, swings, turns)
+    }
+  }
+
+  Route {
+    ..shape,
+    aims: List.filled_by(seconds, at => Position {
+      ..shape.aims[at],
+      azimuth: shape.aims[at].azimuth + added[at] * full_turn,
+    }),
+  }
+}
+
+fn turns_with_cable(axis: Axis, stops: Stops, azimuth: Int) -> Turns {
+  Turns {
+    fewest: if stops.minds_low {
+      (axis.low - azimuth).ceil_div(full_turn)
+    } else {
+      Int.min_value()
+    },
+    most: if stops.minds_high {
+      (axis.high - azimuth).floor_div(full_turn)
+    } else {
+      Int.max_value()
+    },
+  }
+}
+
+// Going the long way round gains or loses a turn.
+fn turns_of_swing(swing: Int, widest: Int) -> Turns {
+  Turns {
+    fewest: if full_turn - swing <= widest { -1 } else { 0 },
+    most: if full_turn + swing <= widest { 1 } else { 0 },
+  }
+}
+
+// If the shape can be kept within the stops, one of these routes does that as well.
+spec fn offers_fit(
+  axis: Axis,
+  stops: [Stops],
+  from: Position,
+  shape: Route,
+  widest: Int,
+  found: [Route],
+) -> Bool {
+  every turns: [Int], aims: [Position] {
+    if is_turned(shape, turns, aims, widest) and has_cable(axis, stops, aims) {
+      any route in found {
+        does_as_well(from.azimuth, route, aims, widest) and has_cable(axis, stops, route.aims)
+      }
+    }
+  }
+}
+
+// The shape fitted to the cable, from the turn on each side of the dish.
+fn nearest_fits(
+  axis: Axis,
+  stops: [Stops],
+  from: Position,
+  shape: Route,
+  widest: Int,
+) -> List<Route> {
+  require shape.aims.size == stops.size > 0
+  claim every route in result { is_rewound(shape, route) }
+  claim offers_fit(axis, stops, from, shape, widest, result)
+
+  below = (from.azimuth - shape.aims[0].azimuth).floor_div(full_turn)
+  [
+    fit_to_cable(axis, stops, shape, below, widest),
+    fit_to_cable(axis, stops, shape, below + 1, widest),
+  ]
+}
+
+// Leaves out a fit that couldn't be kept within the stops, since each route costs time and memory.
+fn exact_fits(
+  axis: Axis,
+  stops: [Stops],
+  from: Position,
+  shape: Route,
+  widest: Int,
+) -> List<Route> {
+  require shape.aims.size == stops.size > 0
+  claim every route in result { is_rewound(shape, route) }
+  claim offers_fit(axis, stops, from, shape, widest, result)
+
+  nearest_fits(axis, stops, from, shape, widest).filter(route => route.keeps_to(axis, stops))
+}
+
+// Any turn that has enough travel, and no swing above `widest`, has a route that stands for it.
+pub spec fn offers_every_turn(
+  mount: Mount,
+  pass: Pass,
+  from: Position,
+  found: [Route],
+  widest: Int,
+) -> Bool {
+  every turn: Turn, aims: [Position] {
+    if is_clear(mount, pass, turn, aims) and swings_at_most(aims, widest) {
+      any route in found { stands_for(mount, pass, from, route, aims, widest) }
+    }
+  }
+}
+
+// The shape fitted so as to face the satellite, to hold its signal, and to hold it by leaning at
+// the stops. Any of those may lose the least.
+fn fitted(mount: Mount, pass: Pass, from: Position, shape: Route, widest: Int) -> List<Route> {
+  proved require is_along(pass, shape) and shape.posture is :upright | :tipped
+  claim every route in result { is_rewound(shape, route) }
+  claim every turns: [Int], aims: [Position] {
+    if is_turned(shape, turns, aims, widest) and has_enough_travel(mount, pass, aims) {
+      any route in result { stands_for(mount, pass, from, route, aims, widest) }
+    }
+  }
+
+  to_face = pass.path.map(target => stops_to_face(mount, target))
+  to_hold = List.filled_by(to_face.size, at => stops_to_hold(mount, shape.aims[at], pass.path[at]))
+  to_lean = List.filled_by(to_face.size, at => stops_to_lean(mount, shape.aims[at], pass.path[at]))
+  holding = exact_fits(mount.azimuth, to_hold, from, shape, widest)
+  prove every turns: [Int], aims: [Position] {
+    if is_turned(shape, turns, aims, widest) and has_enough_travel(mount, pass, aims) {
+      any route in holding { stands_for(mount, pass, from, route, aims, widest) }
+    }
+  } by {
+    prove every at, aim in aims { keeps_within(mount.azimuth, to_hold[at], aim.azimuth) } by {
+      stops_decide_travel(mount, shape.aims[at], pass.path[at], to_hold[at], aim, aim)
+    }
+
+    prove every at, aim in aims {
+      if is_within_travel(mount, aim) { sky.can_face(mount, pass.path[at]) }
+    } by {
+      prove faces(aim, pass.path[at], shape.posture is :tipped)
+    }
+
+    prove every route in holding {
+      if does_as_well(from.azimuth, route, aims, widest)
+          and has_cable(mount.azimuth, to_hold, route.aims) {
+        stands_for(mount, pass, from, route, aims, widest)
+      }
+    } by {
+      prove every at, aim in route.aims { has_travel_for(mount, aim, pass.path[at]) } by {
+        stops_decide_travel(mount, shape.aims[at], pass.path[at], to_hold[at], aims[at], aim)
+      }
+    }
+  }
+
+  facing = nearest_fits(mount.azimuth, to_face, from, shape, widest)
+  facing + holding + exact_fits(mount.azimuth, to_lean, from, shape, widest)
+}
+
+// The routes that keep one posture, and have cable for the whole pass if any such route does.
+fn clear_routes(mount: Mount, pass: Pass, from: Position, widest: Int) -> List<Route> {
+  require widest <= widest_swing
+  claim every route in result {
+    is_along(pass, route) and route.posture is :upright | :tipped and not route.unwinds_at_peak
+  }
+
+  claim offers_every_turn(mount, pass, from, result, widest)
+
+  forward = upright(pass)
+  backward = forward.tipped()
+  var found = fitted(mount, pass, from, forward, widest)
+  if mount.elevation.high > quarter_turn { found += fitted(mount, pass, from, backward, widest) }
+
+  prove every turn: Turn, aims: [Position] {
+    if is_clear(mount, pass, turn, aims) and swings_at_most(aims, widest) {
+      any route in found { stands_for(mount, pass, from, route, aims, widest) }
+    }
+  } by {
+    if turn.is_tipped {
+      prove is_turned(backward, turn.turns, aims, widest)
+    } else {
+      prove is_turned(forward, turn.turns, aims, widest)
+    }
+  }
+
+  found
+}
