@@ -14,10 +14,6 @@ fn stops_to_face(mount: Mount, target: Direction) -> Stops {
   Stops { minds_low: is_faced, minds_high: is_faced }
 }
 
-spec fn faces_alike(one: Position, other: Position) -> Bool {
-  one.elevation == other.elevation and (one.azimuth - other.azimuth).floor_mod(36_000) == 0
-}
-
 // When it can only have the signal, a stop also matters if the dish would lose that there.
 fn stops_to_hold(mount: Mount, aim: Position, target: Direction) -> Stops {
   if sky.can_face(mount, target) or not can_reach(mount, target) {
@@ -55,9 +51,7 @@ proof fn stops_decide_travel(
   claim has_travel_for(mount, other, target) == keeps_within(mount.azimuth, stops, other.azimuth)
 
   elevation = mount.nearest(aim).elevation
-  prove one.azimuth.floor_mod(36_000) == other.azimuth.floor_mod(36_000)
-  prove has_signal(mount, Position { ..one, elevation }, target)
-    == has_signal(mount, Position { ..other, elevation }, target)
+  sky.turns_change_no_error(Position { ..one, elevation }, Position { ..other, elevation }, target)
 }
 
 // The route faces the same way as `aims`, and has no swing that's wider than `widest`. It starts no
@@ -241,11 +235,29 @@ pub spec fn offers_every_turn(
   }
 }
 
+proof fn more_routes_offer_as_much(
+  mount: Mount,
+  pass: Pass,
+  from: Position,
+  fewer: [Route],
+  more: [Route],
+  widest: Int,
+) {
+  require offers_every_turn(mount, pass, from, fewer, widest)
+  require every route in fewer { more.has(route) }
+  claim offers_every_turn(mount, pass, from, more, widest)
+}
+
 // The shape fitted so as to face the satellite, to hold its signal, and to hold it by leaning at
 // the stops. Any of those may lose the least.
 fn fitted(mount: Mount, pass: Pass, from: Position, shape: Route, widest: Int) -> List<Route> {
   proved require is_along(pass, shape) and shape.posture is :upright | :tipped
-  claim every route in result { is_rewound(shape, route) }
+  claim every route in result {
+    is_along(pass, route)
+      and route.posture == shape.posture
+      and route.unwinds_at_peak == shape.unwinds_at_peak
+  }
+
   claim every turns: [Int], aims: [Position] {
     if is_turned(shape, turns, aims, widest) and has_enough_travel(mount, pass, aims) {
       any route in result { stands_for(mount, pass, from, route, aims, widest) }

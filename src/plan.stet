@@ -1,11 +1,14 @@
 // Chooses a track for each pass, each of which starts where the one before left the dish.
 import ./mount { Mount, Position, is_within_limits, is_within_travel }
 import ./pass { Pass }
+import ./reach { is_in_reach }
 import ./route { is_along, is_unbroken, stands_for, crosses_as_named }
 import ./sky
 import ./steering
-import ./track { Rest, Track, can_play_all, has_time, is_sound, keeps_to_goals, never_parks }
-import ./turn { Turn, is_clear, swings_at_most }
+import ./track {
+  Rest, Track, can_play_all, has_time, is_held_back, is_sound, keeps_to_goals, never_parks,
+}
+import ./turn { Turn, has_travel_for, is_clear, swings_at_most }
 
 // It never unwinds, and loses no second through its choice of route.
 pub spec fn follows_whole_pass(option: Track) -> Bool {
@@ -63,6 +66,7 @@ spec fn is_flawless(mount: Mount, pass: Pass, aims: [Position]) -> Bool {
 // If any turn is open, the dish doesn't unwind. If the motors can also keep up, nothing is lost.
 // This is about all the turns that there are, and not only the routes that are tried.
 spec fn uses_open_turn(mount: Mount, pass: Pass, rest: Rest, chosen: Track) -> Bool {
+  opaque
   every turn: Turn, aims: [Position] {
     if is_open(mount, pass, rest, turn, aims) {
       not chosen.unwinds and if is_flawless(mount, pass, aims) { chosen.misses.is_empty() }
@@ -80,6 +84,7 @@ spec fn is_direct(mount: Mount, way: route.Route, option: Track) -> Bool {
 
 // The route stands for `aims`, and the motor can keep up with it if it can with them.
 spec fn serves(mount: Mount, pass: Pass, rest: Rest, way: route.Route, aims: [Position]) -> Bool {
+  opaque
   speed = min(mount.azimuth.speed, 19_000)
   stands_for(
     mount,
@@ -89,6 +94,23 @@ spec fn serves(mount: Mount, pass: Pass, rest: Rest, way: route.Route, aims: [Po
     aims,
     if swings_at_most(aims, speed) { speed } else { 19_000 },
   )
+}
+
+proof fn travel_holds_signal(mount: Mount, aim: Position, target: sky.Direction) {
+  require has_travel_for(mount, aim, target)
+  claim not is_held_back(mount, aim, target) or not is_in_reach(mount, target)
+}
+
+proof fn serving_route_is_unbroken(
+  mount: Mount,
+  pass: Pass,
+  rest: Rest,
+  way: route.Route,
+  aims: [Position],
+) {
+  require serves(mount, pass, rest, way, aims)
+  require is_along(pass, way) and crosses_as_named(mount, pass, way)
+  claim is_unbroken(way)
 }
 
 // Going straight along a route that stands for an open turn follows the whole pass.
@@ -107,11 +129,22 @@ proof fn open_turn_is_followed(
   claim if is_flawless(mount, pass, aims) { option.misses.is_empty() }
 
   way = option.route
-  prove is_unbroken(way)
+  serving_route_is_unbroken(mount, pass, rest, way, aims)
+  prove every at, aim in way.aims { has_travel_for(mount, aim, pass.path[at]) }
+  prove every at, aim in way.aims {
+    not is_held_back(mount, aim, pass.path[at]) or not is_in_reach(mount, pass.path[at])
+  } by {
+    travel_holds_signal(mount, aim, pass.path[at])
+  }
+
+  prove has_time(mount, pass, rest, option.opening)
+  prove option.commands[option.lead_in] == option.opening
   if is_flawless(mount, pass, aims) {
     prove every at, aim in aims { option.commands[option.lead_in + at] == way.aims[at] }
     prove every at, aim in aims {
       sky.pointing_error(way.aims[at], pass.path[at]) == sky.pointing_error(aim, pass.path[at])
+    } by {
+      sky.turns_change_no_error(way.aims[at], aim, pass.path[at])
     }
   }
 }
@@ -162,6 +195,29 @@ pub fn options_for(mount: Mount, pass: Pass, rest: Rest, others: [Position] = []
     has_gaps = not direct.misses.is_empty()
     options.push(direct)
     if has_gaps { options += refined_tracks(mount, pass, way, rest) }
+  }
+
+  prove every turn: Turn, aims: [Position] {
+    if is_clear(mount, pass, turn, aims) {
+      any option in options {
+        is_direct(mount, option.route, option) and serves(mount, pass, rest, option.route, aims)
+      }
+    }
+  } by {
+    prove any way in ways { serves(mount, pass, rest, way, aims) }
+    prove every way in ways {
+      if serves(mount, pass, rest, way, aims) { is_unbroken(way) }
+    } by {
+      serving_route_is_unbroken(mount, pass, rest, way, aims)
+    }
+
+    prove every way in ways {
+      every option in options {
+        if is_direct(mount, way, option) and serves(mount, pass, rest, way, aims) {
+          is_direct(mount, option.route, option) and serves(mount, pass, rest, option.route, aims)
+        }
+      }
+    }
   }
 
   prove every turn: Turn, aims: [Position] {
@@ -217,13 +273,32 @@ Overlap is Shown {
 
 // Each pass is well planned, and the dish neither jumps nor goes back in time between them.
 pub spec fn is_sound_plan(mount: Mount, start: Position, passes: [Pass], tracks: [Track]) -> Bool {
-  tracks.size == passes.size and every at in 0..tracks.size {
+  tracks.size == passes.size and is_sound_so_far(mount, start, passes, tracks)
+}
+
+spec fn is_sound_so_far(mount: Mount, start: Position, passes: [Pass], tracks: [Track]) -> Bool {
+  tracks.size <= passes.size and every at in 0..tracks.size {
     is_well_planned(mount, passes[at], tracks[at])
       and if at == 0 {
         tracks[at].waited == Rest { position: start }
       } else {
         takes_over(tracks[at], tracks[at - 1])
       }
+  }
+}
+
+proof fn same_plan(mount: Mount, pass: Pass, same: Pass, one: Track, other: Track) {
+  require identical(pass, same) and identical(one, other) and is_well_planned(mount, pass, one)
+  claim is_well_planned(mount, same, other)
+
+  prove uses_open_turn(mount, pass, one.waited, one)
+  prove every turn: Turn, aims: [Position] {
+    if is_open(mount, same, other.waited, turn, aims) {
+      not other.unwinds and if is_flawless(mount, same, aims) { other.misses.is_empty() }
+    }
+  } by {
+    prove is_open(mount, pass, one.waited, turn, aims)
+    prove if is_flawless(mount, same, aims) { is_flawless(mount, pass, aims) }
   }
 }
 
@@ -257,15 +332,20 @@ pub fn plan_passes(mount: Mount, start: Position, passes: [Pass]) -> List<Track>
 
   var tracks = List<Track>()
   for at, pass in passes {
-    invariant is_sound_plan(mount, start, passes[..at], tracks)
+    invariant tracks.size == at and is_sound_so_far(mount, start, passes, tracks)
     invariant at == 0
       or track.covers(tracks[at - 1], passes[at - 1])
         and is_within_limits(mount, tracks[at - 1].commands)
 
     rest = if at == 0 { Rest { position: start } } else { tracks[at - 1].rest() }
-    tracks.push(plan_pass(mount, pass, rest))
-    prove every done in 0..at { is_well_planned(mount, passes[done], tracks[done]) }
-    prove is_well_planned(mount, passes[at], tracks[at])
+    next = plan_pass(mount, pass, rest)
+    spec earlier = tracks
+    spec planned = next
+    tracks.push(next)
+    proof same_plan(mount, pass, passes[at], planned, tracks[at])
+    prove every done in 0..at { is_well_planned(mount, passes[done], tracks[done]) } by {
+      same_plan(mount, passes[done], passes[done], earlier[done], tracks[done])
+    }
   }
 
   proof sound_plan_can_be_played(mount, start, passes, tracks)

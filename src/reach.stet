@@ -80,3 +80,9 @@ pub fn can_reach(mount: Mount, target: Direction) -> Bool {
     hold(mount, Position { ..aim, azimuth: nearest_turn(aim.azimuth, middle) }, target) is not none
   })
 }
+
+// For claims, whose proofs are quicker if they don't look inside `can_reach`.
+pub spec fn is_in_reach(mount: Mount, target: Direction) -> Bool {
+  opaque
+  can_reach(mount, target)
+}

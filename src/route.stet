@@ -4,7 +4,7 @@ part fitting, tipping
 import ./mount { Axis, Mount, Position, is_within_travel }
 import ./pass { Pass }
 import ./reach { can_reach, has_signal, hold }
-import ./sky { Direction, faces, full_turn, half_turn, quarter_turn, tip }
+import ./sky { Direction, faces, faces_alike, full_turn, half_turn, quarter_turn, tip }
 import ./turn { Turn, bearing_at, has_enough_travel, has_travel_for, is_clear, swings_at_most }
 import ./winding { Turns, is_between }
 
@@ -139,7 +139,7 @@ pub spec fn crosses_as_named(mount: Mount, pass: Pass, route: Route) -> Bool {
 
 // Follows the bearing through north without a jump, so 359° leads to 360° and 361°.
 fn upright(pass: Pass) -> Route {
-  claim is_along(pass, result) and result.posture is :upright
+  claim is_along(pass, result) and result.posture is :upright and not result.unwinds_at_peak
   claim every at, aim in result.aims { aim.azimuth == bearing_at(pass, at) }
   claim swings_at_most(result.aims, 18_000)
 
@@ -420,7 +420,23 @@ pub fn routes(mount: Mount, pass: Pass, from: Position, others: [Position] = [])
   }
 
   var found = routes_near(mount, pass, from)
-  for other in others { found = union(found, routes_near(mount, pass, other)) }
+  for other in others {
+    invariant offers_every_turn(mount, pass, from, found, 19_000)
+    invariant offers_every_turn(mount, pass, from, found, min(mount.azimuth.speed, 19_000))
+
+    spec fewer = found
+    found = union(found, routes_near(mount, pass, other))
+    proof more_routes_offer_as_much(mount, pass, from, fewer, found, 19_000)
+    proof more_routes_offer_as_much(
+      mount,
+      pass,
+      from,
+      fewer,
+      found,
+      min(mount.azimuth.speed, 19_000),
+    )
+  }
+
   found
 }
 
@@ -439,8 +455,18 @@ fn routes_near(mount: Mount, pass: Pass, from: Position) -> List<Route> {
   // can keep up with any clear route, that has to be offered too.
   clear = clear_routes(mount, pass, from, widest_swing)
   within_speed = clear_routes(mount, pass, from, min(mount.azimuth.speed, widest_swing))
-  found = union(union(turned_shapes(mount, pass, from), clear), within_speed)
-  union(found, tips_at_stops(mount, pass, from))
+  shaped = turned_shapes(mount, pass, from) + tips_at_stops(mount, pass, from)
+  found = union(union(shaped, clear), within_speed)
+  proof more_routes_offer_as_much(mount, pass, from, clear, found, 19_000)
+  proof more_routes_offer_as_much(
+    mount,
+    pass,
+    from,
+    within_speed,
+    found,
+    min(mount.azimuth.speed, 19_000),
+  )
+  found
 }
 
 fn union(take found: List<Route>, more: [Route]) -> List<Route> {

@@ -91,6 +91,18 @@ pub fn pointing_error(position: Position, target: Direction) -> Int {
     else panic("angles are checked as they're read")
 }
 
+// The two differ only by whole turns.
+pub spec fn faces_alike(one: Position, other: Position) -> Bool {
+  one.elevation == other.elevation and (one.azimuth - other.azimuth).floor_mod(36_000) == 0
+}
+
+pub proof fn turns_change_no_error(one: Position, other: Position, target: Direction) {
+  require faces_alike(one, other)
+  claim pointing_error(one, target) == pointing_error(other, target)
+
+  prove one.azimuth.floor_mod(36_000) == other.azimuth.floor_mod(36_000)
+}
+
 // Adds whole turns to `azimuth`, to bring it within half a turn of `near`.
 pub fn nearest_turn(azimuth: Int, near: Int) -> Int {
   claim (result - azimuth).floor_mod(36_000) == 0 and -18_000 <= result - near < 18_000

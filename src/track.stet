@@ -1,7 +1,7 @@
 // Drives the mount along one route, and finds the seconds in which it's off target.
 import ./mount { Mount, Position, can_move, has_moved, is_within_limits, is_within_travel }
 import ./pass { Pass }
-import ./reach { can_reach }
+import ./reach { can_reach, is_in_reach }
 import ./route { Posture, Route, is_along, is_unbroken, stays_near, crosses_as_named, unwinds_at }
 import ./sky { Direction, half_turn }
 
@@ -192,13 +192,12 @@ spec fn has_true_cause(
   is_late: Bool,
   miss: Miss,
 ) -> Bool {
-  opaque
   at = miss.second - pass.start
   0 <= at < min(pass.path.size, min(route.aims.size, pointing.size))
     and if is_on_way_round(mount, route, at, pointing[at]) {
       miss.cause is :unwinding
     } else if is_held_back(mount, route.aims[at], pass.path[at]) {
-      miss.cause == if can_reach(mount, pass.path[at]) { :at_stop } else { :out_of_reach }
+      miss.cause == if is_in_reach(mount, pass.path[at]) { :at_stop } else { :out_of_reach }
     } else {
       is_delay(
         miss.cause,

@@ -2,7 +2,7 @@
 // depend on how the routes are built.
 import ./mount { Mount, Position, is_within_travel }
 import ./pass { Pass }
-import ./reach { can_reach, has_signal }
+import ./reach { has_signal, is_in_reach }
 import ./sky { Direction, can_face, hundredths }
 
 // A way to face the satellite for a whole pass, which adds `turns[n]` to the bearing in second n.
@@ -41,7 +41,7 @@ pub spec fn has_travel_for(mount: Mount, aim: Position, target: Direction) -> Bo
   opaque
   if can_face(mount, target) {
     is_within_travel(mount, aim)
-  } else if can_reach(mount, target) {
+  } else if is_in_reach(mount, target) {
     has_signal(mount, mount.nearest(aim), target)
       and has_signal(mount, Position { ..mount.nearest(aim), azimuth: aim.azimuth }, target)
   } else {
@@ -57,6 +57,7 @@ pub spec fn has_enough_travel(mount: Mount, pass: Pass, aims: [Position]) -> Boo
 // The mount can take this turn, whose aims are `aims`, and never runs out of travel on it. It may
 // go either way round wherever the bearing changes by 170° or more, but it never unwinds.
 pub spec fn is_clear(mount: Mount, pass: Pass, turn: Turn, aims: [Position]) -> Bool {
+  opaque
   (not turn.is_tipped or mount.elevation.high > 9000)
     and is_on_turn(pass, turn, aims)
     and swings_at_most(aims, 19_000)
