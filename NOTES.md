@@ -26,6 +26,8 @@
 11. A second is only "out of reach" if no position within the mount's travel has the signal, give or
     take a hundredth of a degree.
 12. A run never changes the group or permissions of my folder.
+13. A pass that's run alone never loses more seconds than it did at commit 1a3eb6d, unless a turn now
+    follows it and so forbids unwinding.
 
 ## Other rules that a user would notice
 - A turn follows the whole pass if it never unwinds, and loses only seconds in which the satellite

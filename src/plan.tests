@@ -505,3 +505,14 @@ test "a pass that needs both postures costs no more than the time to go over the
   chosen = plan_pass(mount, pass, Rest { position: position(cable.0, 90) })
   expect chosen.misses.size <= grazing + over_the_top
 }
+
+test "a turn that leans at the stop follows the pass, so it rules out an unwinding that loses less" {
+  mount = Mount { azimuth: axis(0, 360, 50), elevation: axis(10, 80, 50), tolerance: 1000 }
+  pass = pass_through([
+    "00:00Z,306.64,77.75", "02:00Z,69.79,64.28", "02:30Z,178.88,4.53", "03:00Z,268.29,47.97",
+    "05:00Z,282.3,52.51",
+  ])
+  chosen = plan_pass(mount, pass, Rest { position: position(327, 36) })
+  expect not chosen.unwinds and chosen.ends().0.azimuth == 0
+  expect chosen.misses.size == 180 and chosen.misses.all(miss => miss.cause is :too_fast)
+}
