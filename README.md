@@ -105,9 +105,22 @@ skip a pass, run the command again without it.
 
 It exits with 0 on success, even with gaps, 1 for invalid input, 2 for a wrong command line or an
 unreadable file, and 3 if the output can't be written. If the summary's pipe is closed, it exits
-with 141, and the files are already saved. Planning takes about 1 KB of memory for each second of
-the longest pass. A week-long pass takes about 5 s and 600 MB, or twice that if it keeps circling.
-Between higher passes, it can take up to twice as long, and half as much memory again.
+with 141, and the files are already saved.
+
+## Memory and time
+Memory grows with the length of the longest pass, the number of routes that are tried, and the
+seconds that each of them loses. An ordinary pass takes a few megabytes. For a week-long one, allow:
+
+| The pass | Memory | Time |
+|-|-|-|
+| Rises and sets once | 1 GB | 10 s |
+| Circles steadily, with the example mount, even if it's mostly below the horizon | 2 GB | 15 s |
+| The same, with azimuth stops at ±720° | 4 GB | 30 s |
+| The same, or a low orbit's predictions, with more cable or a wide tolerance | 7 GB | 1 min |
+| Is erratic, and often dashes through the zenith | 14 GB | 2 min |
+
+Those are measured with room to spare, and aren't proved. slow/memory.py checks the memory. Between
+higher passes, a pass can take up to twice as long, and half as much memory again.
 
 ## What's proved, and what's only tested
 The proofs are about the plan: where the dish points in each second, and which seconds are lost.

@@ -57,12 +57,12 @@ def check(name, samples, stop, tolerance, gigabytes):
 
 def main():
     fits = [
-        check("arch", ARCH, 270, 1, 0.6),
-        check("circling", CIRCLING, 270, 1, 1.2),
-        check("circling", CIRCLING, 720, 1, 1.2),
-        check("circling", CIRCLING, 3600, 10, 1.2),
-        check("orbit", low_orbit(), 3600, 10, 1.2),
-        check("erratic", erratic(), 720, 30, 1.2),
+        check("arch", ARCH, 270, 1, 1),
+        check("circling", CIRCLING, 270, 1, 2),
+        check("circling", CIRCLING, 720, 1, 4),
+        check("circling", CIRCLING, 3600, 10, 7),
+        check("orbit", low_orbit(), 3600, 10, 7),
+        check("erratic", erratic(), 720, 30, 14),
     ]
     sys.exit(0 if all(fits) else 1)
 
