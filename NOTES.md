@@ -1,10 +1,7 @@
 # Notes
 
 ## Open questions
-- **With `--park`, what if there's no time to get to `start` and back out before the next pass?**
-  Taken as: the dish doesn't park there at all, and the next lead-in begins where the pass ended.
-  The ticket parks after each pass, but that would change a `pass` row or outrun a motor. It doesn't
-  go part of the way either, since the ticket's `park` rows end at `start`.
+None.
 
 ## Rules that must always hold
 1. The dish is never sent past a stop, on either axis.
@@ -46,7 +43,7 @@
 - A leap second has no row. It's read as the second after it, so a file that has rows for both
   23:59:60 and 00:00:00 is refused as out of order.
 - Subject to rule 3, the route that loses the fewest seconds wins. So if no turn has enough cable,
-  the dish waits at a stop, at either end of the pass, unless unwinding loses less.
+  the dish waits at a stop, at either end of the pass, unless unwinding or tipping over loses less.
 - Ties go to no unwinding, then to not changing posture at a stop, then to not going the other way
   round at the peak, then to staying upright, then to keeping clear of the cable's stops, and then to
   the shorter lead-in.
@@ -64,8 +61,10 @@
   of the zenith. A route that goes the other way round doesn't unwind anywhere else.
 - The dish only unwinds at the peak if it has the cable to meet the satellite both before and after.
   The seconds lost on the way round are "unwinding", unless it's waiting at the end of its cable.
-- Going the other way round allows for a slow elevation motor only if it's an unwinding, and not
-  within the tolerance of the zenith.
+- Only the highest peak is tried, for tipping over or going the other way round, even if the pass
+  has another. Going the other way round allows for a slow elevation motor only if it's an
+  unwinding, and not within the tolerance of the zenith.
+- The dish doesn't unwind early because the satellite is down. It waits until the cable runs out.
 - The dish may lead or trail the satellite, within the tolerance, where that saves signal. Unless
   it's unwinding, a head start is at most half a turn.
 - At a cable stop, the dish moves its elevation wherever that keeps the signal, but not past the
@@ -80,6 +79,7 @@
   its first row has the same time and position as that file's last.
 - Speed is limited, but acceleration isn't. The dish is only parked with `--park`.
 - A pass covers the whole seconds from its first row to its last, and its other columns are ignored.
+- A pass's file needn't end in a line break, so one that's cut short may go unnoticed.
 - A control character in a pass's name is written as U+FFFD, which counts as 3 bytes of the name.
   So is one in the name of a file that gave way.
 - Times are written in UTC. A time outside the years 1 to 9999, in UTC, is refused.
@@ -97,6 +97,7 @@ With `--share`:
 - A route keeps a second exactly when the motors can get to its position from the last one that a
   higher pass kept, and on to the next in time. Every other second gives way, even if the passes are
   only close, so none is "arrived late". A second that's kept may still be off target.
+- A higher pass keeps even the seconds in which it's out of reach, and a lower one gives way to them.
 - Routes compete with the seconds that gave way counted as lost. The tie on the lead-in is judged
   from the last position that a higher pass kept before the stretch, or else from `start`. It ends
   at the route's position in the stretch's first second, even if that second gives way.
@@ -110,6 +111,8 @@ With `--park`:
   first in which both axes are there, so there are none if the pass ends there.
 - The dish parks exactly when it can be at `start` by the first row of the next lead-in from there.
   That lead-in has to arrive at the same first `pass` row, even if the dish is late for its route.
+- A park that doesn't fit is skipped altogether. The dish doesn't go part of the way, and the next
+  lead-in begins where the pass ended.
 - Routes are chosen as without `--park`, ties included, even if another turn is nearer to `start`.
 - Parking isn't unwinding. Its seconds aren't off target, and don't count in the total.
 - If parking would end after the year 9999, the run is refused, since its times can't be written.

@@ -33,6 +33,9 @@ can't overlap.
 Times have a zone and increase. Bearings are 0 to 360, and heights -90 to 90. Between two rows, the
 satellite is taken to move steadily along the shortest arc, so give close rows where it's fast.
 
+The last row needn't end in a line break, so **a file that's cut short may go unnoticed.** If
+`…,120,30` is cut to `…,120,3`, the dish is sent to a height of 3°, and nothing is listed.
+
 A row may be at most 7 days (604,800 s) after its file's first row. Separate passes may be any time
 apart. A pointing file's name may have at most 255 bytes, which leaves 234 for the name of the pass's
 file, without its folder or `.csv`.
