@@ -10,6 +10,10 @@ signal, and lists every second that will be lost.
 In that example, the western pass begins at -162.80° and not 197.20°, where the cable would run out.
 The dish tips over for the overhead pass, and loses 7 seconds.
 
+At a cable stop, the dish moves its elevation if that keeps the signal, as it can near the zenith. A
+mount that can tip, and has less than a turn of cable, may change posture where the cable runs out.
+Its route then reads "tips over backward at a stop" or "tipped over backward until a stop".
+
 ## Input
 **The mount** is a JSON file, in degrees with at most two decimals.
 
@@ -127,8 +131,9 @@ higher passes, a pass can take up to twice as long, and half as much memory agai
 
 ## What's proved, and what's only tested
 The proofs are about the plan: where the dish points in each second, and which seconds are lost.
-They take the satellite's direction, and the angle between it and the dish, as given. Reading your
-files, working out those angles and writing the plan out as text are only tested.
+They take the satellite's direction, the angle between it and the dish, and whether it's out of
+reach, as given. Reading your files, working those out and writing the plan out as text are only
+tested.
 
 A *route* is the way that's chosen round a pass: its starting turn, its posture (upright or tipped),
 and any unwinding. The dish follows it as closely as the stops and the motors allow.
@@ -142,7 +147,9 @@ and any unwinding. The dish follows it as closely as the stops and the motors al
   once and with that error. The summary's gaps cover just those seconds, with their causes and worst
   errors.
 - No pass longer than 7 days is accepted.
-- A run writes nothing but one folder, and never asks to replace one that has anything in it.
+- A run saves one folder, and never asks to replace one that has anything in it. It only replaces an
+  empty one after the step that gives the new one its group and permissions has succeeded, and that
+  step changes nothing but groups and permissions.
 
 **Proved of the choice of route, without `--share`:**
 - If any starting turn has enough travel, and the dish has time to get to it, the route doesn't
@@ -164,12 +171,17 @@ before any of it gives way:
 - The route faces the satellite in the posture that's named, except while it goes over the top.
 - It only goes the other way round at the highest point. That counts as unwinding exactly when the
   point misses the zenith by more than the tolerance.
+- It only changes posture "at a stop" if the mount can tip and has less than a turn of cable, and it
+  then never unwinds.
 - "No unwinding" means that the route never jumps by more than 190° in a second, and that the dish
   is never driven to more than half a turn from it. But a dish that's late or outrun can be further
   off, and travel a whole turn to join it. "Unwinds midway" is proved only of the route.
 - Each lost second's cause fits the stops, the route, and when the dish last held the signal. "Too
   fast" is proved only to mean that no other cause applies. That a motor is then at full speed is
   only tested.
+- If a second is "at a stop", some position within the mount's travel faces the satellite or has its
+  signal. That none has it in a second that's "out of reach" is only tested, against a search over
+  every position in whole degrees.
 
 **Proved of `--share`:**
 - A lead-in starts where the part before ended, as late as it can, and arrives in time. No second is
@@ -198,8 +210,9 @@ neighbors. So it's only tested that no pass, even the highest, gives way when it
 
 **Also only tested:**
 - Which routes are tried, apart from turns with enough travel. That includes a turn that grazes a
-  stop within the tolerance, tipping over at the peak, unwinding, and with `--share`, the turns near
-  the higher passes.
+  stop within the tolerance, or keeps the signal there by moving its elevation, tipping over at the
+  peak or at a stop, unwinding, and with `--share`, the turns near the higher passes.
+- That no pass loses more seconds than it used to. test/losses.py has the old losses of 300 passes.
 - Keeping the signal by going the other way round at the peak. Drawn passes are compared with a
   search over every motion in whole degrees.
 - Saving signal by unwinding at the peak. Drawn passes are compared with a dish that leaves the
@@ -209,8 +222,9 @@ neighbors. So it's only tested that no pass, even the highest, gives way when it
 - The summary's totals, its list of what gave way, and the order of the rows in the files.
 - Refusing to park after the year 9999.
 - Saving the folder whole despite crashes or a second run.
+- That an empty folder's group and permissions are the same afterward, whatever fails.
 
-test/orbits.py checks the written files for 600 simulated passes, with its own geometry. It rebuilds
+test/orbits.py checks the written files for 900 simulated passes, with its own geometry. It rebuilds
 the summary from the other files, and compares its postures, causes and "no unwinding" with what the
 dish does. test/share.py checks the files for 100 sets of four crowded passes, adding one pass at a
 time, and compares each stretch with a run of it alone. test/park.py runs 200 sets of four passes
