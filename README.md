@@ -148,8 +148,7 @@ and any unwinding. The dish follows it as closely as the stops and the motors al
   errors.
 - No pass longer than 7 days is accepted.
 - A run saves one folder, and never asks to replace one that has anything in it. It only replaces an
-  empty one after the step that gives the new one its group and permissions has succeeded, and that
-  step changes nothing but groups and permissions.
+  empty one if the step that passes on its group and permissions succeeds.
 
 **Proved of the choice of route, without `--share`:**
 - If any starting turn has enough travel, and the dish has time to get to it, the route doesn't

@@ -318,6 +318,7 @@ fn clear_routes(mount: Mount, pass: Pass, from: Position, widest: Int) -> List<R
       any route in found { stands_for(mount, pass, from, route, aims, widest) }
     }
   } by {
+    // Every turn is one of these two shapes, with whole turns added.
     if turn.is_tipped {
       prove is_turned(backward, turn.turns, aims, widest)
     } else {

@@ -96,11 +96,6 @@ spec fn serves(mount: Mount, pass: Pass, rest: Rest, way: route.Route, aims: [Po
   )
 }
 
-proof fn travel_holds_signal(mount: Mount, aim: Position, target: sky.Direction) {
-  require has_travel_for(mount, aim, target)
-  claim not is_held_back(mount, aim, target) or not is_in_reach(mount, target)
-}
-
 proof fn serving_route_is_unbroken(
   mount: Mount,
   pass: Pass,
@@ -130,15 +125,10 @@ proof fn open_turn_is_followed(
 
   way = option.route
   serving_route_is_unbroken(mount, pass, rest, way, aims)
-  prove every at, aim in way.aims { has_travel_for(mount, aim, pass.path[at]) }
   prove every at, aim in way.aims {
     not is_held_back(mount, aim, pass.path[at]) or not is_in_reach(mount, pass.path[at])
-  } by {
-    travel_holds_signal(mount, aim, pass.path[at])
   }
 
-  prove has_time(mount, pass, rest, option.opening)
-  prove option.commands[option.lead_in] == option.opening
   if is_flawless(mount, pass, aims) {
     prove every at, aim in aims { option.commands[option.lead_in + at] == way.aims[at] }
     prove every at, aim in aims {
@@ -287,6 +277,7 @@ spec fn is_sound_so_far(mount: Mount, start: Position, passes: [Pass], tracks: [
   }
 }
 
+// The prover needs help to carry this from a track to its copy in a list.
 proof fn same_plan(mount: Mount, pass: Pass, same: Pass, one: Track, other: Track) {
   require identical(pass, same) and identical(one, other) and is_well_planned(mount, pass, one)
   claim is_well_planned(mount, same, other)
@@ -300,11 +291,6 @@ proof fn same_plan(mount: Mount, pass: Pass, same: Pass, one: Track, other: Trac
     prove is_open(mount, pass, one.waited, turn, aims)
     prove if is_flawless(mount, same, aims) { is_flawless(mount, pass, aims) }
   }
-}
-
-proof fn sound_plan_can_be_played(mount: Mount, start: Position, passes: [Pass], tracks: [Track]) {
-  require is_sound_plan(mount, start, passes, tracks)
-  claim can_play_all(mount, start, tracks) and never_parks(tracks)
 }
 
 // The next track has the dish from the last command of the previous one.
@@ -339,15 +325,10 @@ pub fn plan_passes(mount: Mount, start: Position, passes: [Pass]) -> List<Track>
 
     rest = if at == 0 { Rest { position: start } } else { tracks[at - 1].rest() }
     next = plan_pass(mount, pass, rest)
-    spec earlier = tracks
     spec planned = next
     tracks.push(next)
     proof same_plan(mount, pass, passes[at], planned, tracks[at])
-    prove every done in 0..at { is_well_planned(mount, passes[done], tracks[done]) } by {
-      same_plan(mount, passes[done], passes[done], earlier[done], tracks[done])
-    }
   }
 
-  proof sound_plan_can_be_played(mount, start, passes, tracks)
   tracks
 }

@@ -421,9 +421,6 @@ pub fn routes(mount: Mount, pass: Pass, from: Position, others: [Position] = [])
 
   var found = routes_near(mount, pass, from)
   for other in others {
-    invariant offers_every_turn(mount, pass, from, found, 19_000)
-    invariant offers_every_turn(mount, pass, from, found, min(mount.azimuth.speed, 19_000))
-
     spec fewer = found
     found = union(found, routes_near(mount, pass, other))
     proof more_routes_offer_as_much(mount, pass, from, fewer, found, 19_000)

@@ -99,8 +99,6 @@ pub spec fn faces_alike(one: Position, other: Position) -> Bool {
 pub proof fn turns_change_no_error(one: Position, other: Position, target: Direction) {
   require faces_alike(one, other)
   claim pointing_error(one, target) == pointing_error(other, target)
-
-  prove one.azimuth.floor_mod(36_000) == other.azimuth.floor_mod(36_000)
 }
 
 // Adds whole turns to `azimuth`, to bring it within half a turn of `near`.
