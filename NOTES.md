@@ -52,8 +52,8 @@ None.
 - A mount that can tip, and has less than a turn of cable, may change posture where the cable runs
   out, instead of at the peak. That isn't unwinding, and its lost seconds are "going over the top",
   even if the satellite is out of reach meanwhile.
-- Such a route changes posture once, and never unwinds. It leaves the stop when that leaves the most
-  seconds within its two postures' travel, and as early as that allows.
+- Such a route changes posture once, and never unwinds. If the cable runs out more than once, it
+  goes at the time that's likely to save the most.
 - If the bearing changes by 170° or more in a second, as it does through the zenith, the dish may
   swing either way, and neither counts as unwinding.
 - The dish may also go the other way round at a pass's highest point, against the bearing, upright

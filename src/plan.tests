@@ -516,3 +516,11 @@ test "a turn that leans at the stop follows the pass, so it rules out an unwindi
   expect not chosen.unwinds and chosen.ends().0.azimuth == 0
   expect chosen.misses.size == 180 and chosen.misses.all(miss => miss.cause is :too_fast)
 }
+
+test "a satellite that grazes the stop and turns back doesn't keep the dish from tipping" {
+  mount = Mount { azimuth: axis(0, 192, 720), elevation: axis(0, 180, 720), tolerance: 100 }
+  approach = tour([(25, 18.0), (-3, 0.0), (20, 0.0)])
+  pass = Pass { ..approach, path: approach.path + tour([(20, 0.0), (-58, 0.0)]).path }
+  chosen = plan_pass(mount, pass, Rest { position: position(0, 90) })
+  expect chosen.posture is :tips_at_stop and not chosen.unwinds and chosen.misses.size <= 30
+}

@@ -22,6 +22,8 @@ pub table Posture | words: Str {
 
 fn Posture.turns_about(self) -> Bool { self is :upright_about | :tipped_about }
 
+fn Posture.changes_at_stop(self) -> Bool { self is :tips_at_stop | :rights_at_stop }
+
 // `aims` has where the dish should ideally be in each second, which may be beyond a stop.
 // Where the route unwinds at a stop, they jump back by a whole turn.
 // Between the two indexes in `crossing`, they go over the top. That takes them from one posture to
@@ -48,7 +50,12 @@ fn Route.is_jumping(self, at: Int) -> Bool {
   claim result == jumps_at(self, at)
 
   departure = if @crossing is some((from, to)) and from < at <= to { from } else { at - 1 }
-  widest_crossing = if @posture.turns_about() { full_turn } else { widest_swing }
+  widest_crossing = if @posture.turns_about() or @posture.changes_at_stop() {
+    full_turn
+  } else {
+    widest_swing
+  }
+
   at > 0
     and ((@aims[at].azimuth - @aims[at - 1].azimuth).abs() > widest_swing
       or (@aims[at].azimuth - @aims[departure].azimuth).abs() > widest_crossing)
@@ -77,9 +84,14 @@ pub fn Route.unwinds(self) -> Bool {
 }
 
 // The aims swing by more than 190°, in one second or in the course of a crossing. One that goes the
-// other way round may take up to a turn.
+// other way round, or back from a stop, may take up to a turn.
 spec fn jumps_at(route: Route, at: Int) -> Bool {
-  widest = if route.posture is :upright_about | :tipped_about { 36_000 } else { 19_000 }
+  widest = if route.posture is :upright_about | :tipped_about | :tips_at_stop | :rights_at_stop {
+    36_000
+  } else {
+    19_000
+  }
+
   0 < at < route.aims.size
     and ((route.aims[at].azimuth - route.aims[at - 1].azimuth).abs() > 19_000
       or route.crossing is some((from, to))

@@ -6,8 +6,14 @@ fn can_hold(mount: Mount, aim: Position, target: Direction) -> Bool {
   mount.has(aim) or hold(mount, aim, target) is not none
 }
 
-// The index from which changing to `after` saves the most seconds, as if that took no time. In the
-// next second, `before` is past the low stop if `side` is -1, or the high one if it's 1.
+// About when a dish that leaves at the index `from` can join `after`, which moves on meanwhile.
+fn likely_arrival(mount: Mount, departure: Position, from: Int, after: [Position]) -> Int {
+  first_guess = min(from + mount.seconds_to_move(departure, after[from]), after.size - 1)
+  from + max(mount.seconds_to_move(departure, after[first_guess]), 1)
+}
+
+// The index from which changing to `after` saves the most seconds, if any could. In the next
+// second, `before` is past the low stop if `side` is -1, or the high one if it's 1.
 fn best_departure(mount: Mount, pass: Pass, before: Route, after: Route, side: Int) -> Int? {
   require before.aims.size == after.aims.size == pass.path.size
   claim if result is some(from) { 0 <= from < pass.path.size - 1 }
@@ -16,14 +22,19 @@ fn best_departure(mount: Mount, pass: Pass, before: Route, after: Route, side: I
   var met = 0
   while met < pass.path.size and not can_hold(mount, before.aims[met], pass.path[met]) { met += 1 }
 
-  var saved = 0, most = 1, best: Int? = none
+  // These count the seconds that each route can hold, from an index to the end.
+  var staying = 0, changing = List.filled(pass.path.size + 1, 0)
+  var most = Int.min_value(), best: Int? = none
   for at in reverse met + 1..pass.path.size {
     (aim, target) = (before.aims[at], pass.path[at])
-    if can_hold(mount, aim, target) { saved -= 1 }
-    if can_hold(mount, after.aims[at], target) { saved += 1 }
-    if saved >= most and (aim.azimuth - mount.nearest(aim).azimuth).sign() == side {
-      (most, best) = (saved, at - 1)
-    }
+    if can_hold(mount, aim, target) { staying += 1 }
+    changing[at] = changing[at + 1] + if can_hold(mount, after.aims[at], target) { 1 } else { 0 }
+    is_past_stop = (aim.azimuth - mount.nearest(aim).azimuth).sign() == side
+    if not is_past_stop or changing[at] <= staying { continue }
+
+    arrival = likely_arrival(mount, mount.nearest(before.aims[at - 1]), at - 1, after.aims)
+    saved = changing[min(arrival, pass.path.size)] - staying
+    if saved >= most { (most, best) = (saved, at - 1) }
   }
 
   best
@@ -66,7 +77,7 @@ fn cross_from(
 }
 
 // The routes that follow `shape` until the cable runs out, and then `other`, half a turn back.
-fn changes_at_stop(
+fn crossings_at_stop(
   mount: Mount,
   pass: Pass,
   from: Position,
@@ -106,6 +117,6 @@ fn tips_at_stops(mount: Mount, pass: Pass, from: Position) -> List<Route> {
   if has_whole_turn or mount.elevation.high <= quarter_turn { return [] }
   forward = upright(pass)
   backward = forward.tipped()
-  changes_at_stop(mount, pass, from, forward, backward, :tips_at_stop)
-    + changes_at_stop(mount, pass, from, backward, forward, :rights_at_stop)
+  crossings_at_stop(mount, pass, from, forward, backward, :tips_at_stop)
+    + crossings_at_stop(mount, pass, from, backward, forward, :rights_at_stop)
 }
