@@ -120,7 +120,8 @@ seconds that each of them loses. An ordinary pass takes a few megabytes. For a w
 
 | The pass | Memory | Time |
 |-|-|-|
-| Rises and sets once | 1 GB | 10 s |
+| Rises and sets once, with the example mount | 1 GB | 10 s |
+| The same, with less cable or a wide tolerance | 2 GB | 30 s |
 | Circles steadily, with the example mount, even if it's mostly below the horizon | 2 GB | 15 s |
 | The same, with azimuth stops at ±720° | 4 GB | 30 s |
 | The same, or a low orbit's predictions, with more cable or a wide tolerance | 7 GB | 1 min |

@@ -58,6 +58,7 @@ def check(name, samples, stop, tolerance, gigabytes):
 def main():
     fits = [
         check("arch", ARCH, 270, 1, 1),
+        check("arch", ARCH, 150, 30, 2),
         check("circling", CIRCLING, 270, 1, 2),
         check("circling", CIRCLING, 720, 1, 4),
         check("circling", CIRCLING, 3600, 10, 7),
