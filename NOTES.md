@@ -1,7 +1,8 @@
 # Notes
 
 ## Open questions
-None.
+- **Does changing posture at a stop lose a tie even to a route that unwinds?** Taken as: no. It loses
+  ties to the other postures, but ties go to no unwinding first, so the dish never unwinds for nothing.
 
 ## Rules that must always hold
 1. The dish is never sent past a stop, on either axis.
