@@ -4,26 +4,42 @@ import server/scenarios {
   CommandResult, check_all_or_nothing, check_concurrent, read_file, run_command, write_file,
 }
 
-const mount_json = `
-  {
-    "azimuth": {"min": -270, "max": 270, "speed": 6, "start": 0},
-    "elevation": {"min": 0, "max": 90, "speed": 3, "start": 0},
-    "tolerance": 1
-  }
-  `
+fn axis_json(axis: [Int; 4]) -> Text {
+  "\{\"min\": {axis[0]}, \"max\": {axis[1]}, \"speed\": {axis[2]}, \"start\": {axis[3]}}"
+}
 
-const first_pass =
-  "time,azimuth,elevation\n2027-01-06T10:00:00Z,350,0\n2027-01-06T10:00:02Z,350,1\n"
+// Each axis is its min, max, speed and start.
+fn write_mount(azimuth: [Int; 4], elevation: [Int; 4], tolerance: Str, file: Str = "mount.json") {
+  write_file(file, """
+    \{
+      "azimuth": {axis_json(azimuth)},
+      "elevation": {axis_json(elevation)},
+      "tolerance": {tolerance}
+    }
+    """)
+}
 
-const second_pass = "time,azimuth,elevation\n2027-01-06T11:00:00Z,0,0\n2027-01-06T11:00:01Z,0,-2\n"
+// A row that has no date is on 2027-01-06.
+fn write_pass(file: Str, rows: [Str]) {
+  lines = rows.map(row => if row.contains("T") { "{row}\n" } else { "2027-01-06T{row}\n" })
+  write_file(file, "time,azimuth,elevation\n{lines.join("")}")
+}
 
+fn write_short_pass(file: Str) { write_pass(file, ["10:00:00Z,350,0", "10:00:02Z,350,1"]) }
+
+// The machine starts with mount.json, a.csv and more/b.csv, which a test may write over.
 fn with_tool(scene: fn()) {
-  scenarios.run(
-    main,
-    autostart: false,
-    files: [("mount.json", mount_json), ("a.csv", first_pass), ("more/b.csv", second_pass)],
-    scene,
-  )
+  scenarios.run(main, autostart: false, () => {
+    write_mount(azimuth: [-270, 270, 6, 0], elevation: [0, 90, 3, 0], tolerance: "1")
+    write_short_pass("a.csv")
+    write_pass("more/b.csv", ["11:00:00Z,0,0", "11:00:01Z,0,-2"])
+    scene()
+  })
+}
+
+// Runs the program with mount.json, into the folder out.
+fn run_tool(arguments: Str) -> CommandResult {
+  run_command("--mount mount.json --out out {arguments}")
 }
 
 fn refusal(exit_code: u8, message: Str) -> CommandResult {
@@ -59,8 +75,8 @@ test "passes are planned in order of time, and saved with their gaps" with scena
 
 test "bad input is explained, and nothing is written" with scenarios {
   with_tool(() => {
-    write_file("bad.csv", first_pass.replace("350,1", "361,1"))
-    write_file("bad.json", mount_json.replace("-270", "5"))
+    write_pass("bad.csv", ["10:00:00Z,350,0", "10:00:02Z,361,1"])
+    write_mount(azimuth: [5, 270, 6, 0], elevation: [0, 90, 3, 0], tolerance: "1", file: "bad.json")
     expect run_command("-m mount.json -o tracks a.csv x.csv")
       == refusal(2, "x.csv: no such file or folder")
     expect run_command("-m mount.json -o tracks a.csv bad.csv")
@@ -74,20 +90,15 @@ test "bad input is explained, and nothing is written" with scenarios {
   })
 }
 
-// A satellite that stands still from the first of these times to the last.
-fn pass_at(times: [Str]) -> Text {
-  "time,azimuth,elevation\n{times.map(time => "{time}Z,180,30\n").join("")}"
-}
-
 test "a mistyped year is refused, but separate passes may be a year apart" with scenarios {
   with_tool(() => {
-    write_file("year.csv", pass_at(["2027-01-06T10:00:00", "2028-01-06T10:10:00"]))
+    write_pass("year.csv", ["2027-01-06T10:00:00Z,180,30", "2028-01-06T10:10:00Z,180,30"])
     problem = "the pass is longer than 7 days, so check this row's time and the first row's"
     expect run_command("-m mount.json -o tracks year.csv")
       == refusal(1, "year.csv: line 3: {problem}")
     expect read_file("tracks/summary.txt") is none
 
-    write_file("next.csv", pass_at(["2028-01-06T10:00:00", "2028-01-06T10:00:10"]))
+    write_pass("next.csv", ["2028-01-06T10:00:00Z,180,30", "2028-01-06T10:00:10Z,180,30"])
     ran = run_command("-m mount.json -o tracks a.csv next.csv")
     expect ran.exit_code == 0 and ran.stdout.ends_with("Off target for 0 of 14 s.\n")
   })
@@ -95,7 +106,7 @@ test "a mistyped year is refused, but separate passes may be a year apart" with 
 
 test "a control character in a file's name doesn't reach the output" with scenarios {
   with_tool(() => {
-    write_file("a\u{1b}.csv", first_pass)
+    write_short_pass("a\u{1b}.csv")
     ran = run_command("-m mount.json -o tracks a\u{1b}.csv")
     expect ran.exit_code == 0 and not ran.stdout.contains("\u{1b}")
   })
@@ -104,7 +115,7 @@ test "a control character in a file's name doesn't reach the output" with scenar
 test "a pass whose name is too long is blamed for it" with scenarios {
   with_tool(() => {
     file = "more/{"n".repeat(240)}.csv"
-    write_file(file, first_pass)
+    write_short_pass(file)
     ran = run_command("-m mount.json -o tracks {file}")
     expect ran.exit_code == 1 and ran.stderr.contains("{file}: the name is too long")
     expect read_file("tracks/summary.txt") is none
@@ -119,7 +130,7 @@ test "a pass is saved if its pointing file's name fits in 255 bytes, or else ref
     (padding, extension) = ("n".repeat(each(231..=234)), each(".csv", ""))
     file = "more/{padding}{given}{extension}"
     name = "20270106T100000Z-{padding}{written}.csv"
-    write_file(file, first_pass)
+    write_short_pass(file)
 
     ran = run_command("-m mount.json -o tracks more/b.csv {file}")
     if name.size <= 255 {
@@ -134,9 +145,10 @@ test "a pass is saved if its pointing file's name fits in 255 bytes, or else ref
 test "a folder that has files is left alone" with scenarios {
   with_tool(() => {
     advice = "name a new folder, or an empty one of yours that isn't a link"
+    before = read_file("more/b.csv") else panic("with_tool writes it")
     expect run_command("-m mount.json -o more a.csv")
       == refusal(3, "can't create more: it already exists, so {advice}")
-    expect read_file("more/b.csv") == second_pass and read_file("more/summary.txt") is none
+    expect read_file("more/b.csv") == before and read_file("more/summary.txt") is none
   })
 }
 
@@ -154,36 +166,12 @@ test "two runs into one folder don't mix their files" with scenarios {
   )
 }
 
-// A mount whose elevation goes from `lowest` to 90°, and starts at 30°.
-fn write_mount(azimuths: (Int, Int, Int), tolerance: Str = "0.5", lowest: Int = 0, rate: Int = 2) {
-  (low, high, start) = azimuths
-  write_file(
-    "mount.json",
-    """
-      \{
-        "azimuth": \{"min": {low}, "max": {high}, "speed": 2, "start": {start}},
-        "elevation": \{"min": {lowest}, "max": 90, "speed": {rate}, "start": 30},
-        "tolerance": {tolerance}
-      }
-      """,
-  )
-}
-
-// Each row begins with its time of day.
-fn write_pass(file: Str, rows: [Str]) {
-  write_file(file, "time,azimuth,elevation\n{rows.map(row => "2027-01-06T{row}\n").join("")}")
-}
-
-fn run_shared(files: Str) -> CommandResult {
-  run_command("--mount mount.json --out out --share {files}")
-}
-
 test "a lower pass leaves in time for a higher one" with scenarios {
   with_tool(() => {
-    write_mount((0, 360, 180))
+    write_mount(azimuth: [0, 360, 2, 180], elevation: [0, 90, 2, 30], tolerance: "0.5")
     write_pass("a.csv", ["10:01:00Z,220,30", "10:02:00Z,220,30"])
     write_pass("b.csv", ["10:00:00Z,180,30", "10:01:30Z,180,30"])
-    ran = run_shared("a.csv b.csv")
+    ran = run_tool("--share a.csv b.csv")
     expect ran.exit_code == 0 and ran.stdout == """
       20270106T100000Z-b.csv
         lead-in  2027-01-06T09:59:59Z to 2027-01-06T09:59:59Z (1 s)
@@ -212,10 +200,10 @@ test "a lower pass leaves in time for a higher one" with scenarios {
 
 test "the command line's order is the rank" with scenarios {
   with_tool(() => {
-    write_mount((0, 360, 180))
+    write_mount(azimuth: [0, 360, 2, 180], elevation: [0, 90, 2, 30], tolerance: "0.5")
     write_pass("b.csv", ["10:00:00Z,180,30", "10:01:30Z,180,30"])
     write_pass("a.csv", ["10:01:00Z,220,30", "10:02:00Z,220,30"])
-    ran = run_shared("b.csv a.csv")
+    ran = run_tool("--share b.csv a.csv")
     expect ran.exit_code == 0 and ran.stdout == """
       20270106T100000Z-b.csv
         lead-in  2027-01-06T09:59:59Z to 2027-01-06T09:59:59Z (1 s)
@@ -244,10 +232,10 @@ test "the command line's order is the rank" with scenarios {
 
 test "a lower pass is split around a higher one" with scenarios {
   with_tool(() => {
-    write_mount((0, 360, 180), "0.1")
+    write_mount(azimuth: [0, 360, 2, 180], elevation: [0, 90, 2, 30], tolerance: "0.1")
     write_pass("iss.csv", ["10:01:40Z,190,70", "10:02:10Z,190,70"])
     write_pass("weather/long.csv", ["10:00:00Z,180,10", "10:04:00Z,180,70"])
-    ran = run_shared("iss.csv weather/long.csv")
+    ran = run_tool("--share iss.csv weather/long.csv")
     expect ran.exit_code == 0 and ran.stdout == """
       20270106T100000Z-long.csv
         lead-in  2027-01-06T09:59:50Z to 2027-01-06T09:59:59Z (10 s)
@@ -284,11 +272,11 @@ test "a lower pass is split around a higher one" with scenarios {
 
 test "a pass that keeps nothing takes no time from a lower one" with scenarios {
   with_tool(() => {
-    write_mount((0, 360, 180))
+    write_mount(azimuth: [0, 360, 2, 180], elevation: [0, 90, 2, 30], tolerance: "0.5")
     write_pass("top.csv", ["10:00:00Z,180,30", "10:01:00Z,180,30"])
     write_pass("far.csv", ["10:00:30Z,340,30", "10:01:40Z,340,30"])
     write_pass("close.csv", ["10:00:30Z,190,30", "10:02:00Z,190,30"])
-    ran = run_shared("top.csv far.csv close.csv")
+    ran = run_tool("--share top.csv far.csv close.csv")
     expect ran.exit_code == 0 and ran.stdout == """
       20270106T100000Z-top.csv
         lead-in  2027-01-06T09:59:59Z to 2027-01-06T09:59:59Z (1 s)
@@ -318,10 +306,10 @@ test "a pass that keeps nothing takes no time from a lower one" with scenarios {
 
 test "a close pass gives way, even to one that's out of reach" with scenarios {
   with_tool(() => {
-    write_mount((0, 360, 180), "0.25", lowest: 5, rate: 1)
+    write_mount(azimuth: [0, 360, 2, 180], elevation: [5, 90, 1, 30], tolerance: "0.25")
     write_pass("low.csv", ["10:01:10Z,180,2", "10:01:19Z,180,2"])
     write_pass("minor.csv", ["10:00:00Z,180,30", "10:01:00Z,180,30"])
-    ran = run_shared("low.csv minor.csv")
+    ran = run_tool("--share low.csv minor.csv")
     expect ran.exit_code == 0 and ran.stdout == """
       20270106T100000Z-minor.csv
         lead-in  2027-01-06T09:59:59Z to 2027-01-06T09:59:59Z (1 s)
@@ -350,10 +338,10 @@ test "a close pass gives way, even to one that's out of reach" with scenarios {
 
 test "a lower pass takes the turn that's nearer to the next higher one" with scenarios {
   with_tool(() => {
-    write_mount((-270, 270, -100))
+    write_mount(azimuth: [-270, 270, 2, -100], elevation: [0, 90, 2, 30], tolerance: "0.5")
     write_pass("a.csv", ["10:03:00Z,80,30", "10:04:00Z,80,30"])
     write_pass("b.csv", ["10:00:00Z,200,30", "10:03:20Z,200,30"])
-    ran = run_shared("a.csv b.csv")
+    ran = run_tool("--share a.csv b.csv")
     expect ran.exit_code == 0 and ran.stdout == """
       20270106T100000Z-b.csv
         lead-in  2027-01-06T09:57:30Z to 2027-01-06T09:59:59Z (150 s)
@@ -382,10 +370,10 @@ test "a lower pass takes the turn that's nearer to the next higher one" with sce
 
 test "a higher pass takes its turn without regard to a lower one before it" with scenarios {
   with_tool(() => {
-    write_mount((-270, 270, -100))
+    write_mount(azimuth: [-270, 270, 2, -100], elevation: [0, 90, 2, 30], tolerance: "0.5")
     write_pass("a.csv", ["11:00:00Z,200,30", "11:01:00Z,200,30"])
     write_pass("b.csv", ["10:00:00Z,80,30", "10:01:00Z,80,30"])
-    ran = run_shared("a.csv b.csv")
+    ran = run_tool("--share a.csv b.csv")
     expect ran.exit_code == 0 and ran.stdout == """
       20270106T100000Z-b.csv
         lead-in  2027-01-06T09:58:30Z to 2027-01-06T09:59:59Z (90 s)
@@ -411,10 +399,10 @@ test "a higher pass takes its turn without regard to a lower one before it" with
 
 test "without --share, an overlap is refused, and the refusal suggests it" with scenarios {
   with_tool(() => {
-    write_mount((0, 360, 180))
+    write_mount(azimuth: [0, 360, 2, 180], elevation: [0, 90, 2, 30], tolerance: "0.5")
     write_pass("a.csv", ["10:01:00Z,220,30", "10:02:00Z,220,30"])
     write_pass("b.csv", ["10:00:00Z,180,30", "10:01:30Z,180,30"])
-    expect run_command("--mount mount.json --out out a.csv b.csv")
+    expect run_tool("a.csv b.csv")
       == refusal(1, "pass a begins before pass b is over, so leave one out, or use --share")
     expect read_file("out/summary.txt") is none
   })
@@ -422,8 +410,8 @@ test "without --share, an overlap is refused, and the refusal suggests it" with 
 
 test "a file that's named twice gives way to itself, with no control character" with scenarios {
   with_tool(() => {
-    write_file("more/\u{1b}.csv", first_pass)
-    ran = run_shared("more/\u{1b}.csv more/\u{1b}.csv")
+    write_short_pass("more/\u{1b}.csv")
+    ran = run_tool("--share more/\u{1b}.csv more/\u{1b}.csv")
     expect ran.stdout.contains("\n  more/\u{fffd}.csv  2027")
       and ran.stdout.ends_with("3 of 6 s.\n")
     expect read_file("out/off-target.csv") == """
@@ -436,27 +424,11 @@ test "a file that's named twice gives way to itself, with no control character" 
   })
 }
 
-// Each axis is its min, max, speed and start.
-fn write_axes(azimuth: [Int; 4], elevation: [Int; 4], tolerance: Str) {
-  entries = [azimuth, elevation].map(axis => {
-    "\{\"min\": {axis[0]}, \"max\": {axis[1]}, \"speed\": {axis[2]}, \"start\": {axis[3]}}"
-  })
-
-  write_file(
-    "mount.json",
-    "\{\"azimuth\": {entries[0]}, \"elevation\": {entries[1]}, \"tolerance\": {tolerance}}",
-  )
-}
-
-fn run_parked(files: Str) -> CommandResult {
-  run_command("--mount mount.json --out out --park {files}")
-}
-
 test "the dish goes back to start after a pass" with scenarios {
   with_tool(() => {
-    write_axes([0, 360, 2, 180], [0, 90, 2, 90], "0.5")
+    write_mount(azimuth: [0, 360, 2, 180], elevation: [0, 90, 2, 90], tolerance: "0.5")
     write_pass("a.csv", ["10:00:00Z,230,40", "10:01:00Z,261,40"])
-    ran = run_parked("a.csv")
+    ran = run_tool("--park a.csv")
     expect ran.exit_code == 0 and ran.stdout == """
       20270106T100000Z-a.csv
         lead-in  2027-01-06T09:59:35Z to 2027-01-06T09:59:59Z (25 s)
@@ -476,10 +448,10 @@ test "the dish goes back to start after a pass" with scenarios {
 test "each lead-in begins from start, on the turn that it would take without --park"
     with scenarios {
   with_tool(() => {
-    write_axes([-270, 270, 6, -100], [0, 90, 3, 90], "1")
+    write_mount(azimuth: [-270, 270, 6, -100], elevation: [0, 90, 3, 90], tolerance: "1")
     write_pass("b.csv", ["11:00:00Z,200,10", "11:01:00Z,200,40"])
     write_pass("a.csv", ["10:00:00Z,80,20", "10:01:00Z,70,20"])
-    ran = run_parked("b.csv a.csv")
+    ran = run_tool("--park b.csv a.csv")
     expect ran.exit_code == 0 and ran.stdout == """
       20270106T100000Z-a.csv
         lead-in  2027-01-06T09:59:30Z to 2027-01-06T09:59:59Z (30 s)
@@ -508,10 +480,10 @@ test "each lead-in begins from start, on the turn that it would take without --p
 test "a pass that ends at start has no park rows, and one that ends a hundredth away has one"
     with scenarios {
   with_tool(() => {
-    write_axes([0, 360, 2, 180], [0, 90, 2, 30], "0.5")
+    write_mount(azimuth: [0, 360, 2, 180], elevation: [0, 90, 2, 30], tolerance: "0.5")
     write_pass("a.csv", ["10:00:00Z,180,10", "10:00:40Z,180,30"])
     write_pass("b.csv", ["11:00:00Z,180,20", "11:00:20Z,180,29.99"])
-    ran = run_parked("a.csv b.csv")
+    ran = run_tool("--park a.csv b.csv")
     expect ran.exit_code == 0 and ran.stdout == """
       20270106T100000Z-a.csv
         lead-in  2027-01-06T09:59:50Z to 2027-01-06T09:59:59Z (10 s)
@@ -538,9 +510,9 @@ test "a pass that ends at start has no park rows, and one that ends a hundredth 
 
 test "the dish parks on start's own turn, and not just at its bearing" with scenarios {
   with_tool(() => {
-    write_axes([0, 450, 6, 30], [0, 90, 3, 20], "1")
+    write_mount(azimuth: [0, 450, 6, 30], elevation: [0, 90, 3, 20], tolerance: "1")
     write_pass("north.csv", ["10:00:00Z,330,20", "10:02:00Z,30,20"])
-    ran = run_parked("north.csv")
+    ran = run_tool("--park north.csv")
     expect ran.exit_code == 0 and ran.stdout == """
       20270106T100000Z-north.csv
         lead-in  2027-01-06T09:59:10Z to 2027-01-06T09:59:59Z (50 s)
@@ -559,9 +531,9 @@ test "the dish parks on start's own turn, and not just at its bearing" with scen
 
 test "a dish that's tipped over comes back up to park" with scenarios {
   with_tool(() => {
-    write_axes([0, 360, 6, 180], [0, 180, 3, 90], "1")
+    write_mount(azimuth: [0, 360, 6, 180], elevation: [0, 180, 3, 90], tolerance: "1")
     write_pass("tipped.csv", ["10:00:00Z,340,20", "10:02:00Z,20,20"])
-    ran = run_parked("tipped.csv")
+    ran = run_tool("--park tipped.csv")
     expect ran.exit_code == 0 and ran.stdout == """
       20270106T100000Z-tipped.csv
         lead-in  2027-01-06T09:59:36Z to 2027-01-06T09:59:59Z (24 s)
@@ -580,9 +552,9 @@ test "a dish that's tipped over comes back up to park" with scenarios {
 
 test "the dish parks from where it is, and its gaps stay the same" with scenarios {
   with_tool(() => {
-    write_axes([0, 360, 6, 90], [5, 90, 2, 90], "1")
+    write_mount(azimuth: [0, 360, 6, 90], elevation: [5, 90, 2, 90], tolerance: "1")
     write_pass("setting.csv", ["10:00:00Z,120,10.25", "10:00:20Z,120,0.25"])
-    ran = run_parked("setting.csv")
+    ran = run_tool("--park setting.csv")
     expect ran.exit_code == 0 and ran.stdout == """
       20270106T100000Z-setting.csv
         lead-in  2027-01-06T09:59:20Z to 2027-01-06T09:59:59Z (40 s)
@@ -601,11 +573,11 @@ test "the dish parks from where it is, and its gaps stay the same" with scenario
 
 test "with --share, the dish parks after each part" with scenarios {
   with_tool(() => {
-    write_axes([0, 360, 2, 180], [0, 90, 2, 90], "0.5")
+    write_mount(azimuth: [0, 360, 2, 180], elevation: [0, 90, 2, 90], tolerance: "0.5")
     write_pass("top.csv", ["10:00:00Z,220,30", "10:02:00Z,220,50"])
     write_pass("hidden.csv", ["10:00:30Z,100,30", "10:01:00Z,100,30"])
     write_pass("later.csv", ["12:00:00Z,60,15", "12:00:30Z,60,25"])
-    ran = run_parked("--share top.csv hidden.csv later.csv")
+    ran = run_tool("--park --share top.csv hidden.csv later.csv")
     expect ran.exit_code == 0 and ran.stdout == """
       20270106T100000Z-top.csv
         lead-in  2027-01-06T09:59:30Z to 2027-01-06T09:59:59Z (30 s)
@@ -638,7 +610,7 @@ test "a parked run's files join up, and end at start" with scenarios {
   with_tool(() => {
     // There's no time to park between a.csv and close.csv.
     write_pass("close.csv", ["10:00:04Z,348,1", "10:00:05Z,348,4"])
-    expect run_parked("{each("", "--share ")}a.csv close.csv more/b.csv").exit_code == 0
+    expect run_tool("--park {each("", "--share ")}a.csv close.csv more/b.csv").exit_code == 0
     expect read_file("out/20270106T100000Z-a.csv")?.ends_with("10:00:02Z,-10.00,1.00,pass\n")
       == true
     expect read_file("out/20270106T100004Z-close.csv") == """
@@ -663,25 +635,27 @@ test "a parked run's files join up, and end at start" with scenarios {
 test "parking may use the last second of the year 9999, but no later one" with scenarios {
   with_tool(() => {
     // It's 30 s back from this satellite.
-    write_file("fits.csv", pass_at(["9999-12-31T23:59:00", "9999-12-31T23:59:29"]))
-    write_file("over.csv", pass_at(["9999-12-31T23:59:00", "9999-12-31T23:59:30"]))
+    write_pass("fits.csv", ["9999-12-31T23:59:00Z,180,30", "9999-12-31T23:59:29Z,180,30"])
+    write_pass("over.csv", ["9999-12-31T23:59:00Z,180,30", "9999-12-31T23:59:30Z,180,30"])
     sharing = each("", "--share ")
-    expect run_parked("{sharing}over.csv a.csv")
+    expect run_tool("--park {sharing}over.csv a.csv")
       == refusal(1, "parking after pass over would end after the year 9999, in UTC")
     expect read_file("out/summary.txt") is none
-    expect run_parked("{sharing}fits.csv a.csv").stdout.contains("9999-12-31T23:59:59Z (30 s)")
+    expect run_tool("--park {sharing}fits.csv a.csv").stdout.contains("9999-12-31T23:59:59Z (30 s)")
   })
 }
 
 // The summary of a pass that's run alone, from its `begins` line on.
 fn outcome_of(rows: [Str]) -> Text {
   write_pass("a.csv", rows)
-  ran = run_command("--mount mount.json --out out a.csv")
+  ran = run_tool("a.csv")
   expect ran.exit_code == 0
   ran.stdout.lines()[3..].map(line => line.trim_start()).join("\n")
 }
 
-fn write_raised_mount() { write_axes([0, 360, 6, 180], [10, 90, 3, 90], "5") }
+fn write_raised_mount() {
+  write_mount(azimuth: [0, 360, 6, 180], elevation: [10, 90, 3, 90], tolerance: "5")
+}
 
 test "the dish unwinds for a satellite that's just below its lowest elevation" with scenarios {
   with_tool(() => {
@@ -699,7 +673,7 @@ test "the dish unwinds for a satellite that's just below its lowest elevation" w
 
 test "a dish with a fixed elevation unwinds too" with scenarios {
   with_tool(() => {
-    write_axes([0, 360, 6, 180], [20, 20, 3, 20], "25")
+    write_mount(azimuth: [0, 360, 6, 180], elevation: [20, 20, 3, 20], tolerance: "25")
     outcome = outcome_of(["10:00:00Z,270,0", "10:05:00Z,0,40", "10:10:00Z,90,0"])
     expect outcome.contains("unwinds midway") and outcome.ends_with("for 49 of 601 s.")
   })
@@ -750,7 +724,7 @@ test "the dish doesn't unwind for a satellite that stays out of reach" with scen
 
 test "near the zenith, the dish waits at the stop and points higher" with scenarios {
   with_tool(() => {
-    write_axes([0, 360, 6, 180], [0, 90, 3, 90], "3")
+    write_mount(azimuth: [0, 360, 6, 180], elevation: [0, 90, 3, 90], tolerance: "3")
     rows = List.filled_by(6, at => "10:{at}0:00Z,{(10 + 90 * at) % 360},87.5")
     expect outcome_of(rows).contains("route    upright, no unwinding\nno gaps\n")
   })
@@ -758,7 +732,7 @@ test "near the zenith, the dish waits at the stop and points higher" with scenar
 
 test "it comes back from the stop with the satellite" with scenarios {
   with_tool(() => {
-    write_axes([0, 360, 6, 180], [0, 90, 3, 90], "3")
+    write_mount(azimuth: [0, 360, 6, 180], elevation: [0, 90, 3, 90], tolerance: "3")
     rows = [
       "10:00:00Z,300,60", "10:10:00Z,300,87.5", "10:20:00Z,30,87.5", "10:30:00Z,120,87.5",
       "10:40:00Z,30,87.5", "10:50:00Z,300,87.5", "11:00:00Z,300,60",
@@ -774,7 +748,9 @@ test "it comes back from the stop with the satellite" with scenarios {
   })
 }
 
-fn write_half_turn_mount() { write_axes([0, 180, 6, 90], [0, 180, 3, 90], "1") }
+fn write_half_turn_mount() {
+  write_mount(azimuth: [0, 180, 6, 90], elevation: [0, 180, 3, 90], tolerance: "1")
+}
 
 test "with half a turn of cable, the dish tips over where that runs out" with scenarios {
   with_tool(() => {
