@@ -33,6 +33,16 @@ test "a mistyped year is refused, but separate passes may be a year apart" with 
   })
 }
 
+test "a row that's exactly opposite the one before is refused" with scenarios {
+  with_tool(() => {
+    write_mount(azimuth: [0, 180, 6, 90], elevation: [0, 180, 3, 90], tolerance: "1")
+    write_pass("flip.csv", ["10:00:00Z,10,0", "10:10:00Z,190,0"])
+    problem = "the direction is exactly opposite the one before, so add a row between them"
+    expect run_tool("flip.csv") == refusal(1, "flip.csv: line 3: {problem}")
+    expect read_file("out/summary.txt") is none
+  })
+}
+
 test "without --share, an overlap is refused, and the refusal suggests it" with scenarios {
   with_tool(() => {
     write_mount(azimuth: [0, 360, 2, 180], elevation: [0, 90, 2, 30], tolerance: "0.5")

@@ -149,6 +149,36 @@ test "the dish parks from where it is, and its gaps stay the same" with scenario
   })
 }
 
+test "with no time to park, the dish goes straight on, and is as late as ever" with scenarios {
+  with_tool(() => {
+    write_mount(azimuth: [0, 360, 2, 180], elevation: [0, 90, 2, 90], tolerance: "0.5")
+    write_pass("a.csv", ["10:00:00Z,100,30", "10:01:00Z,100,40"])
+    write_pass("b.csv", ["10:01:10Z,160,40", "10:02:10Z,160,30"])
+    ran = run_tool("--park a.csv b.csv")
+    expect ran.exit_code == 0 and ran.stdout == """
+      20270106T100000Z-a.csv
+        lead-in  2027-01-06T09:59:20Z to 2027-01-06T09:59:59Z (40 s)
+        pass     2027-01-06T10:00:00Z to 2027-01-06T10:01:00Z (61 s)
+        begins   azimuth 100.00, elevation 30.00
+        ends     azimuth 100.00, elevation 40.00
+        route    upright, no unwinding
+        no gaps
+
+      20270106T100110Z-b.csv
+        lead-in  2027-01-06T10:01:00Z to 2027-01-06T10:01:09Z (10 s)
+        pass     2027-01-06T10:01:10Z to 2027-01-06T10:02:10Z (61 s)
+        park     2027-01-06T10:02:11Z to 2027-01-06T10:02:40Z (30 s)
+        begins   azimuth 120.00, elevation 40.00
+        ends     azimuth 160.00, elevation 30.00
+        route    upright, no unwinding
+        gap      2027-01-06T10:01:10Z to 2027-01-06T10:01:29Z (20 s): arrived late, up to 30.38° off
+
+      Off target for 20 of 122 s.
+
+      """
+  })
+}
+
 test "with --share, the dish parks after each part" with scenarios {
   with_tool(() => {
     write_mount(azimuth: [0, 360, 2, 180], elevation: [0, 90, 2, 90], tolerance: "0.5")

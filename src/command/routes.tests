@@ -91,7 +91,7 @@ test "near the zenith, the dish waits at the stop and points higher" with scenar
   })
 }
 
-test "it comes back from the stop with the satellite" with scenarios {
+test "the dish comes back from the stop with the satellite" with scenarios {
   with_tool(() => {
     write_mount(azimuth: [0, 360, 6, 180], elevation: [0, 90, 3, 90], tolerance: "3")
     rows = [
@@ -112,17 +112,48 @@ test "it comes back from the stop with the satellite" with scenarios {
 test "with half a turn of cable, the dish tips over where that runs out" with scenarios {
   with_tool(() => {
     write_half_turn_mount()
-    outcome =
-      outcome_of(["10:00:00Z,100,10", "10:30:00Z,140,60", "11:00:00Z,180,50", "12:00:00Z,250,10"])
-    [_, ends, route, gap, _, total] = outcome.lines() else panic("expected one gap: {outcome}")
-    expect ends == "ends     azimuth 70.00, elevation 170.00"
-    expect route == "route    tips over backward at a stop, no unwinding"
-    expect gap.contains(": going over the top,")
-    expect total.words().get(3)?.to_int() is some(lost) and lost <= 40
+    write_pass("high.csv", [
+      "10:00:00Z,100,10", "10:30:00Z,140,60", "11:00:00Z,180,50", "12:00:00Z,250,10",
+    ])
+    ran = run_tool("high.csv")
+    expect ran.exit_code == 0 and ran.stdout == """
+      20270106T100000Z-high.csv
+        lead-in  2027-01-06T09:59:33Z to 2027-01-06T09:59:59Z (27 s)
+        pass     2027-01-06T10:00:00Z to 2027-01-06T12:00:00Z (7201 s)
+        begins   azimuth 100.00, elevation 10.00
+        ends     azimuth 70.00, elevation 170.00
+        route    tips over backward at a stop, no unwinding
+        gap      2027-01-06T11:00:01Z to 2027-01-06T11:00:29Z (29 s): going over the top, up to 40.30° off
+
+      Off target for 29 of 7201 s.
+
+      """
   })
 }
 
-test "it doesn't tip at a stop if that saves nothing" with scenarios {
+test "a dish that begins tipped over comes upright where the cable runs out" with scenarios {
+  with_tool(() => {
+    write_half_turn_mount()
+    write_pass("back.csv", [
+      "10:00:00Z,250,10", "10:10:00Z,180,50", "10:15:00Z,140,60", "10:20:00Z,100,10",
+    ])
+    ran = run_tool("back.csv")
+    expect ran.exit_code == 0 and ran.stdout == """
+      20270106T100000Z-back.csv
+        lead-in  2027-01-06T09:59:33Z to 2027-01-06T09:59:59Z (27 s)
+        pass     2027-01-06T10:00:00Z to 2027-01-06T10:20:00Z (1201 s)
+        begins   azimuth 70.00, elevation 170.00
+        ends     azimuth 100.00, elevation 10.00
+        route    tipped over backward until a stop, no unwinding
+        gap      2027-01-06T10:10:01Z to 2027-01-06T10:10:29Z (29 s): going over the top, up to 39.69° off
+
+      Off target for 29 of 1201 s.
+
+      """
+  })
+}
+
+test "the dish doesn't tip at a stop if that saves nothing" with scenarios {
   with_tool(() => {
     write_half_turn_mount()
     expect outcome_of(["10:00:00Z,150,10", "10:02:00Z,170,30", "10:03:00Z,184,10"]) == """
@@ -147,6 +178,71 @@ test "tipping at the peak wins a tie with tipping at a stop" with scenarios {
       no gaps
 
       Off target for 0 of 541 s.
+      """
+  })
+}
+
+test "a dish that can't face the rise is tipped over until the peak" with scenarios {
+  with_tool(() => {
+    write_mount(azimuth: [180, 300, 6, 200], elevation: [0, 180, 3, 90], tolerance: "1")
+    write_pass("behind.csv", [
+      "10:00:00Z,60,10", "10:04:00Z,60,80", "10:05:00Z,240,80", "10:09:00Z,240,10",
+    ])
+    ran = run_tool("behind.csv")
+    expect ran.exit_code == 0 and ran.stdout == """
+      20270106T100000Z-behind.csv
+        lead-in  2027-01-06T09:59:33Z to 2027-01-06T09:59:59Z (27 s)
+        pass     2027-01-06T10:00:00Z to 2027-01-06T10:09:00Z (541 s)
+        begins   azimuth 240.00, elevation 170.00
+        ends     azimuth 240.00, elevation 10.00
+        route    tipped over backward until the peak, no unwinding
+        no gaps
+
+      Off target for 0 of 541 s.
+
+      """
+  })
+}
+
+test "going the other way round far from the zenith is an unwinding" with scenarios {
+  with_tool(() => {
+    write_mount(azimuth: [0, 360, 2, 180], elevation: [0, 90, 2, 90], tolerance: "2")
+    write_pass("peak.csv", [
+      "10:00:00Z,160,0", "10:05:00Z,150,45", "10:07:00Z,350,45", "10:12:00Z,340,0",
+    ])
+    ran = run_tool("peak.csv")
+    expect ran.exit_code == 0 and ran.stdout == """
+      20270106T100000Z-peak.csv
+        lead-in  2027-01-06T09:59:15Z to 2027-01-06T09:59:59Z (45 s)
+        pass     2027-01-06T10:00:00Z to 2027-01-06T10:12:00Z (721 s)
+        begins   azimuth 160.00, elevation 0.00
+        ends     azimuth 340.00, elevation 0.00
+        route    upright and the other way round at the peak, unwinds midway
+        gap      2027-01-06T10:05:18Z to 2027-01-06T10:06:57Z (100 s): unwinding, up to 23.72° off
+
+      Off target for 100 of 721 s.
+
+      """
+  })
+}
+
+test "going the other way round within the tolerance of the zenith isn't an unwinding"
+    with scenarios {
+  with_tool(() => {
+    write_mount(azimuth: [0, 360, 6, 180], elevation: [0, 90, 3, 90], tolerance: "10")
+    write_pass("round.csv", ["10:00:00Z,230,0", "10:03:00Z,320,86", "10:06:00Z,50,0"])
+    ran = run_tool("round.csv")
+    expect ran.exit_code == 0 and ran.stdout == """
+      20270106T100000Z-round.csv
+        lead-in  2027-01-06T09:59:30Z to 2027-01-06T09:59:59Z (30 s)
+        pass     2027-01-06T10:00:00Z to 2027-01-06T10:06:00Z (361 s)
+        begins   azimuth 230.00, elevation 0.00
+        ends     azimuth 50.00, elevation 0.00
+        route    upright and the other way round at the peak, no unwinding
+        no gaps
+
+      Off target for 0 of 361 s.
+
       """
   })
 }

@@ -233,6 +233,48 @@ test "a higher pass takes its turn without regard to a lower one before it" with
   })
 }
 
+test "each stretch has its own route, so only the later one tips at the stop" with scenarios {
+  with_tool(() => {
+    write_mount(azimuth: [0, 180, 6, 90], elevation: [0, 180, 3, 90], tolerance: "1")
+    write_pass("top.csv", ["10:01:00Z,100,40", "10:02:00Z,100,40"])
+    write_pass("low.csv", [
+      "10:00:00Z,100,10", "10:05:00Z,140,60", "10:10:00Z,180,50", "10:20:00Z,250,10",
+    ])
+    ran = run_tool("--share top.csv low.csv")
+    expect ran.exit_code == 0 and ran.stdout == """
+      20270106T100000Z-low.csv
+        lead-in  2027-01-06T09:59:33Z to 2027-01-06T09:59:59Z (27 s)
+        pass     2027-01-06T10:00:00Z to 2027-01-06T10:00:53Z (54 s)
+        begins   azimuth 100.00, elevation 10.00
+        ends     azimuth 104.10, elevation 19.48
+        route    upright, no unwinding
+        no gaps
+
+      20270106T100100Z-top.csv
+        lead-in  2027-01-06T10:00:53Z to 2027-01-06T10:00:59Z (7 s)
+        pass     2027-01-06T10:01:00Z to 2027-01-06T10:02:00Z (61 s)
+        begins   azimuth 100.00, elevation 40.00
+        ends     azimuth 100.00, elevation 40.00
+        route    upright, no unwinding
+        no gaps
+
+      20270106T100203Z-low.csv
+        lead-in  2027-01-06T10:02:00Z to 2027-01-06T10:02:02Z (3 s)
+        pass     2027-01-06T10:02:03Z to 2027-01-06T10:20:00Z (1078 s)
+        begins   azimuth 110.37, elevation 31.83
+        ends     azimuth 70.00, elevation 170.00
+        route    tips over backward at a stop, no unwinding
+        gap      2027-01-06T10:10:07Z to 2027-01-06T10:10:34Z (28 s): going over the top, up to 40.55° off
+
+      Gave way
+        low.csv  2027-01-06T10:00:54Z to 2027-01-06T10:02:02Z (69 s)
+
+      Off target for 97 of 1262 s.
+
+      """
+  })
+}
+
 test "a file that's named twice gives way to itself, with no control character" with scenarios {
   with_tool(() => {
     write_short_pass("more/\u{1b}.csv")
