@@ -220,6 +220,9 @@ fn exact_fits(
   nearest_fits(axis, stops, from, shape, widest).filter(route => route.keeps_to(axis, stops))
 }
 
+// The widest swing that the azimuth motor can make in a second, and that isn't an unwinding.
+pub spec fn swing_within_speed(mount: Mount) -> Int { min(mount.azimuth.speed, 19_000) }
+
 // Any turn that has enough travel, and no swing above `widest`, has a route that stands for it.
 pub spec fn offers_every_turn(
   mount: Mount,

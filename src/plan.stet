@@ -2,7 +2,7 @@
 import ./mount { Mount, Position, is_within_limits, is_within_travel }
 import ./pass { Pass }
 import ./reach { is_in_reach }
-import ./route { is_along, is_unbroken, stands_for, crosses_as_named }
+import ./route { is_as_named, is_unbroken, stands_for, swing_within_speed }
 import ./sky
 import ./steering
 import ./track {
@@ -85,7 +85,7 @@ spec fn is_direct(mount: Mount, way: route.Route, option: Track) -> Bool {
 // The route stands for `aims`, and the motor can keep up with it if it can with them.
 spec fn serves(mount: Mount, pass: Pass, rest: Rest, way: route.Route, aims: [Position]) -> Bool {
   opaque
-  speed = min(mount.azimuth.speed, 19_000)
+  speed = swing_within_speed(mount)
   stands_for(
     mount,
     pass,
@@ -104,7 +104,7 @@ proof fn serving_route_is_unbroken(
   aims: [Position],
 ) {
   require serves(mount, pass, rest, way, aims)
-  require is_along(pass, way) and crosses_as_named(mount, pass, way)
+  require is_as_named(mount, pass, way)
   claim is_unbroken(way)
 }
 
@@ -140,7 +140,7 @@ proof fn open_turn_is_followed(
 }
 
 fn refined_tracks(mount: Mount, pass: Pass, way: route.Route, rest: Rest) -> List<Track> {
-  proved require is_along(pass, way) and crosses_as_named(mount, pass, way)
+  proved require is_as_named(mount, pass, way)
   proved require is_within_travel(mount, rest.position)
   proved require if rest.since is some(since) { since < pass.start }
   claim every option in result { is_sound(mount, pass, rest, option) }

@@ -134,7 +134,7 @@ pub spec fn is_along(pass: Pass, route: Route) -> Bool {
 // A route only goes the other way round at the pass's highest point. That's an unwinding, unless a
 // dish that points straight up has the signal there. It only changes posture at a stop if the mount
 // can tip and has less than a turn of cable, and then it never unwinds.
-pub spec fn crosses_as_named(mount: Mount, pass: Pass, route: Route) -> Bool {
+spec fn crosses_as_named(mount: Mount, pass: Pass, route: Route) -> Bool {
   if route.posture is :upright_about | :tipped_about {
     peak = pass.peak()
     route.crossing is some((from, to))
@@ -147,6 +147,11 @@ pub spec fn crosses_as_named(mount: Mount, pass: Pass, route: Route) -> Bool {
   } else {
     not route.unwinds_at_peak
   }
+}
+
+// The aims do what the summary's words for the route say.
+pub spec fn is_as_named(mount: Mount, pass: Pass, route: Route) -> Bool {
+  is_along(pass, route) and crosses_as_named(mount, pass, route)
 }
 
 // Follows the bearing through north without a jump, so 359° leads to 360° and 361°.
@@ -333,9 +338,7 @@ fn starting_turns(axis: Axis, aims: [Position], rise: Int, from: Int) -> List<In
 
 // The routes that differ in more than their starting turn.
 fn shapes(mount: Mount, pass: Pass) -> List<Route> {
-  claim every shape in result {
-    is_along(pass, shape) and crosses_as_named(mount, pass, shape)
-  }
+  claim every shape in result { is_as_named(mount, pass, shape) }
 
   can_tip = mount.elevation.high > quarter_turn
   forward = upright(pass)
@@ -349,9 +352,7 @@ fn shapes(mount: Mount, pass: Pass) -> List<Route> {
 fn crossings(mount: Mount, pass: Pass, forward: Route, backward: Route) -> List<Route> {
   proved require is_along(pass, forward) and forward.posture is :upright
   proved require is_along(pass, backward) and backward.posture is :tipped
-  claim every shape in result {
-    is_along(pass, shape) and crosses_as_named(mount, pass, shape)
-  }
+  claim every shape in result { is_as_named(mount, pass, shape) }
 
   can_tip = mount.elevation.high > quarter_turn
   peak = pass.peak()
@@ -398,16 +399,12 @@ fn turned_shapes(mount: Mount, pass: Pass, from: Position) -> List<Route> {
     if route.posture.turns_about() { has_no_jump(route) }
   }
 
-  claim every route in result {
-    is_along(pass, route) and crosses_as_named(mount, pass, route)
-  }
+  claim every route in result { is_as_named(mount, pass, route) }
 
   rise = rise_of(mount, pass)
   var found = List<Route>()
   for shape in shapes(mount, pass) {
-    invariant every route in found {
-      is_along(pass, route) and crosses_as_named(mount, pass, route)
-    }
+    invariant every route in found { is_as_named(mount, pass, route) }
 
     found += on_each_turn(mount, pass, shape, rise, from)
   }
@@ -419,12 +416,9 @@ fn turned_shapes(mount: Mount, pass: Pass, from: Position) -> List<Route> {
 
 // Only the turns near `from` are tried, and those near any of `others`.
 pub fn routes(mount: Mount, pass: Pass, from: Position, others: [Position] = []) -> List<Route> {
-  claim every route in result {
-    is_along(pass, route) and crosses_as_named(mount, pass, route)
-  }
-
+  claim every route in result { is_as_named(mount, pass, route) }
   claim offers_every_turn(mount, pass, from, result, 19_000)
-  claim offers_every_turn(mount, pass, from, result, min(mount.azimuth.speed, 19_000))
+  claim offers_every_turn(mount, pass, from, result, swing_within_speed(mount))
 
   // No route both goes the other way round and jumps back a turn, since one would undo the other.
   claim every route in result {
@@ -436,26 +430,16 @@ pub fn routes(mount: Mount, pass: Pass, from: Position, others: [Position] = [])
     spec fewer = found
     found = union(found, routes_near(mount, pass, other))
     proof more_routes_offer_as_much(mount, pass, from, fewer, found, 19_000)
-    proof more_routes_offer_as_much(
-      mount,
-      pass,
-      from,
-      fewer,
-      found,
-      min(mount.azimuth.speed, 19_000),
-    )
+    proof more_routes_offer_as_much(mount, pass, from, fewer, found, swing_within_speed(mount))
   }
 
   found
 }
 
 fn routes_near(mount: Mount, pass: Pass, from: Position) -> List<Route> {
-  claim every route in result {
-    is_along(pass, route) and crosses_as_named(mount, pass, route)
-  }
-
+  claim every route in result { is_as_named(mount, pass, route) }
   claim offers_every_turn(mount, pass, from, result, 19_000)
-  claim offers_every_turn(mount, pass, from, result, min(mount.azimuth.speed, 19_000))
+  claim offers_every_turn(mount, pass, from, result, swing_within_speed(mount))
   claim every route in result {
     if route.posture is :upright_about | :tipped_about { has_no_jump(route) }
   }
@@ -467,14 +451,7 @@ fn routes_near(mount: Mount, pass: Pass, from: Position) -> List<Route> {
   shaped = turned_shapes(mount, pass, from) + tips_at_stops(mount, pass, from)
   found = union(union(shaped, clear), within_speed)
   proof more_routes_offer_as_much(mount, pass, from, clear, found, 19_000)
-  proof more_routes_offer_as_much(
-    mount,
-    pass,
-    from,
-    within_speed,
-    found,
-    min(mount.azimuth.speed, 19_000),
-  )
+  proof more_routes_offer_as_much(mount, pass, from, within_speed, found, swing_within_speed(mount))
   found
 }
 

@@ -109,9 +109,7 @@ fn crossings_at_stop(
 
 // With less than a turn of cable, unwinding can't get back to a bearing, but the other posture may.
 fn tips_at_stops(mount: Mount, pass: Pass, from: Position) -> List<Route> {
-  claim every route in result {
-    is_along(pass, route) and crosses_as_named(mount, pass, route) and has_no_jump(route)
-  }
+  claim every route in result { is_as_named(mount, pass, route) and has_no_jump(route) }
 
   has_whole_turn = mount.azimuth.high - mount.azimuth.low >= full_turn
   if has_whole_turn or mount.elevation.high <= quarter_turn { return [] }

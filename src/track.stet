@@ -2,7 +2,7 @@
 import ./mount { Mount, Position, can_move, has_moved, is_within_limits, is_within_travel }
 import ./pass { Pass }
 import ./reach { can_reach, is_in_reach }
-import ./route { Posture, Route, is_along, is_unbroken, stays_near, crosses_as_named, unwinds_at }
+import ./route { Posture, Route, is_along, is_as_named, is_unbroken, stays_near, unwinds_at }
 import ./sky { Direction, half_turn }
 
 // Why a second is lost. `is_routes_fault` says whether another route might have saved it.
@@ -220,8 +220,7 @@ spec fn keeps_to_turn(aims: [Position], commands: [Position], lead_in: Int) -> B
 
 // What the track says of its posture and its unwinding is true of its route and its commands.
 spec fn describes_route(mount: Mount, pass: Pass, track: Track) -> Bool {
-  is_along(pass, track.route)
-    and crosses_as_named(mount, pass, track.route)
+  is_as_named(mount, pass, track.route)
     and track.posture == track.route.posture
     and track.unwinds == not is_unbroken(track.route)
     and (track.unwinds or keeps_to_turn(track.route.aims, track.commands, track.lead_in))
@@ -329,8 +328,7 @@ pub spec fn keeps_to_goals(mount: Mount, goals: [Position], track: Track) -> Boo
 // `goals` are the route's aims, or a refinement of them.
 pub fn follow(mount: Mount, pass: Pass, route: Route, goals: [Position], rest: Rest) -> Track {
   require goals.size == pass.path.size
-  proved require is_along(pass, route) and stays_near(route, goals)
-  proved require crosses_as_named(mount, pass, route)
+  proved require is_as_named(mount, pass, route) and stays_near(route, goals)
   proved require is_within_travel(mount, rest.position)
   proved require if rest.since is some(since) { since < pass.start }
   claim is_sound(mount, pass, rest, result)
