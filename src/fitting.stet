@@ -303,18 +303,23 @@ fn fitted(mount: Mount, pass: Pass, from: Position, shape: Route, widest: Int) -
 }
 
 // The routes that keep one posture, and have cable for the whole pass if any such route does.
-fn clear_routes(mount: Mount, pass: Pass, from: Position, widest: Int) -> List<Route> {
+fn clear_routes(
+  mount: Mount,
+  pass: Pass,
+  plain: [Route],
+  from: Position,
+  widest: Int,
+) -> List<Route> {
   require widest <= widest_swing
+  proved require are_plain_shapes(mount, pass, plain)
   claim every route in result {
     is_along(pass, route) and route.posture is :upright | :tipped and not route.unwinds_at_peak
   }
 
   claim offers_every_turn(mount, pass, from, result, widest)
 
-  forward = upright(pass)
-  backward = forward.tipped()
-  var found = fitted(mount, pass, from, forward, widest)
-  if mount.elevation.high > quarter_turn { found += fitted(mount, pass, from, backward, widest) }
+  var found = fitted(mount, pass, from, plain[0], widest)
+  if plain.get(1) is some(tipped) { found += fitted(mount, pass, from, tipped, widest) }
 
   prove every turn: Turn, aims: [Position] {
     if is_clear(mount, pass, turn, aims) and swings_at_most(aims, widest) {
@@ -323,9 +328,9 @@ fn clear_routes(mount: Mount, pass: Pass, from: Position, widest: Int) -> List<R
   } by {
     // Every turn is one of these two shapes, with whole turns added.
     if turn.is_tipped {
-      prove is_turned(backward, turn.turns, aims, widest)
+      prove is_turned(plain[1], turn.turns, aims, widest)
     } else {
-      prove is_turned(forward, turn.turns, aims, widest)
+      prove is_turned(plain[0], turn.turns, aims, widest)
     }
   }
 

@@ -156,9 +156,7 @@ pub spec fn is_as_named(mount: Mount, pass: Pass, route: Route) -> Bool {
 
 // Follows the bearing through north without a jump, so 359° leads to 360° and 361°.
 fn upright(pass: Pass) -> Route {
-  claim is_along(pass, result) and result.posture is :upright and not result.unwinds_at_peak
-  claim every at, aim in result.aims { aim.azimuth == bearing_at(pass, at) }
-  claim swings_at_most(result.aims, 18_000)
+  claim is_plain(pass, result, :upright)
 
   first_bearing = pass.path.first_where(point => not point.is_zenith())?.bearing
   var azimuth = sky.hundredths(first_bearing else 0.0), aims = List<Position>()
@@ -175,7 +173,37 @@ fn upright(pass: Pass) -> Route {
   Route { aims }
 }
 
-fn Route.tipped(self) -> Route { Route { aims: @aims.map(tip), posture: :tipped } }
+// The shape faces the satellite in one posture, and never jumps at north.
+spec fn is_plain(pass: Pass, shape: Route, posture: Posture) -> Bool {
+  is_along(pass, shape)
+    and shape.posture == posture
+    and not shape.unwinds_at_peak
+    and swings_at_most(shape.aims, 18_000)
+    and every at, aim in shape.aims {
+      aim.azimuth == bearing_at(pass, at) + if posture is :tipped { 18_000 } else { 0 }
+    }
+}
+
+spec fn are_plain_shapes(mount: Mount, pass: Pass, shapes: [Route]) -> Bool {
+  if mount.elevation.high > 9000 {
+    shapes.size == 2 and is_plain(pass, shapes[0], :upright) and is_plain(pass, shapes[1], :tipped)
+  } else {
+    shapes.size == 1 and is_plain(pass, shapes[0], :upright)
+  }
+}
+
+// The upright shape, and then the tipped one if the mount can tip. Every route is made from these.
+fn plain_shapes(mount: Mount, pass: Pass) -> List<Route> {
+  claim are_plain_shapes(mount, pass, result)
+
+  var shapes: List<Route> = [upright(pass)]
+  can_tip = mount.elevation.high > quarter_turn
+  if can_tip {
+    shapes.push(Route { aims: shapes[0].aims.map(tip), posture: :tipped })
+  }
+
+  shapes
+}
 
 // The swing that ends at the same bearing, from the opposite direction.
 fn other_way(swing: Int) -> Int {
@@ -337,30 +365,23 @@ fn starting_turns(axis: Axis, aims: [Position], rise: Int, from: Int) -> List<In
 }
 
 // The routes that differ in more than their starting turn.
-fn shapes(mount: Mount, pass: Pass) -> List<Route> {
+fn shapes(mount: Mount, pass: Pass, plain: [Route]) -> List<Route> {
+  proved require are_plain_shapes(mount, pass, plain)
   claim every shape in result { is_as_named(mount, pass, shape) }
 
-  can_tip = mount.elevation.high > quarter_turn
-  forward = upright(pass)
-  backward = forward.tipped()
-  var found: List<Route> = if can_tip { [forward, backward] } else { [forward] }
-  found += found.filter_map(shape => shape.other_way_round())
-  found + crossings(mount, pass, forward, backward)
-}
-
-// The routes that go over the top, given the upright and the tipped one.
-fn crossings(mount: Mount, pass: Pass, forward: Route, backward: Route) -> List<Route> {
-  proved require is_along(pass, forward) and forward.posture is :upright
-  proved require is_along(pass, backward) and backward.posture is :tipped
-  claim every shape in result { is_as_named(mount, pass, shape) }
-
-  can_tip = mount.elevation.high > quarter_turn
+  var found = plain + plain.filter_map(shape => shape.other_way_round())
   peak = pass.peak()
-  var found: List<Route> = [cross_over(mount, pass, peak, forward, forward, :upright_about)]
-  if can_tip {
-    found.push(cross_over(mount, pass, peak, forward, backward, :tips_over))
-    found.push(cross_over(mount, pass, peak, backward, forward, :rights_itself))
-    found.push(cross_over(mount, pass, peak, backward, backward, :tipped_about))
+  for before in plain {
+    for after in plain {
+      posture: Posture = match (before.posture, after.posture) {
+        (:upright, :upright) => :upright_about
+        (:upright, _) => :tips_over
+        (_, :upright) => :rights_itself
+        else => :tipped_about
+      }
+
+      found.push(cross_over(mount, pass, peak, before, after, posture))
+    }
   }
 
   found
@@ -394,7 +415,8 @@ fn rise_of(mount: Mount, pass: Pass) -> Int {
   pass.path.find_where(point => sky.can_face(mount, point)) else 0
 }
 
-fn turned_shapes(mount: Mount, pass: Pass, from: Position) -> List<Route> {
+fn turned_shapes(mount: Mount, pass: Pass, plain: [Route], from: Position) -> List<Route> {
+  proved require are_plain_shapes(mount, pass, plain)
   claim every route in result {
     if route.posture.turns_about() { has_no_jump(route) }
   }
@@ -403,7 +425,7 @@ fn turned_shapes(mount: Mount, pass: Pass, from: Position) -> List<Route> {
 
   rise = rise_of(mount, pass)
   var found = List<Route>()
-  for shape in shapes(mount, pass) {
+  for shape in shapes(mount, pass, plain) {
     invariant every route in found { is_as_named(mount, pass, route) }
 
     found += on_each_turn(mount, pass, shape, rise, from)
@@ -425,10 +447,11 @@ pub fn routes(mount: Mount, pass: Pass, from: Position, others: [Position] = [])
     if route.posture is :upright_about | :tipped_about { has_no_jump(route) }
   }
 
-  var found = routes_near(mount, pass, from)
+  plain = plain_shapes(mount, pass)
+  var found = routes_near(mount, pass, plain, from)
   for other in others {
     spec fewer = found
-    found = union(found, routes_near(mount, pass, other))
+    found = union(found, routes_near(mount, pass, plain, other))
     proof more_routes_offer_as_much(mount, pass, from, fewer, found, 19_000)
     proof more_routes_offer_as_much(mount, pass, from, fewer, found, swing_within_speed(mount))
   }
@@ -436,7 +459,8 @@ pub fn routes(mount: Mount, pass: Pass, from: Position, others: [Position] = [])
   found
 }
 
-fn routes_near(mount: Mount, pass: Pass, from: Position) -> List<Route> {
+fn routes_near(mount: Mount, pass: Pass, plain: [Route], from: Position) -> List<Route> {
+  proved require are_plain_shapes(mount, pass, plain)
   claim every route in result { is_as_named(mount, pass, route) }
   claim offers_every_turn(mount, pass, from, result, 19_000)
   claim offers_every_turn(mount, pass, from, result, swing_within_speed(mount))
@@ -446,9 +470,9 @@ fn routes_near(mount: Mount, pass: Pass, from: Position) -> List<Route> {
 
   // A pass with several swings may have a clear route that isn't a shape on one turn. If the motor
   // can keep up with any clear route, that has to be offered too.
-  clear = clear_routes(mount, pass, from, widest_swing)
-  within_speed = clear_routes(mount, pass, from, min(mount.azimuth.speed, widest_swing))
-  shaped = turned_shapes(mount, pass, from) + tips_at_stops(mount, pass, from)
+  clear = clear_routes(mount, pass, plain, from, widest_swing)
+  within_speed = clear_routes(mount, pass, plain, from, min(mount.azimuth.speed, widest_swing))
+  shaped = turned_shapes(mount, pass, plain, from) + tips_at_stops(mount, pass, plain, from)
   found = union(union(shaped, clear), within_speed)
   proof more_routes_offer_as_much(mount, pass, from, clear, found, 19_000)
   proof more_routes_offer_as_much(mount, pass, from, within_speed, found, swing_within_speed(mount))

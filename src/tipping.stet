@@ -108,13 +108,12 @@ fn crossings_at_stop(
 }
 
 // With less than a turn of cable, unwinding can't get back to a bearing, but the other posture may.
-fn tips_at_stops(mount: Mount, pass: Pass, from: Position) -> List<Route> {
+fn tips_at_stops(mount: Mount, pass: Pass, plain: [Route], from: Position) -> List<Route> {
+  proved require are_plain_shapes(mount, pass, plain)
   claim every route in result { is_as_named(mount, pass, route) and has_no_jump(route) }
 
-  has_whole_turn = mount.azimuth.high - mount.azimuth.low >= full_turn
-  if has_whole_turn or mount.elevation.high <= quarter_turn { return [] }
-  forward = upright(pass)
-  backward = forward.tipped()
+  [forward, backward] = plain else return []
+  if mount.azimuth.high - mount.azimuth.low >= full_turn { return [] }
   crossings_at_stop(mount, pass, from, forward, backward, :tips_at_stop)
     + crossings_at_stop(mount, pass, from, backward, forward, :rights_at_stop)
 }
