@@ -254,11 +254,9 @@ proof fn more_routes_offer_as_much(
 // The shape fitted so as to face the satellite, to hold its signal, and to hold it by leaning at
 // the stops. Any of those may lose the least.
 fn fitted(mount: Mount, pass: Pass, from: Position, shape: Route, widest: Int) -> List<Route> {
-  proved require is_along(pass, shape) and shape.posture is :upright | :tipped
+  proved require is_along(pass, shape) and shape.crossing is none
   claim every route in result {
-    is_along(pass, route)
-      and route.posture == shape.posture
-      and route.unwinds_at_peak == shape.unwinds_at_peak
+    is_along(pass, route) and route.posture == shape.posture and route.crossing is none
   }
 
   claim every turns: [Int], aims: [Position] {
@@ -312,10 +310,7 @@ fn clear_routes(
 ) -> List<Route> {
   require widest <= widest_swing
   proved require are_plain_shapes(mount, pass, plain)
-  claim every route in result {
-    is_along(pass, route) and route.posture is :upright | :tipped and not route.unwinds_at_peak
-  }
-
+  claim every route in result { is_along(pass, route) and route.crossing is none }
   claim offers_every_turn(mount, pass, from, result, widest)
 
   var found = fitted(mount, pass, from, plain[0], widest)

@@ -18,7 +18,8 @@ pub spec fn plays(track: Track, planned: Track) -> Bool {
     and track.rank == planned.rank
     and track.start + track.lead_in == planned.start + planned.lead_in
     and track.misses == planned.misses
-    and (track.posture, track.unwinds) == (planned.posture, planned.unwinds)
+    and (track.posture, track.maneuver, track.unwinds)
+      == (planned.posture, planned.maneuver, planned.unwinds)
     and 0 <= track.lead_in <= track.commands.size
     and 0 <= planned.lead_in <= planned.commands.size
     and track.commands[track.lead_in..] == planned.commands[planned.lead_in..]

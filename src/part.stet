@@ -100,7 +100,8 @@ fn part_in(mount: Mount, start: Position, slot: Slot, pass: Pass, rank: Int) -> 
       if can_visit(mount, slot, second, planned.commands[at]) {
         result is some(part)
           and part.commands.get(second - part.start) == planned.commands[at]
-          and (part.posture, part.unwinds) == (planned.posture, planned.unwinds)
+          and (part.posture, part.maneuver, part.unwinds)
+            == (planned.posture, planned.maneuver, planned.unwinds)
       }
     }
   }

@@ -2,7 +2,7 @@
 import ./mount { Mount, Position, is_within_limits, is_within_travel }
 import ./pass { Pass }
 import ./reach { is_in_reach }
-import ./route { is_as_named, is_unbroken, stands_for, swing_within_speed }
+import ./route { Maneuver, is_as_named, is_unbroken, stands_for, swing_within_speed }
 import ./sky
 import ./steering
 import ./track {
@@ -21,9 +21,24 @@ pub fn rules_out_unwinding(option: Track) -> Bool {
   not option.unwinds and option.misses.all(miss => not miss.cause.is_routes_fault)
 }
 
+// In a tie, the lowest wins.
+table maneuver_cost(maneuver: Maneuver?) -> Int {
+  none                             => 0
+  :tip_at_peak                     => 1
+  :round_zenith or :unwind_at_peak => 2
+  :tip_at_stop                     => 3
+}
+
 // Fewest lost seconds comes first, and the rest only breaks ties.
-pub fn score(option: Track, lost: Int) -> (Int, Bool, Int, Bool, Int) {
-  (lost, option.unwinds, Int(option.posture), option.meets_stop, option.lead_in)
+pub fn score(option: Track, lost: Int) -> (Int, Bool, Int, Bool, Bool, Int) {
+  (
+    lost,
+    option.unwinds,
+    maneuver_cost(option.maneuver),
+    option.posture is :tipped,
+    option.meets_stop,
+    option.lead_in,
+  )
 }
 
 spec fn is_best(chosen: Track, options: [Track]) -> Bool {

@@ -10,6 +10,8 @@ fn plan_from(mount: Mount, pass: Pass, azimuth: Int) -> Track {
 // The commands for the first and last seconds of the pass.
 fn Track.ends(self) -> (Position, Position) { (@commands[@lead_in], @rest().position) }
 
+fn Track.manner(self) -> (route.Posture, Maneuver?) { (@posture, @maneuver) }
+
 test "the far turn is chosen when the near one would run out of cable" {
   chosen = plan_from(mount_with(-270, 270), sweep(200, 320), 200)
   expect chosen.ends() == (position(-160, 10), position(-40, 10))
@@ -41,27 +43,27 @@ test "through the zenith, the dish swings the way that has cable" {
 test "an overhead pass is kept by tipping over, where the mount allows it" {
   pass = arch(60, each(89.2, 90.0))
   chosen = plan_from(mount_with(0, 360, top: 180), pass, 0)
-  expect chosen.posture is :tips_over and chosen.misses.is_empty()
+  expect chosen.manner() is (:upright, :tip_at_peak) and chosen.misses.is_empty()
   expect chosen.ends() == (position(60, 0), position(60, 180))
 
   limited = plan_from(mount_with(0, 360, top: each(90, 100)), pass, 0)
-  expect limited.posture is :upright and not limited.misses.is_empty()
+  expect limited.manner() is (:upright, none) and not limited.misses.is_empty()
 }
 
 test "a dish that can't face the rise starts on its back" {
   chosen = plan_from(mount_with(180, 300, top: 180), arch(60, 90.0), 200)
-  expect chosen.posture is :rights_itself and chosen.misses.is_empty()
+  expect chosen.manner() is (:tipped, :tip_at_peak) and chosen.misses.is_empty()
   expect chosen.ends() == (position(240, 180), position(240, 0))
 }
 
 test "tipping over for a whole pass avoids the stop" {
   chosen = plan_from(mount_with(0, 360, top: 180), sweep(270, 450), 270)
-  expect chosen.posture is :tipped and chosen.misses.is_empty()
+  expect chosen.manner() is (:tipped, none) and chosen.misses.is_empty()
   expect chosen.ends() == (position(90, 170), position(270, 170))
 }
 
 test "the dish stays upright when tipping gains nothing" {
-  expect plan_from(mount_with(0, 360, top: 180), sweep(10, 100), 190).posture is :upright
+  expect plan_from(mount_with(0, 360, top: 180), sweep(10, 100), 190).manner() is (:upright, none)
 }
 
 test "a head start keeps a satellite that's a little faster than the motor" {
@@ -289,7 +291,8 @@ test "a high pass across the stop loses no more than it would by going round at 
 test "going the other way round is an unwinding only beyond the tolerance of the zenith" {
   (peak, cause) = each((89.0, Cause.crossing), (88.99, Cause.unwinding))
   chosen = plan_from(mount_with(0, 360), arch(230, peak), 230)
-  expect chosen.posture is :upright_about and chosen.unwinds == (cause is :unwinding)
+  expect chosen.manner() is (:upright, :round_zenith | :unwind_at_peak)
+  expect chosen.unwinds == (cause is :unwinding)
   expect 0 < chosen.misses.size <= 33 and chosen.misses[0].cause == cause
 }
 
@@ -308,12 +311,13 @@ test "only beyond the tolerance of the zenith does the way round allow for a slo
 
 test "seconds lost on the way round are unwinding, even if the peak is out of reach" {
   chosen = plan_from(mount_with(0, 360, top: 85), arch(195, 87.0), 180)
-  expect chosen.posture is :upright_about and chosen.misses.all(miss => miss.cause is :unwinding)
+  expect chosen.manner() is (:upright, :unwind_at_peak)
+  expect chosen.misses.all(miss => miss.cause is :unwinding)
 }
 
 test "an ordinary pass isn't driven round the other way for nothing" {
   options = options_for(mount_with(-270, 450), arch(100, 60.0), Rest { position: position(100, 0) })
-  expect not options.any(option => option.posture is :upright_about)
+  expect not options.any(option => option.maneuver is :round_zenith | :unwind_at_peak)
 }
 
 // The least error of any position in whole degrees, which is under 0.72° more than the least of
@@ -522,5 +526,7 @@ test "a satellite that grazes the stop and turns back doesn't keep the dish from
   approach = tour([(25, 18.0), (-3, 0.0), (20, 0.0)])
   pass = Pass { ..approach, path: approach.path + tour([(20, 0.0), (-58, 0.0)]).path }
   chosen = plan_pass(mount, pass, Rest { position: position(0, 90) })
-  expect chosen.posture is :tips_at_stop and not chosen.unwinds and chosen.misses.size <= 30
+  expect chosen.manner() is (:upright, :tip_at_stop)
+    and not chosen.unwinds
+    and chosen.misses.size <= 30
 }

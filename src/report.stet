@@ -2,6 +2,7 @@
 import csv
 import ./mount { Position }
 import ./pass { format_time }
+import ./route { Maneuver, Posture }
 import ./share { GaveWay, Schedule }
 import ./track { Cause, Miss, Track }
 
@@ -132,6 +133,17 @@ fn period(first: Int, last: Int) -> Text {
   "{format_time(first)} to {format_time(last)} ({last - first + 1} s)"
 }
 
+table route_words(posture: Posture, maneuver: Maneuver?) -> Str {
+  :upright | none         => "upright"
+  :tipped  | none         => "tipped over backward"
+  :upright | :tip_at_peak => "tips over backward at the peak"
+  :tipped  | :tip_at_peak => "tipped over backward until the peak"
+  :upright | :tip_at_stop => "tips over backward at a stop"
+  :tipped  | :tip_at_stop => "tipped over backward until a stop"
+  :upright | _            => "upright and the other way round at the peak"
+  :tipped  | _            => "tipped over backward and the other way round at the peak"
+}
+
 fn track_summary(track: Track) -> Text {
   rise = track.rise()
   var text = "{file_name(track)}\n"
@@ -144,7 +156,7 @@ fn track_summary(track: Track) -> Text {
   text.add("  begins   {describe(track.commands[track.lead_in])}\n")
   text.add("  ends     {describe(track.rest().position)}\n")
   cable = if track.unwinds { "unwinds midway" } else { "no unwinding" }
-  text.add("  route    {track.posture.words}, {cable}\n")
+  text.add("  route    {route_words(track.posture, track.maneuver)}, {cable}\n")
   for gap in gaps(track.misses) {
     worst = degrees(gap.worst_error)
     text.add("  gap      {period(gap.first, gap.last)}: {gap.cause.words}, up to {worst}° off\n")

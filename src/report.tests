@@ -14,6 +14,7 @@ fn sample() -> Track {
       Miss { second: 64, error: 200, cause: :too_fast },
     ],
     posture: :upright,
+    maneuver: none,
     unwinds: false,
     meets_stop: false,
     waited: proof_only(Rest { position: Position { azimuth: -105, elevation: 0 } }),

@@ -8,35 +8,36 @@ import ./sky { Direction, faces, faces_alike, full_turn, half_turn, quarter_turn
 import ./turn { Turn, bearing_at, has_enough_travel, has_travel_for, is_clear, swings_at_most }
 import ./winding { Turns, is_between }
 
-// From the most preferred to the least.
-pub table Posture | words: Str {
-  upright         | "upright"
-  tipped          | "tipped over backward"
-  tips_over       | "tips over backward at the peak"
-  rights_itself   | "tipped over backward until the peak"
-  upright_about   | "upright and the other way round at the peak"
-  tipped_about    | "tipped over backward and the other way round at the peak"
-  tips_at_stop    | "tips over backward at a stop"
-  rights_at_stop  | "tipped over backward until a stop"
-}
+// A dish that's tipped over backward faces the satellite from the other side of the zenith.
+pub type Posture = upright | tipped
 
-fn Posture.turns_about(self) -> Bool { self is :upright_about | :tipped_about }
+// The ways to go over the top. The first two change posture, whichever the dish was in. The others
+// keep it, and go the other way round at the peak, against the satellite's bearing.
+pub type Maneuver =
+  | tip_at_peak
+  | tip_at_stop     // Where the cable runs out.
+  | round_zenith    // The peak is within the tolerance of the zenith.
+  | unwind_at_peak  // It's further off, so the whole crossing counts as an unwinding.
 
-fn Posture.changes_at_stop(self) -> Bool { self is :tips_at_stop | :rights_at_stop }
+// The dish leaves the satellite after the index `from`, and is back with it at `to`.
+pub data Crossing { maneuver: Maneuver, from: Int, to: Int }
 
 // `aims` has where the dish should ideally be in each second, which may be beyond a stop.
 // Where the route unwinds at a stop, they jump back by a whole turn.
-// Between the two indexes in `crossing`, they go over the top. That takes them from one posture to
-// the other, or round the other side of the zenith from the satellite.
 pub data Route {
   aims: List<Position>,
-  posture: Posture = :upright,
-  crossing: (Int, Int)? = none,
-  unwinds_at_peak: Bool = false,  // Whether the whole crossing counts as an unwinding.
+  posture: Posture = :upright,  // The one that it begins in.
+  crossing: Crossing? = none,
 }
 
+pub fn Route.maneuver(self) -> Maneuver? { @crossing?.maneuver }
+
 pub fn Route.is_crossing(self, at: Int) -> Bool {
-  @crossing is some((from, to)) and from < at <= to
+  @crossing is some(crossing) and crossing.from < at <= crossing.to
+}
+
+pub fn Route.is_unwinding_at_peak(self, at: Int) -> Bool {
+  @maneuver() is :unwind_at_peak and @is_crossing(at)
 }
 
 // A bearing only changes by this much in a second when the satellite goes through the zenith.
@@ -49,16 +50,13 @@ const widest_swing = full_turn - about_face
 fn Route.is_jumping(self, at: Int) -> Bool {
   claim result == jumps_at(self, at)
 
-  departure = if @crossing is some((from, to)) and from < at <= to { from } else { at - 1 }
-  widest_crossing = if @posture.turns_about() or @posture.changes_at_stop() {
-    full_turn
-  } else {
-    widest_swing
-  }
+  if at <= 0 { return false }
+  azimuth = @aims[at].azimuth
+  if (azimuth - @aims[at - 1].azimuth).abs() > widest_swing { return true }
 
-  at > 0
-    and ((@aims[at].azimuth - @aims[at - 1].azimuth).abs() > widest_swing
-      or (@aims[at].azimuth - @aims[departure].azimuth).abs() > widest_crossing)
+  crossing = @crossing else return false
+  widest = if crossing.maneuver is :tip_at_peak { widest_swing } else { full_turn }
+  @is_crossing(at) and (azimuth - @aims[crossing.from].azimuth).abs() > widest
 }
 
 fn Route.jumps(self) -> Bool {
@@ -74,29 +72,24 @@ fn Route.jumps(self) -> Bool {
 pub fn Route.is_unwinding(self, at: Int) -> Bool {
   claim result == unwinds_at(self, at)
 
-  @is_jumping(at) or @unwinds_at_peak and @is_crossing(at)
+  @is_jumping(at) or @is_unwinding_at_peak(at)
 }
 
 pub fn Route.unwinds(self) -> Bool {
   claim result == not is_unbroken(self)
 
-  @unwinds_at_peak or @jumps()
+  @maneuver() is :unwind_at_peak or @jumps()
 }
 
 // The aims swing by more than 190°, in one second or in the course of a crossing. One that goes the
 // other way round, or back from a stop, may take up to a turn.
 spec fn jumps_at(route: Route, at: Int) -> Bool {
-  widest = if route.posture is :upright_about | :tipped_about | :tips_at_stop | :rights_at_stop {
-    36_000
-  } else {
-    19_000
-  }
-
   0 < at < route.aims.size
     and ((route.aims[at].azimuth - route.aims[at - 1].azimuth).abs() > 19_000
-      or route.crossing is some((from, to))
+      or route.crossing is some(Crossing { maneuver, from, to })
         and 0 <= from < at <= to
-        and (route.aims[at].azimuth - route.aims[from].azimuth).abs() > widest)
+        and (route.aims[at].azimuth - route.aims[from].azimuth).abs()
+          > if maneuver is :tip_at_peak { 19_000 } else { 36_000 })
 }
 
 spec fn has_no_jump(route: Route) -> Bool {
@@ -104,10 +97,12 @@ spec fn has_no_jump(route: Route) -> Bool {
 }
 
 pub spec fn unwinds_at(route: Route, at: Int) -> Bool {
-  jumps_at(route, at) or route.unwinds_at_peak and route.is_crossing(at)
+  jumps_at(route, at) or route.crossing?.maneuver is :unwind_at_peak and route.is_crossing(at)
 }
 
-pub spec fn is_unbroken(route: Route) -> Bool { has_no_jump(route) and not route.unwinds_at_peak }
+pub spec fn is_unbroken(route: Route) -> Bool {
+  has_no_jump(route) and route.crossing?.maneuver is not :unwind_at_peak
+}
 
 // Unless the route unwinds anyway, each goal is on the same turn as its aim.
 pub spec fn stays_near(route: Route, goals: [Position]) -> Bool {
@@ -119,11 +114,10 @@ pub spec fn stays_near(route: Route, goals: [Position]) -> Bool {
 
 // Except while they go over the top, the aims face the satellite in the posture that's named.
 pub spec fn is_along(pass: Pass, route: Route) -> Bool {
-  starts_tipped = route.posture is :tipped | :rights_itself | :tipped_about | :rights_at_stop
-  ends_tipped = route.posture is :tipped | :tips_over | :tipped_about | :tips_at_stop
-  (from, to) = route.crossing else (pass.path.size, pass.path.size)
+  starts_tipped = route.posture is :tipped
+  ends_tipped = starts_tipped != (route.crossing?.maneuver is :tip_at_peak | :tip_at_stop)
+  (from, to) = (route.crossing?.from else pass.path.size, route.crossing?.to else pass.path.size)
   route.aims.size == pass.path.size
-    and (route.crossing is none) == (route.posture is :upright | :tipped)
     and (route.crossing is none or 0 <= from <= to < pass.path.size)
     and every at in 0..pass.path.size {
       is_tipped = if at < from { starts_tipped } else { ends_tipped }
@@ -135,17 +129,17 @@ pub spec fn is_along(pass: Pass, route: Route) -> Bool {
 // dish that points straight up has the signal there. It only changes posture at a stop if the mount
 // can tip and has less than a turn of cable, and then it never unwinds.
 spec fn crosses_as_named(mount: Mount, pass: Pass, route: Route) -> Bool {
-  if route.posture is :upright_about | :tipped_about {
-    peak = pass.peak()
-    route.crossing is some((from, to))
-      and from <= peak <= to
-      and route.unwinds_at_peak == (9000 - sky.hundredths(pass.path[peak].height) > mount.tolerance)
-  } else if route.posture is :tips_at_stop | :rights_at_stop {
-    mount.elevation.high > 9000
+  Crossing { maneuver, from, to } = route.crossing else return true
+  match maneuver {
+    :tip_at_peak => true
+    :tip_at_stop => mount.elevation.high > 9000
       and mount.azimuth.high - mount.azimuth.low < 36_000
       and is_unbroken(route)
-  } else {
-    not route.unwinds_at_peak
+    :round_zenith | :unwind_at_peak => {
+      peak = pass.peak()
+      misses_zenith = 9000 - sky.hundredths(pass.path[peak].height) > mount.tolerance
+      from <= peak <= to and (maneuver is :unwind_at_peak) == misses_zenith
+    }
   }
 }
 
@@ -177,7 +171,7 @@ fn upright(pass: Pass) -> Route {
 spec fn is_plain(pass: Pass, shape: Route, posture: Posture) -> Bool {
   is_along(pass, shape)
     and shape.posture == posture
-    and not shape.unwinds_at_peak
+    and shape.crossing is none
     and swings_at_most(shape.aims, 18_000)
     and every at, aim in shape.aims {
       aim.azimuth == bearing_at(pass, at) + if posture is :tipped { 18_000 } else { 0 }
@@ -205,71 +199,82 @@ fn plain_shapes(mount: Mount, pass: Pass) -> List<Route> {
   shapes
 }
 
+// The azimuth motor's move from one shape to another at the peak, between the indexes `from` and
+// `to`. It has an aim for each second but the last, in which it arrives at the azimuth `arrival`.
+data Swing { from: Int, to: Int, aims: List<Position>, arrival: Int }
+
+// The swing that takes as few seconds as the motor allows, and points as near to the satellite as
+// it can meanwhile. Given the change in azimuth, `way_round` adds the whole turns that it should
+// take.
+fn swing_at_peak(
+  axis: Axis,
+  pass: Pass,
+  peak: Int,
+  before: Route,
+  after: Route,
+  way_round: fn(Int) -> Int,
+) -> Swing {
+  require 0 <= peak < pass.path.size
+  claim 0 <= result.from <= peak <= result.to < pass.path.size
+  claim result.aims.size == result.to - result.from
+
+  last = pass.path.size - 1
+  var from = peak, to = peak, angle = half_turn
+  while angle.abs() > axis.speed * (to - from) and to - from < last {
+    (from, to) = (max(from - 1, 0), min(to + 1, last))
+    angle = way_round(after.aims[to].azimuth - before.aims[from].azimuth)
+  }
+
+  departure = before.aims[from].azimuth
+  aims = List.filled_by(to - from, seconds => {
+    azimuth = departure + angle * seconds / (to - from)
+    Position { azimuth, elevation: sky.best_elevation(azimuth, pass.path[from + seconds]) }
+  })
+
+  Swing { from, to, aims, arrival: departure + angle }
+}
+
+// Follows `before`, then the swing, and then `after` on the turn where the swing arrives.
+fn Swing.join(self, before: Route, after: Route, maneuver: Maneuver) -> Route {
+  turns = (@arrival - after.aims[@to].azimuth) / full_turn
+  var aims = copy before.aims[..@from]
+  aims.extend(@aims)
+  aims.extend(after.turned(turns).aims[@to..])
+  Route { aims, posture: before.posture, crossing: Crossing { maneuver, from: @from, to: @to } }
+}
+
 // The swing that ends at the same bearing, from the opposite direction.
 fn other_way(swing: Int) -> Int {
   if swing > 0 { swing - full_turn } else { swing + full_turn }
 }
 
-// Changes from one route to the other around the index `peak`, in as few seconds as the azimuth
-// motor allows. For an overhead pass, an upright and a tipped route have nearly the same azimuth,
-// so the dish hardly turns. To keep its posture, it turns against the satellite's bearing.
-fn cross_over(
-  mount: Mount,
-  pass: Pass,
-  peak: Int,
-  before: Route,
-  after: Route,
-  posture: Posture,
-) -> Route {
-  require 0 <= peak < pass.path.size
-  proved require is_along(pass, before) and is_along(pass, after)
-  proved require (before.posture, after.posture, posture) is (:upright, :tipped, :tips_over)
-    | (:tipped, :upright, :rights_itself)
-    | (:upright, :upright, :upright_about)
-    | (:tipped, :tipped, :tipped_about)
-  claim is_along(pass, result)
-  claim result.posture == posture and result.crossing is some((from, to)) and from <= peak <= to
-  claim result.unwinds_at_peak
-    == (posture.turns_about() and 9000 - sky.hundredths(pass.path[peak].height) > mount.tolerance)
+// Keeps the shape's posture, and turns against the satellite's bearing at the peak.
+fn go_round_peak(mount: Mount, pass: Pass, peak: Int, shape: Route) -> Route {
+  proved require peak == pass.peak() and is_along(pass, shape) and shape.crossing is none
+  claim is_as_named(mount, pass, result)
 
-  keeps_posture = before.posture == after.posture
-  unwinds_at_peak =
-    keeps_posture and sky.hundredths(pass.path[peak].height) + mount.tolerance < quarter_turn
-  last = pass.path.size - 1
-  var from = peak, to = peak, swing = half_turn
-  while swing.abs() > mount.azimuth.speed * (to - from) and to - from < last {
-    (from, to) = (max(from - 1, 0), min(to + 1, last))
-    change = after.aims[to].azimuth - before.aims[from].azimuth
-    swing = if keeps_posture { other_way(change) } else { sky.nearest_turn(change, 0) }
+  var swing = swing_at_peak(mount.azimuth, pass, peak, shape, shape, other_way)
+  axis = mount.elevation
+  if sky.hundredths(pass.path[peak].height) + mount.tolerance >= quarter_turn {
+    // The dish has no need to pass the zenith, so that stop isn't to blame.
+    for edit aim in swing.aims { aim.elevation = aim.elevation.clamp(axis.low, axis.high) }
+    return swing.join(shape, shape, :round_zenith)
   }
 
-  departure = before.aims[from].azimuth
-  var aims = copy before.aims[..from]
-  for at in from..to {
-    azimuth = departure + swing * (at - from) / (to - from)
-    var elevation = sky.best_elevation(azimuth, pass.path[at])
-    if unwinds_at_peak {
-      // The dish has to be back at the satellite's height by the time that it has gone round.
-      (goal, reach) = (after.aims[to].elevation, mount.elevation.speed * (to - at))
-      if at > from { elevation = elevation.clamp(goal - reach, goal + reach) }
-    } else if keeps_posture {
-      // The dish has no need to pass the zenith, so that stop isn't to blame.
-      elevation = elevation.clamp(mount.elevation.low, mount.elevation.high)
-    }
-
-    aims.push(Position { azimuth, elevation })
+  // The dish has to be back at the satellite's height by the time that it has gone round.
+  goal = shape.aims[swing.to].elevation
+  for at in 1..swing.aims.size {
+    reach = axis.speed * (swing.aims.size - at)
+    swing.aims[at].elevation = swing.aims[at].elevation.clamp(goal - reach, goal + reach)
   }
 
-  turns = (departure + swing - after.aims[to].azimuth) / full_turn
-  aims.extend(after.turned(turns).aims[to..])
-  Route { aims, posture, crossing: (from, to), unwinds_at_peak }
+  swing.join(shape, shape, :unwind_at_peak)
 }
 
 // The two differ only by whole turns.
 spec fn is_rewound(route: Route, other: Route) -> Bool {
   other.posture == route.posture
     and other.crossing == route.crossing
-    and other.unwinds_at_peak == route.unwinds_at_peak
     and other.aims.size == route.aims.size
     and every at, aim in route.aims {
       other.aims[at].elevation == aim.elevation
@@ -373,14 +378,13 @@ fn shapes(mount: Mount, pass: Pass, plain: [Route]) -> List<Route> {
   peak = pass.peak()
   for before in plain {
     for after in plain {
-      posture: Posture = match (before.posture, after.posture) {
-        (:upright, :upright) => :upright_about
-        (:upright, _) => :tips_over
-        (_, :upright) => :rights_itself
-        else => :tipped_about
-      }
-
-      found.push(cross_over(mount, pass, peak, before, after, posture))
+      found.push(
+        if before.posture == after.posture {
+          go_round_peak(mount, pass, peak, before)
+        } else {
+          tip_at_peak(mount, pass, peak, before, after)
+        }
+      )
     }
   }
 
@@ -405,7 +409,7 @@ fn on_each_turn(mount: Mount, pass: Pass, shape: Route, rise: Int, from: Positio
 // Whether the dish can meet the satellite both before the crossing and after it. If not, it would
 // wait at a stop, and have nothing to unwind from or nothing to unwind for.
 fn Route.has_cable_on_both_sides(self, mount: Mount) -> Bool {
-  (from, to) = @crossing else return false
+  Crossing { from, to, .. } = @crossing else return false
   [@aims[..from + 1], @aims[to..]].all(side => {
     side.any(aim => (mount.nearest(aim).azimuth - aim.azimuth).abs() <= mount.tolerance)
   })
@@ -415,12 +419,23 @@ fn rise_of(mount: Mount, pass: Pass) -> Int {
   pass.path.find_where(point => sky.can_face(mount, point)) else 0
 }
 
+// The route doesn't both go the other way round and jump back a turn, where one would undo the
+// other.
+spec fn goes_back_one_way(route: Route) -> Bool {
+  if route.crossing?.maneuver is :round_zenith | :unwind_at_peak { has_no_jump(route) }
+}
+
+fn Route.is_worth_trying(self, mount: Mount) -> Bool {
+  match @maneuver() {
+    :round_zenith => not @jumps()
+    :unwind_at_peak => not @jumps() and @has_cable_on_both_sides(mount)
+    :tip_at_peak | :tip_at_stop | none => true
+  }
+}
+
 fn turned_shapes(mount: Mount, pass: Pass, plain: [Route], from: Position) -> List<Route> {
   proved require are_plain_shapes(mount, pass, plain)
-  claim every route in result {
-    if route.posture.turns_about() { has_no_jump(route) }
-  }
-
+  claim every route in result { goes_back_one_way(route) }
   claim every route in result { is_as_named(mount, pass, route) }
 
   rise = rise_of(mount, pass)
@@ -431,8 +446,7 @@ fn turned_shapes(mount: Mount, pass: Pass, plain: [Route], from: Position) -> Li
     found += on_each_turn(mount, pass, shape, rise, from)
   }
 
-  found.retain(route => not (route.posture.turns_about() and route.jumps()))
-  found.retain(route => not route.unwinds_at_peak or route.has_cable_on_both_sides(mount))
+  found.retain(route => route.is_worth_trying(mount))
   found
 }
 
@@ -441,11 +455,7 @@ pub fn routes(mount: Mount, pass: Pass, from: Position, others: [Position] = [])
   claim every route in result { is_as_named(mount, pass, route) }
   claim offers_every_turn(mount, pass, from, result, 19_000)
   claim offers_every_turn(mount, pass, from, result, swing_within_speed(mount))
-
-  // No route both goes the other way round and jumps back a turn, since one would undo the other.
-  claim every route in result {
-    if route.posture is :upright_about | :tipped_about { has_no_jump(route) }
-  }
+  claim every route in result { goes_back_one_way(route) }
 
   plain = plain_shapes(mount, pass)
   var found = routes_near(mount, pass, plain, from)
@@ -464,9 +474,7 @@ fn routes_near(mount: Mount, pass: Pass, plain: [Route], from: Position) -> List
   claim every route in result { is_as_named(mount, pass, route) }
   claim offers_every_turn(mount, pass, from, result, 19_000)
   claim offers_every_turn(mount, pass, from, result, swing_within_speed(mount))
-  claim every route in result {
-    if route.posture is :upright_about | :tipped_about { has_no_jump(route) }
-  }
+  claim every route in result { goes_back_one_way(route) }
 
   // A pass with several swings may have a clear route that isn't a shape on one turn. If the motor
   // can keep up with any clear route, that has to be offered too.

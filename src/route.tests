@@ -4,7 +4,7 @@ import ./fixtures { arch, mount_with, position, sweep }
 // that unwind at the peak.
 fn outlines(mount: Mount, pass: Pass, from: Int = 180) -> List<(Int, Int, Int)> {
   routes(mount, pass, position(from, 0))
-    .filter(route => not route.unwinds_at_peak)
+    .filter(route => route.maneuver() is not :unwind_at_peak)
     .map(
       route => (
         route.aims[0].azimuth / 100,
@@ -46,5 +46,5 @@ test "a pass that circles a hundred times isn't tried on hundreds of turns" {
 test "an unwinding at the peak needs cable both before it and after" {
   (rise, expected) = each((300, 1), (100, 0))
   found = routes(mount_with(0, 360), arch(rise, 80.0), position(180, 0))
-  expect found.count(route => route.unwinds_at_peak) == expected
+  expect found.count(route => route.maneuver() is :unwind_at_peak) == expected
 }

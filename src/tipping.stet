@@ -1,5 +1,27 @@
-// The routes that change posture where the cable runs out.
+// The routes that change posture, at the peak or where the cable runs out.
 part of route
+
+// The two shapes face the satellite for the whole pass, each in its own posture.
+spec fn are_opposite_postures(pass: Pass, one: Route, other: Route) -> Bool {
+  is_along(pass, one)
+    and is_along(pass, other)
+    and one.crossing is none
+    and other.crossing is none
+    and one.posture != other.posture
+}
+
+// For an overhead pass, the two shapes have nearly the same azimuth, so the dish hardly turns.
+fn tip_at_peak(mount: Mount, pass: Pass, peak: Int, before: Route, after: Route) -> Route {
+  require 0 <= peak < pass.path.size
+  proved require are_opposite_postures(pass, before, after)
+  claim is_along(pass, result) and result.posture == before.posture
+  claim result.crossing is some(Crossing { maneuver: :tip_at_peak, from, to })
+    and from <= peak <= to
+
+  swing =
+    swing_at_peak(mount.azimuth, pass, peak, before, after, change => sky.nearest_turn(change, 0))
+  swing.join(before, after, :tip_at_peak)
+}
 
 // The aim has to face the satellite.
 fn can_hold(mount: Mount, aim: Position, target: Direction) -> Bool {
@@ -41,19 +63,11 @@ fn best_departure(mount: Mount, pass: Pass, before: Route, after: Route, side: I
 }
 
 // Goes over the top from the index `from`, in as few seconds as both motors allow.
-fn cross_from(
-  mount: Mount,
-  pass: Pass,
-  from: Int,
-  before: Route,
-  after: Route,
-  posture: Posture,
-) -> Route {
+fn tip_at_stop(mount: Mount, pass: Pass, from: Int, before: Route, after: Route) -> Route {
   require 0 <= from < pass.path.size - 1
-  proved require is_along(pass, before) and is_along(pass, after)
-  proved require (before.posture, after.posture, posture) is (:upright, :tipped, :tips_at_stop)
-    | (:tipped, :upright, :rights_at_stop)
-  claim is_along(pass, result) and result.posture == posture and not result.unwinds_at_peak
+  proved require are_opposite_postures(pass, before, after)
+  claim is_along(pass, result) and result.posture == before.posture
+  claim result.crossing?.maneuver is :tip_at_stop
 
   departure = mount.nearest(before.aims[from])
   var to = from + 1
@@ -73,23 +87,17 @@ fn cross_from(
   }
 
   aims.extend(after.aims[to..])
-  Route { aims, posture, crossing: (from, to) }
+  Route { aims, posture: before.posture, crossing: Crossing { maneuver: :tip_at_stop, from, to } }
 }
 
 // The routes that follow `shape` until the cable runs out, and then `other`, half a turn back.
-fn crossings_at_stop(
-  mount: Mount,
-  pass: Pass,
-  from: Position,
-  shape: Route,
-  other: Route,
-  posture: Posture,
-) -> List<Route> {
-  proved require is_along(pass, shape) and is_along(pass, other)
-  proved require (shape.posture, other.posture, posture) is (:upright, :tipped, :tips_at_stop)
-    | (:tipped, :upright, :rights_at_stop)
+fn tips_from(mount: Mount, pass: Pass, from: Position, shape: Route, other: Route) -> List<Route> {
+  proved require are_opposite_postures(pass, shape, other)
   claim every route in result {
-    is_along(pass, route) and route.posture == posture and is_unbroken(route)
+    is_along(pass, route)
+      and route.posture == shape.posture
+      and route.crossing?.maneuver is :tip_at_stop
+      and is_unbroken(route)
   }
 
   var found = List<Route>()
@@ -99,7 +107,7 @@ fn crossings_at_stop(
       shift = before.aims[0].azimuth - side * half_turn - other.aims[0].azimuth
       after = (copy other).turned(shift / full_turn)
       departure = best_departure(mount, pass, before, after, side) else continue
-      route = cross_from(mount, pass, departure, before, after, posture)
+      route = tip_at_stop(mount, pass, departure, before, after)
       if not route.unwinds() { found.push(route) }
     }
   }
@@ -112,8 +120,8 @@ fn tips_at_stops(mount: Mount, pass: Pass, plain: [Route], from: Position) -> Li
   proved require are_plain_shapes(mount, pass, plain)
   claim every route in result { is_as_named(mount, pass, route) and has_no_jump(route) }
 
-  [forward, backward] = plain else return []
+  [upright_shape, tipped_shape] = plain else return []
   if mount.azimuth.high - mount.azimuth.low >= full_turn { return [] }
-  crossings_at_stop(mount, pass, from, forward, backward, :tips_at_stop)
-    + crossings_at_stop(mount, pass, from, backward, forward, :rights_at_stop)
+  tips_from(mount, pass, from, upright_shape, tipped_shape)
+    + tips_from(mount, pass, from, tipped_shape, upright_shape)
 }

@@ -2,7 +2,9 @@
 import ./mount { Mount, Position, can_move, has_moved, is_within_limits, is_within_travel }
 import ./pass { Pass }
 import ./reach { can_reach, is_in_reach }
-import ./route { Posture, Route, is_along, is_as_named, is_unbroken, stays_near, unwinds_at }
+import ./route {
+  Maneuver, Posture, Route, is_along, is_as_named, is_unbroken, stays_near, unwinds_at,
+}
 import ./sky { Direction, half_turn }
 
 // Why a second is lost. `is_routes_fault` says whether another route might have saved it.
@@ -35,7 +37,8 @@ pub data Track {
   commands: List<Position>,
   park: List<Position> = [],  // With --park, the way back to `start`, in the seconds that follow.
   misses: List<Miss>,
-  posture: Posture,
+  posture: Posture,  // The one that its route begins in.
+  maneuver: Maneuver?,
   unwinds: Bool,
   meets_stop: Bool,         // Whether the cable ever holds it back, even within the tolerance.
   waited: ProofOnly<Rest>,  // Where the dish was before, and since when.
@@ -177,7 +180,7 @@ pub spec fn is_held_back(mount: Mount, aim: Position, target: Direction) -> Bool
 
 // Whether the dish is unwinding at the peak, and isn't waiting at the end of its cable.
 spec fn is_on_way_round(mount: Mount, route: Route, at: Int, command: Position) -> Bool {
-  route.unwinds_at_peak
+  route.crossing?.maneuver is :unwind_at_peak
     and route.is_crossing(at)
     and route.aims.get(at) is some(aim)
     and not (command.azimuth == mount.azimuth.low and aim.azimuth < command.azimuth)
@@ -218,10 +221,11 @@ spec fn keeps_to_turn(aims: [Position], commands: [Position], lead_in: Int) -> B
   }
 }
 
-// What the track says of its posture and its unwinding is true of its route and its commands.
+// What the track says of its posture, maneuver and unwinding is true of its route and commands.
 spec fn describes_route(mount: Mount, pass: Pass, track: Track) -> Bool {
   is_as_named(mount, pass, track.route)
     and track.posture == track.route.posture
+    and track.maneuver == track.route.crossing?.maneuver
     and track.unwinds == not is_unbroken(track.route)
     and (track.unwinds or keeps_to_turn(track.route.aims, track.commands, track.lead_in))
 }
@@ -272,7 +276,7 @@ fn find_misses(
 
     error = sky.pointing_error(pointing[at], target)
     if error > mount.tolerance {
-      is_going_round = route.unwinds_at_peak and route.is_crossing(at)
+      is_going_round = route.is_unwinding_at_peak(at)
       cause = cause_of_miss(mount, target, aim, pointing[at], delay, is_going_round)
       miss = Miss { second: pass.start + at, error, cause }
       prove has_true_cause(mount, pass, route, pointing, is_late, miss)
@@ -350,6 +354,7 @@ pub fn follow(mount: Mount, pass: Pass, route: Route, goals: [Position], rest: R
     commands,
     misses,
     posture: route.posture,
+    maneuver: route.maneuver(),
     unwinds: route.unwinds(),
     meets_stop: route.aims.any(aim => not mount.azimuth.has(aim.azimuth)),
     waited: proof_only(rest),

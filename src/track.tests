@@ -72,7 +72,8 @@ test "on the way round at the peak, the cable is only blamed while the dish is a
   (mount, pass) = (mount_with(0, 360), arch(185, 70.0))
   rest = Rest { position: position(180, 0) }
   routes = route.routes(mount, pass, rest.position)
-  way = routes.first_where(found => found.unwinds_at_peak) else panic("there's no such route")
+  way = routes.first_where(found => found.maneuver() is :unwind_at_peak)
+    else panic("there's no such route")
 
   prompt = follow(mount, pass, way, way.aims, rest)
   for miss in prompt.misses {
@@ -80,7 +81,7 @@ test "on the way round at the peak, the cable is only blamed while the dish is a
     expect miss.cause == if is_waiting { Cause.at_stop } else { Cause.unwinding }
   }
 
-  (_, to) = way.crossing else panic("it has a crossing")
+  to = way.crossing?.to else panic("it has a crossing")
   behind = follow(mount, pass, way, List.filled_by(361, at => way.aims[max(at - 20, 0)]), rest)
   expect prompt.losses().has((1000 + to, :at_stop))
   expect behind.losses().has((1000 + to, :unwinding))
