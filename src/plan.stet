@@ -2,7 +2,9 @@
 import ./mount { Mount, Position, is_within_limits, is_within_travel }
 import ./pass { Pass }
 import ./reach { is_in_reach }
-import ./route { Maneuver, is_as_named, is_unbroken, stands_for, swing_within_speed }
+import ./route { Maneuver, is_as_named, is_unbroken }
+import ./routing/candidates
+import ./routing/fitting { stands_for, swing_within_speed }
 import ./sky
 import ./steering
 import ./track {
@@ -185,7 +187,7 @@ pub fn options_for(mount: Mount, pass: Pass, rest: Rest, others: [Position] = []
     }
   }
 
-  ways = route.routes(mount, pass, rest.position, others)
+  ways = candidates.routes(mount, pass, rest.position, others)
   var options = List<Track>()
   for at, way in ways {
     invariant every option in options { is_sound(mount, pass, rest, option) }

@@ -1,4 +1,5 @@
 import ./fixtures { mount_with, position }
+import ./routing/candidates
 import ./sky { Direction }
 
 test "a head start stops at half a turn" {
@@ -7,7 +8,8 @@ test "a head start stops at half a turn" {
   dash = [100.0, 200.0].map(bearing => Direction { bearing, height: -10.0 })
   risen = List.filled(50, Direction { bearing: 300.0, height: 10.0 })
   (mount, pass) = (mount_with(0, 360), Pass { name: "dash", start: 0, path: hidden + dash + risen })
-  way = route.routes(mount, pass, position(0, 0)).first_where(found => found.aims[0].azimuth == 0)
+  way = candidates.routes(mount, pass, position(0, 0))
+      .first_where(found => found.aims[0].azimuth == 0)
     else panic("there's no such route")
   expect steer(mount, pass, way)[99].azimuth == 18_000
 }

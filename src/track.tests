@@ -1,4 +1,5 @@
 import ./fixtures { arch, mount_with, position, sweep }
+import ./routing/candidates
 
 // Follows the route that starts at the azimuth `first`, for a dish that's resting at 180°.
 fn follow_from(
@@ -9,7 +10,7 @@ fn follow_from(
   since: Int? = none,
 ) -> Track {
   rest = Rest { position: position(180, 0), since }
-  routes = route.routes(mount, pass, rest.position)
+  routes = candidates.routes(mount, pass, rest.position)
   chosen = routes.first_where(
     way => way.aims[0].azimuth == first * 100 and way.unwinds() == unwinds
   ) else panic("there's no such route")
@@ -71,7 +72,7 @@ test "on the way round at the peak, the cable is only blamed while the dish is a
   // The aims get round to 0° well before the satellite does.
   (mount, pass) = (mount_with(0, 360), arch(185, 70.0))
   rest = Rest { position: position(180, 0) }
-  routes = route.routes(mount, pass, rest.position)
+  routes = candidates.routes(mount, pass, rest.position)
   way = routes.first_where(found => found.maneuver() is :unwind_at_peak)
     else panic("there's no such route")
 

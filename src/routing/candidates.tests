@@ -1,4 +1,4 @@
-import ./fixtures { arch, mount_with, position, sweep }
+import ../fixtures { arch, mount_with, position, sweep }
 
 // Each route's first and last azimuths in degrees, and how often it unwinds. It leaves out those
 // that unwind at the peak.

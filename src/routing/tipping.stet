@@ -1,5 +1,11 @@
 // The routes that change posture, at the peak or where the cable runs out.
-part of route
+import ../mount { Mount, Position }
+import ../pass { Pass }
+import ../reach { hold }
+import ../route { Crossing, Route, has_no_jump, is_along, is_as_named, is_unbroken }
+import ../sky { Direction, full_turn, half_turn }
+import ./shape { are_plain_shapes, rise_of, starting_turns }
+import ./swing { swing_at_peak }
 
 // The two shapes face the satellite for the whole pass, each in its own posture.
 spec fn are_opposite_postures(pass: Pass, one: Route, other: Route) -> Bool {
@@ -11,7 +17,7 @@ spec fn are_opposite_postures(pass: Pass, one: Route, other: Route) -> Bool {
 }
 
 // For an overhead pass, the two shapes have nearly the same azimuth, so the dish hardly turns.
-fn tip_at_peak(mount: Mount, pass: Pass, peak: Int, before: Route, after: Route) -> Route {
+pub fn tip_at_peak(mount: Mount, pass: Pass, peak: Int, before: Route, after: Route) -> Route {
   require 0 <= peak < pass.path.size
   proved require are_opposite_postures(pass, before, after)
   claim is_along(pass, result) and result.posture == before.posture
@@ -116,7 +122,7 @@ fn tips_from(mount: Mount, pass: Pass, from: Position, shape: Route, other: Rout
 }
 
 // With less than a turn of cable, unwinding can't get back to a bearing, but the other posture may.
-fn tips_at_stops(mount: Mount, pass: Pass, plain: [Route], from: Position) -> List<Route> {
+pub fn tips_at_stops(mount: Mount, pass: Pass, plain: [Route], from: Position) -> List<Route> {
   proved require are_plain_shapes(mount, pass, plain)
   claim every route in result { is_as_named(mount, pass, route) and has_no_jump(route) }
 

@@ -1,5 +1,12 @@
 // The routes that keep one posture, on a turn that has cable for the whole pass if any has.
-part of route
+import ../mount { Axis, Mount, Position, is_within_travel }
+import ../pass { Pass }
+import ../reach { can_reach, has_signal, hold }
+import ../route { Route, is_along, is_rewound, widest_swing }
+import ../sky { Direction, faces, faces_alike, full_turn }
+import ../turn { Turn, has_enough_travel, has_travel_for, is_clear, swings_at_most }
+import ./shape { are_plain_shapes }
+import ./winding { Turns, is_between }
 
 // Whether a route has to keep within the cable's low stop in one second, and within its high one.
 data Stops { minds_low: Bool, minds_high: Bool }
@@ -86,11 +93,11 @@ spec fn has_cable(axis: Axis, stops: [Stops], aims: [Position]) -> Bool {
   aims.size == stops.size and every at, aim in aims { keeps_within(axis, stops[at], aim.azimuth) }
 }
 
-fn Route.keeps_to(self, axis: Axis, stops: [Stops]) -> Bool {
-  require @aims.size == stops.size
-  claim result == has_cable(axis, stops, @aims)
+fn keeps_to_stops(axis: Axis, stops: [Stops], aims: [Position]) -> Bool {
+  require aims.size == stops.size
+  claim result == has_cable(axis, stops, aims)
 
-  for at, aim in @aims {
+  for at, aim in aims {
     if stops[at].minds_low and aim.azimuth < axis.low { return false }
     if stops[at].minds_high and aim.azimuth > axis.high { return false }
   }
@@ -217,7 +224,8 @@ fn exact_fits(
   claim every route in result { is_rewound(shape, route) }
   claim offers_fit(axis, stops, from, shape, widest, result)
 
-  nearest_fits(axis, stops, from, shape, widest).filter(route => route.keeps_to(axis, stops))
+  nearest_fits(axis, stops, from, shape, widest)
+    .filter(route => keeps_to_stops(axis, stops, route.aims))
 }
 
 // The widest swing that the azimuth motor can make in a second, and that isn't an unwinding.
@@ -238,7 +246,7 @@ pub spec fn offers_every_turn(
   }
 }
 
-proof fn more_routes_offer_as_much(
+pub proof fn more_routes_offer_as_much(
   mount: Mount,
   pass: Pass,
   from: Position,
@@ -301,7 +309,7 @@ fn fitted(mount: Mount, pass: Pass, from: Position, shape: Route, widest: Int) -
 }
 
 // The routes that keep one posture, and have cable for the whole pass if any such route does.
-fn clear_routes(
+pub fn clear_routes(
   mount: Mount,
   pass: Pass,
   plain: [Route],
