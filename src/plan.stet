@@ -8,7 +8,7 @@ import ./routing/fitting { stands_for, swing_within_speed }
 import ./sky
 import ./steering
 import ./track {
-  Rest, Track, can_play_all, has_time, is_held_back, is_sound, keeps_to_goals, never_parks,
+  Rest, Track, can_play_all, has_time, is_blocked, is_sound, keeps_to_goals, never_parks,
 }
 import ./turn { Turn, has_travel_for, is_clear, swings_at_most }
 
@@ -73,7 +73,7 @@ spec fn is_open(mount: Mount, pass: Pass, rest: Rest, turn: Turn, aims: [Positio
   is_clear(mount, pass, turn, aims) and has_time(mount, pass, rest, mount.nearest(aims[0]))
 }
 
-// The motors can keep to these aims, and they hold the signal.
+// The motors can keep to these aims, and they have the signal.
 spec fn is_flawless(mount: Mount, pass: Pass, aims: [Position]) -> Bool {
   aims.size == pass.path.size
     and is_within_limits(mount, aims)
@@ -143,7 +143,7 @@ proof fn open_turn_is_followed(
   way = option.route
   serving_route_is_unbroken(mount, pass, rest, way, aims)
   prove every at, aim in way.aims {
-    not is_held_back(mount, aim, pass.path[at]) or not is_in_reach(mount, pass.path[at])
+    not is_blocked(mount, aim, pass.path[at]) or not is_in_reach(mount, pass.path[at])
   }
 
   if is_flawless(mount, pass, aims) {

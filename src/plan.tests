@@ -163,29 +163,29 @@ test "a pass that comes within the tolerance of the zenith is kept by going the 
 
 // Whether any motion in whole degrees of azimuth has the signal in every second, with a fifth of
 // the tolerance to spare. It knows nothing of routes, and takes the elevation to keep up.
-fn can_hold_signal(mount: Mount, pass: Pass) -> Bool {
+fn can_keep_signal(mount: Mount, pass: Pass) -> Bool {
   (low, step) = (mount.azimuth.low / 100, mount.azimuth.speed / 100)
   widest = (F64(mount.tolerance) * 0.008).to_radians().sin()
-  var held = List.filled(mount.azimuth.high / 100 - low + 1, true)
+  var reached = List.filled(mount.azimuth.high / 100 - low + 1, true)
   for point in pass.path {
-    held = List.filled_by(held.size, at => {
+    reached = List.filled_by(reached.size, at => {
       aside = (F64(low + at) - point.bearing).to_radians()
 
       // With the satellite behind it, the dish does best to point straight up.
       share = if aside.cos() > 0.0 { aside.sin().abs() } else { 1.0 }
       point.height.to_radians().cos() * share <= widest
-        and held[max(at - step, 0)..min(at + step + 1, held.size)].has(true)
+        and reached[max(at - step, 0)..min(at + step + 1, reached.size)].has(true)
     })
   }
 
-  held.has(true)
+  reached.has(true)
 }
 
 type Beam = Int where 3 <= it <= 15
 type Percent = Int where 0 <= it <= 100
 type Travel = Int where 300 <= it <= 400
 
-test "a high pass has no gap and no unwinding if any motion could hold its signal" (
+test "a high pass has no gap and no unwinding if any motion could keep its signal" (
   rise: Bearing,
   travel: Travel,
   beam: Beam,
@@ -196,7 +196,7 @@ test "a high pass has no gap and no unwinding if any motion could hold its signa
   var pass = arch(rise, 90.0 - F64(beam * aside) / 100.0)
   if not is_clockwise { pass.path.reverse() }
   chosen = plan_from(mount, pass, 180)
-  if chosen.unwinds or chosen.misses.size > 0 { expect not can_hold_signal(mount, pass) }
+  if chosen.unwinds or chosen.misses.size > 0 { expect not can_keep_signal(mount, pass) }
 }
 
 test "a later swing through the zenith goes the long way if the cable will be needed" {
@@ -375,7 +375,7 @@ fn near_miss(low: Int, high: Int, first: Int, last: Int, offset: Int, laps: Int)
 type Offset = Int where -10 <= it <= 10
 type Laps = Int where 0 <= it <= 3
 
-test "a satellite that's held within the tolerance is followed on a turn that has the cable" (
+test "a satellite that's only within the tolerance is followed on a turn that has the cable" (
   first: Degrees,
   last: Degrees,
   spare: (Spare, Spare),

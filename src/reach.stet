@@ -1,4 +1,8 @@
 // Finds where a mount can have the signal of a satellite that its stops keep it from facing.
+//
+// A dish *faces* the satellite if it points straight at it, and *has the signal* if it's within the
+// tolerance. It *leans* if it moves its elevation so as to have the signal at a stop.
+// It's *blocked* if the stops lose it the signal when it doesn't lean.
 import ./mount { Mount, Position, is_within_travel }
 import ./sky { Direction, can_face, hundredths, nearest_turn, quarter_turn, tip }
 
@@ -41,9 +45,9 @@ fn is_far_off(mount: Mount, aim: Position, target: Direction) -> Bool {
   max(across, (nearest.elevation - ideal.elevation).abs()) > mount.tolerance + 1
 }
 
-// Where a dish that can't get to `aim` has the signal, if moving its elevation is enough. It only
-// leaves the nearest position to the aim if it has to.
-pub fn hold(mount: Mount, aim: Position, target: Direction) -> Position? {
+// Where a dish that can't get to `aim` has the signal, if leaning is enough. It only leaves the
+// nearest position to the aim if it has to.
+pub fn lean(mount: Mount, aim: Position, target: Direction) -> Position? {
   claim if result is some(position) {
     is_within_travel(mount, position) and has_signal(mount, position, target)
   }
@@ -57,10 +61,10 @@ pub fn hold(mount: Mount, aim: Position, target: Direction) -> Position? {
 
 // The lowest and highest elevations in the aim's posture that have the signal, from the nearest
 // azimuth to the aim's.
-pub fn elevations_that_hold(mount: Mount, aim: Position, target: Direction) -> (Int, Int)? {
-  held = try hold(mount, aim, target)
+pub fn elevations_to_lean_to(mount: Mount, aim: Position, target: Direction) -> (Int, Int)? {
+  leaning = try lean(mount, aim, target)
   (low, high) = elevations_for(mount, aim)
-  (lowest, highest) = try sky.elevations_on_target(held, target, mount.tolerance)
+  (lowest, highest) = try sky.elevations_on_target(leaning, target, mount.tolerance)
   (max(low, lowest), min(high, highest))
 }
 
@@ -77,7 +81,7 @@ pub fn can_reach(mount: Mount, target: Direction) -> Bool {
   middle = (mount.azimuth.low + mount.azimuth.high) / 2
   upright = facing(target)
   can_face(mount, target) or [upright, tip(upright)].any(aim => {
-    hold(mount, Position { ..aim, azimuth: nearest_turn(aim.azimuth, middle) }, target) is not none
+    lean(mount, Position { ..aim, azimuth: nearest_turn(aim.azimuth, middle) }, target) is not none
   })
 }
 

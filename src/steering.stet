@@ -93,8 +93,8 @@ fn steer_axis(speed: Int, aims: [Int], windows: [Window]) -> List<Int> {
   angles
 }
 
-// An aim can only be off target while it goes over the top. One hundredth of the tolerance is held
-// back, for the rounding of the aim.
+// An aim can only be off target while it goes over the top. One hundredth of the tolerance is left
+// over, for the rounding of the aim.
 fn elevations_near_aim(mount: Mount, pass: Pass, route: Route, at: Int) -> (Int, Int)? {
   aim = route.aims[at]
   may_miss = route.is_crossing(at) or route.is_crossing(at + 1)
@@ -112,7 +112,7 @@ fn steer(mount: Mount, pass: Pass, route: Route, leans: Bool = false) -> List<Po
   elevation_windows = List.filled_by(seconds, at => {
     aim = route.aims[at]
     on_target = if leans and not mount.azimuth.has(aim.azimuth) {
-      reach.elevations_that_hold(mount, aim, pass.path[at])
+      reach.elevations_to_lean_to(mount, aim, pass.path[at])
     } else {
       elevations_near_aim(mount, pass, route, at)
     }
@@ -144,15 +144,20 @@ fn steer(mount: Mount, pass: Pass, route: Route, leans: Bool = false) -> List<Po
   })
 }
 
-// Moves the elevation at a cable stop, in just the seconds in which that keeps the signal.
-fn lean(mount: Mount, pass: Pass, route: Route) -> List<Position> {
+// Leans at a cable stop, in just the seconds in which that keeps the signal.
+fn lean_at_stops(mount: Mount, pass: Pass, route: Route) -> List<Position> {
   require route.aims.size == pass.path.size
   claim stays_near(route, result)
 
   List.filled_by(pass.path.size, at => {
     aim = route.aims[at]
-    held = if mount.azimuth.has(aim.azimuth) { none } else { reach.hold(mount, aim, pass.path[at]) }
-    if held is some(position) and position != mount.nearest(aim) {
+    leaning = if mount.azimuth.has(aim.azimuth) {
+      none
+    } else {
+      reach.lean(mount, aim, pass.path[at])
+    }
+
+    if leaning is some(position) and position != mount.nearest(aim) {
       Position { ..aim, elevation: position.elevation }
     } else {
       aim
@@ -166,7 +171,7 @@ pub fn refinements(mount: Mount, pass: Pass, route: Route) -> List<List<Position
   require route.aims.size == pass.path.size
   claim every goals in result { stays_near(route, goals) }
 
-  (steered, leaning) = (steer(mount, pass, route), lean(mount, pass, route))
+  (steered, leaning) = (steer(mount, pass, route), lean_at_stops(mount, pass, route))
   if leaning == route.aims { return [steered] }
   [steered, leaning, steer(mount, pass, route, leans: true)]
 }

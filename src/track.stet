@@ -40,7 +40,7 @@ pub data Track {
   posture: Posture,  // The one that its route begins in.
   maneuver: Maneuver?,
   unwinds: Bool,
-  meets_stop: Bool,         // Whether the cable ever holds it back, even within the tolerance.
+  meets_stop: Bool,         // Whether an aim is ever past a cable stop, even within the tolerance.
   waited: ProofOnly<Rest>,  // Where the dish was before, and since when.
   route: ProofOnly<Route>,
   opening: ProofOnly<Position>,  // Where the lead-in heads for.
@@ -141,7 +141,7 @@ pub spec fn lists_misses(
     and misses.size == range_list(0, seconds).count(at => is_off_target(mount, pass, pointing, at))
 }
 
-// The first second of the stretch up to `at` in which the dish hasn't held the signal on its turn.
+// The first second of the stretch up to `at` in which the dish hasn't had the signal on its turn.
 spec fn behind_since(
   mount: Mount,
   pass: Pass,
@@ -173,7 +173,7 @@ spec fn is_delay(cause: Cause, route: Route, is_late: Bool, since: Int, end: Int
 }
 
 // Whether the stops would lose the signal even if the motors were as fast as need be.
-pub spec fn is_held_back(mount: Mount, aim: Position, target: Direction) -> Bool {
+pub spec fn is_blocked(mount: Mount, aim: Position, target: Direction) -> Bool {
   not is_within_travel(mount, aim)
     and sky.pointing_error(mount.nearest(aim), target) > mount.tolerance
 }
@@ -199,7 +199,7 @@ spec fn has_true_cause(
   0 <= at < min(pass.path.size, min(route.aims.size, pointing.size))
     and if is_on_way_round(mount, route, at, pointing[at]) {
       miss.cause is :unwinding
-    } else if is_held_back(mount, route.aims[at], pass.path[at]) {
+    } else if is_blocked(mount, route.aims[at], pass.path[at]) {
       miss.cause == if is_in_reach(mount, pass.path[at]) { :at_stop } else { :out_of_reach }
     } else {
       is_delay(
@@ -316,9 +316,9 @@ fn cause_of_miss(
   is_out_of_cable = nearest.azimuth != aim.azimuth and nearest.azimuth == command.azimuth
   if is_going_round and not is_out_of_cable { return :unwinding }
 
-  is_held =
+  is_blocked =
     nearest != aim and (nearest == command or sky.pointing_error(nearest, target) > mount.tolerance)
-  if not is_held { return delay }
+  if not is_blocked { return delay }
   if can_reach(mount, target) { :at_stop } else { :out_of_reach }
 }
 

@@ -151,7 +151,7 @@ def end_of_lead_in(mount, rows):
 
 
 def check_route(mount, path, pointing, listed, posture, cable, late_until):
-    """Compares the summary's words with the turns on which the dish is seen to hold the signal."""
+    """Compares the summary's words with the turns on which the dish is seen to have the signal."""
     bearings = dict(zip(path, unbroken_bearings(path)))
     peak = max(path, key=lambda second: path[second][1])
     swings = [at for at in path if abs(bearings[at] - bearings.get(at - 1, bearings[at])) >= 170]
@@ -164,26 +164,27 @@ def check_route(mount, path, pointing, listed, posture, cable, late_until):
 
     # Near the zenith, the signal says little about the azimuth. And a dish that's late may cross
     # the satellite on the way to its starting turn.
-    held = [at for at in path if at not in listed and path[at][1] < 85 - 2 * mount["tolerance"]]
-    held = [at for at in held if late_until is None or at > late_until]
+    highest = 85 - 2 * mount["tolerance"]
+    on_target = [at for at in path if at not in listed and path[at][1] < highest]
+    on_target = [at for at in on_target if late_until is None or at > late_until]
 
     # Halfway round, a dish that can tip may get a glimpse of the satellite behind it.
     way_round = [at for at in path if listed.get(at, {}).get("cause") == "unwinding"]
     if unwinds_at_peak and way_round and mount["elevation"]["max"] > 90:
-        held = [at for at in held if not way_round[0] < at < way_round[-1]]
+        on_target = [at for at in on_target if not way_round[0] < at < way_round[-1]]
 
     # Tipping over adds half a turn, and swinging the other way through the zenith a whole one.
-    halves = [round((pointing[at][0] - bearings[at]) / 180) for at in held]
+    halves = [round((pointing[at][0] - bearings[at]) / 180) for at in on_target]
     if posture.endswith("a stop"):
         assert mount["azimuth"]["max"] - mount["azimuth"]["min"] < 360 and cable == "no unwinding"
         postures = [tipped for tipped, _ in groupby(half % 2 for half in halves)]
         assert len(postures) < 2 or tuple(postures) == POSTURES[posture]
     else:
-        for at, half in zip(held, halves):
+        for at, half in zip(on_target, halves):
             assert half % 2 == POSTURES[posture][at > peak], stamp(at)
     changes = [
         (abs(new - old), any(then < at <= now for at in swings))
-        for then, now, old, new in zip(held, held[1:], halves, halves[1:])
+        for then, now, old, new in zip(on_target, on_target[1:], halves, halves[1:])
     ]
     goes_back = any(change > (2 if through_zenith else 1) for change, through_zenith in changes)
     causes = {listed[at]["cause"] for at in path if at in listed}

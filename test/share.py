@@ -118,12 +118,12 @@ def check_stretch(folder, mount, higher, stretch, output, name):
     write_pass(folder / "alone", stretch.items())
     alone = run(folder, f"alone-{name}-{min(stretch)}", ["alone"])
     cut = {at: position for at, position in alone.parts[0].kept.items() if fits(at, position)}
-    held_alone = len(set(cut) - set(misses_of(alone, alone.parts[0])))
-    held = sum(len(part.kept) - len(misses_of(output, part)) for part in parts)
-    assert held >= held_alone
+    on_target_alone = len(set(cut) - set(misses_of(alone, alone.parts[0])))
+    on_target = sum(len(part.kept) - len(misses_of(output, part)) for part in parts)
+    assert on_target >= on_target_alone
     if not parts:
         return "kept nothing"
-    if held > held_alone:
+    if on_target > on_target_alone:
         return "did better on another route"
     return "same route, cut" if kept_by(parts) == cut and len(cut) < len(stretch) else "other"
 

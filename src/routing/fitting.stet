@@ -1,7 +1,7 @@
 // The routes that keep one posture, on a turn that has cable for the whole pass if any has.
 import ../mount { Axis, Mount, Position, is_within_travel }
 import ../pass { Pass }
-import ../reach { can_reach, has_signal, hold }
+import ../reach { can_reach, has_signal, lean }
 import ../route { Route, is_along, is_rewound, widest_swing }
 import ../sky { Direction, faces, faces_alike, full_turn }
 import ../turn { Turn, has_enough_travel, has_travel_for, is_clear, swings_at_most }
@@ -21,8 +21,8 @@ fn stops_to_face(mount: Mount, target: Direction) -> Stops {
   Stops { minds_low: is_faced, minds_high: is_faced }
 }
 
-// When it can only have the signal, a stop also matters if the dish would lose that there.
-fn stops_to_hold(mount: Mount, aim: Position, target: Direction) -> Stops {
+// When it can only have the signal, a stop also matters if the dish would be blocked there.
+fn stops_to_have_signal(mount: Mount, aim: Position, target: Direction) -> Stops {
   if sky.can_face(mount, target) or not can_reach(mount, target) {
     return stops_to_face(mount, target)
   }
@@ -34,13 +34,13 @@ fn stops_to_hold(mount: Mount, aim: Position, target: Direction) -> Stops {
   }
 }
 
-// If the dish may move its elevation, a stop only matters if that can't keep the signal there.
+// If the dish may lean, a stop only matters if that can't keep the signal there.
 fn stops_to_lean(mount: Mount, aim: Position, target: Direction) -> Stops {
   is_in_reach = can_reach(mount, target)
   (low, high) = (mount.azimuth.low, mount.azimuth.high)
   Stops {
-    minds_low: is_in_reach and hold(mount, Position { ..aim, azimuth: low }, target) is none,
-    minds_high: is_in_reach and hold(mount, Position { ..aim, azimuth: high }, target) is none,
+    minds_low: is_in_reach and lean(mount, Position { ..aim, azimuth: low }, target) is none,
+    minds_high: is_in_reach and lean(mount, Position { ..aim, azimuth: high }, target) is none,
   }
 }
 
@@ -53,7 +53,7 @@ proof fn stops_decide_travel(
   one: Position,
   other: Position,
 ) {
-  require stops_to_hold(mount, aim, target) == stops
+  require stops_to_have_signal(mount, aim, target) == stops
   require faces_alike(one, aim) and faces_alike(other, aim) and has_travel_for(mount, one, target)
   claim has_travel_for(mount, other, target) == keeps_within(mount.azimuth, stops, other.azimuth)
 
@@ -259,7 +259,7 @@ pub proof fn more_routes_offer_as_much(
   claim offers_every_turn(mount, pass, from, more, widest)
 }
 
-// The shape fitted so as to face the satellite, to hold its signal, and to hold it by leaning at
+// The shape fitted so as to face the satellite, to have its signal, and to have it by leaning at
 // the stops. Any of those may lose the least.
 fn fitted(mount: Mount, pass: Pass, from: Position, shape: Route, widest: Int) -> List<Route> {
   proved require is_along(pass, shape) and shape.crossing is none
@@ -274,16 +274,19 @@ fn fitted(mount: Mount, pass: Pass, from: Position, shape: Route, widest: Int) -
   }
 
   to_face = pass.path.map(target => stops_to_face(mount, target))
-  to_hold = List.filled_by(to_face.size, at => stops_to_hold(mount, shape.aims[at], pass.path[at]))
+  to_have_signal =
+    List.filled_by(to_face.size, at => stops_to_have_signal(mount, shape.aims[at], pass.path[at]))
   to_lean = List.filled_by(to_face.size, at => stops_to_lean(mount, shape.aims[at], pass.path[at]))
-  holding = exact_fits(mount.azimuth, to_hold, from, shape, widest)
+  with_signal = exact_fits(mount.azimuth, to_have_signal, from, shape, widest)
   prove every turns: [Int], aims: [Position] {
     if is_turned(shape, turns, aims, widest) and has_enough_travel(mount, pass, aims) {
-      any route in holding { stands_for(mount, pass, from, route, aims, widest) }
+      any route in with_signal { stands_for(mount, pass, from, route, aims, widest) }
     }
   } by {
-    prove every at, aim in aims { keeps_within(mount.azimuth, to_hold[at], aim.azimuth) } by {
-      stops_decide_travel(mount, shape.aims[at], pass.path[at], to_hold[at], aim, aim)
+    prove every at, aim in aims {
+      keeps_within(mount.azimuth, to_have_signal[at], aim.azimuth)
+    } by {
+      stops_decide_travel(mount, shape.aims[at], pass.path[at], to_have_signal[at], aim, aim)
     }
 
     prove every at, aim in aims {
@@ -292,20 +295,20 @@ fn fitted(mount: Mount, pass: Pass, from: Position, shape: Route, widest: Int) -
       prove faces(aim, pass.path[at], shape.posture is :tipped)
     }
 
-    prove every route in holding {
+    prove every route in with_signal {
       if does_as_well(from.azimuth, route, aims, widest)
-          and has_cable(mount.azimuth, to_hold, route.aims) {
+          and has_cable(mount.azimuth, to_have_signal, route.aims) {
         stands_for(mount, pass, from, route, aims, widest)
       }
     } by {
       prove every at, aim in route.aims { has_travel_for(mount, aim, pass.path[at]) } by {
-        stops_decide_travel(mount, shape.aims[at], pass.path[at], to_hold[at], aims[at], aim)
+        stops_decide_travel(mount, shape.aims[at], pass.path[at], to_have_signal[at], aims[at], aim)
       }
     }
   }
 
   facing = nearest_fits(mount.azimuth, to_face, from, shape, widest)
-  facing + holding + exact_fits(mount.azimuth, to_lean, from, shape, widest)
+  facing + with_signal + exact_fits(mount.azimuth, to_lean, from, shape, widest)
 }
 
 // The routes that keep one posture, and have cable for the whole pass if any such route does.

@@ -1,7 +1,7 @@
 // The routes that change posture, at the peak or where the cable runs out.
 import ../mount { Mount, Position }
 import ../pass { Pass }
-import ../reach { hold }
+import ../reach { lean }
 import ../route { Crossing, Route, has_no_jump, is_along, is_as_named, is_unbroken }
 import ../sky { Direction, full_turn, half_turn }
 import ./shape { are_plain_shapes, rise_of, starting_turns }
@@ -29,9 +29,9 @@ pub fn tip_at_peak(mount: Mount, pass: Pass, peak: Int, before: Route, after: Ro
   swing.join(before, after, :tip_at_peak)
 }
 
-// The aim has to face the satellite.
-fn can_hold(mount: Mount, aim: Position, target: Direction) -> Bool {
-  mount.has(aim) or hold(mount, aim, target) is not none
+// The aim has to face the satellite. The dish may lean.
+fn can_have_signal(mount: Mount, aim: Position, target: Direction) -> Bool {
+  mount.has(aim) or lean(mount, aim, target) is not none
 }
 
 // About when a dish that leaves at the index `from` can join `after`, which moves on meanwhile.
@@ -48,15 +48,18 @@ fn best_departure(mount: Mount, pass: Pass, before: Route, after: Route, side: I
 
   // Until it has had the signal, the dish might as well have begun in the other posture.
   var met = 0
-  while met < pass.path.size and not can_hold(mount, before.aims[met], pass.path[met]) { met += 1 }
+  while met < pass.path.size and not can_have_signal(mount, before.aims[met], pass.path[met]) {
+    met += 1
+  }
 
-  // These count the seconds that each route can hold, from an index to the end.
+  // These count the seconds in which each route can have the signal, from an index to the end.
   var staying = 0, changing = List.filled(pass.path.size + 1, 0)
   var most = Int.min_value(), best: Int? = none
   for at in reverse met + 1..pass.path.size {
     (aim, target) = (before.aims[at], pass.path[at])
-    if can_hold(mount, aim, target) { staying += 1 }
-    changing[at] = changing[at + 1] + if can_hold(mount, after.aims[at], target) { 1 } else { 0 }
+    if can_have_signal(mount, aim, target) { staying += 1 }
+    changing[at] = changing[at + 1]
+      + if can_have_signal(mount, after.aims[at], target) { 1 } else { 0 }
     is_past_stop = (aim.azimuth - mount.nearest(aim).azimuth).sign() == side
     if not is_past_stop or changing[at] <= staying { continue }
 

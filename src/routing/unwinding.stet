@@ -1,12 +1,12 @@
 // The routes that go back a turn where the cable runs out.
 import ../mount { Mount, Position }
 import ../pass { Pass }
-import ../reach { hold }
+import ../reach { lean }
 import ../route { Route, is_rewound }
 import ../sky { full_turn }
 
 // Goes back a turn whenever the cable has run out, the signal is about to be lost, and the turn
-// before can reach the satellite. A dish that `waits` stays at the stop while any elevation has the
+// before can reach the satellite. A dish that `waits` stays at the stop while leaning keeps the
 // signal, so it may have several turns to make up. Also returns how often it went back.
 fn unwound(mount: Mount, pass: Pass, take route: Route, waits: Bool) -> (Route, Int) {
   claim is_rewound(old route, result.0)
@@ -21,7 +21,7 @@ fn unwound(mount: Mount, pass: Pass, take route: Route, waits: Bool) -> (Route, 
     if has_begun
         and overrun.abs() > mount.tolerance
         and axis.has(aim.azimuth + back)
-        and not (waits and hold(mount, aim, pass.path[at]) is not none) {
+        and not (waits and lean(mount, aim, pass.path[at]) is not none) {
       shift += back
       times += 1
     }
