@@ -206,6 +206,13 @@ test "a later swing through the zenith goes the long way if the cable will be ne
   expect not chosen.unwinds and chosen.ends() == (position(10, 10), position(200, 10))
 }
 
+test "if no turn has enough cable, an attempt to face the satellite may still lose the least" {
+  // The route goes past the stop to 385°, and comes back by the second about-face.
+  path = sweep(150, 180).path + sweep(355, 385).path + sweep(200, 230).path
+  chosen = plan_from(mount_with(0, 360), Pass { name: "twice", start: 0, path }, 180)
+  expect not chosen.unwinds and chosen.misses.size == 31
+}
+
 test "a late dish that has cable for a high pass isn't said to unwind" {
   var mount = Mount { ..mount_with(each(150, 170, 190), 460), tolerance: 300 }
   mount.elevation.speed = each(40, 300)

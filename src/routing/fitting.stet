@@ -1,4 +1,6 @@
 // The routes that keep one posture, on a turn that has cable for the whole pass if any has.
+part proofs/fitting
+
 import ../mount { Axis, Mount, Position, is_within_travel }
 import ../pass { Pass }
 import ../reach { can_reach, has_signal, lean }
@@ -42,23 +44,6 @@ fn stops_to_lean(mount: Mount, aim: Position, target: Direction) -> Stops {
     minds_low: is_in_reach and lean(mount, Position { ..aim, azimuth: low }, target) is none,
     minds_high: is_in_reach and lean(mount, Position { ..aim, azimuth: high }, target) is none,
   }
-}
-
-// If the aim has enough travel on the turn of `one`, it has on just those that keep to its stops.
-proof fn stops_decide_travel(
-  mount: Mount,
-  aim: Position,
-  target: Direction,
-  stops: Stops,
-  one: Position,
-  other: Position,
-) {
-  require stops_to_have_signal(mount, aim, target) == stops
-  require faces_alike(one, aim) and faces_alike(other, aim) and has_travel_for(mount, one, target)
-  claim has_travel_for(mount, other, target) == keeps_within(mount.azimuth, stops, other.azimuth)
-
-  elevation = mount.nearest(aim).elevation
-  sky.turns_change_no_error(Position { ..one, elevation }, Position { ..other, elevation }, target)
 }
 
 // The route faces the same way as `aims`, and has no swing that's wider than `widest`. It starts no
@@ -193,14 +178,8 @@ spec fn offers_fit(
   }
 }
 
-// The shape fitted to the cable, from the turn on each side of the dish.
-fn nearest_fits(
-  axis: Axis,
-  stops: [Stops],
-  from: Position,
-  shape: Route,
-  widest: Int,
-) -> List<Route> {
+// The shape fitted to the cable, from the turn on each side of the dish. Either may miss the stops.
+fn attempts(axis: Axis, stops: [Stops], from: Position, shape: Route, widest: Int) -> List<Route> {
   require shape.aims.size == stops.size > 0
   claim every route in result { is_rewound(shape, route) }
   claim offers_fit(axis, stops, from, shape, widest, result)
@@ -212,19 +191,13 @@ fn nearest_fits(
   ]
 }
 
-// Leaves out a fit that couldn't be kept within the stops, since each route costs time and memory.
-fn exact_fits(
-  axis: Axis,
-  stops: [Stops],
-  from: Position,
-  shape: Route,
-  widest: Int,
-) -> List<Route> {
+// The attempts that keep within the stops.
+fn successes(axis: Axis, stops: [Stops], from: Position, shape: Route, widest: Int) -> List<Route> {
   require shape.aims.size == stops.size > 0
   claim every route in result { is_rewound(shape, route) }
   claim offers_fit(axis, stops, from, shape, widest, result)
 
-  nearest_fits(axis, stops, from, shape, widest)
+  attempts(axis, stops, from, shape, widest)
     .filter(route => keeps_to_stops(axis, stops, route.aims))
 }
 
@@ -259,56 +232,51 @@ pub proof fn more_routes_offer_as_much(
   claim offers_every_turn(mount, pass, from, more, widest)
 }
 
-// The shape fitted so as to face the satellite, to have its signal, and to have it by leaning at
-// the stops. Any of those may lose the least.
-fn fitted(mount: Mount, pass: Pass, from: Position, shape: Route, widest: Int) -> List<Route> {
+// Each way to add turns to the shape that has enough travel has a route that stands for it.
+spec fn stands_for_turns_of(
+  mount: Mount,
+  pass: Pass,
+  from: Position,
+  shape: Route,
+  widest: Int,
+  found: [Route],
+) -> Bool {
+  every turns: [Int], aims: [Position] {
+    if is_turned(shape, turns, aims, widest) and has_enough_travel(mount, pass, aims) {
+      any route in found { stands_for(mount, pass, from, route, aims, widest) }
+    }
+  }
+}
+
+// The shape fitted to the cable in three ways: to face the satellite, to have its signal, and to
+// have it by leaning at the stops. Any of those may lose the least.
+fn in_one_posture(
+  mount: Mount,
+  pass: Pass,
+  from: Position,
+  shape: Route,
+  widest: Int,
+) -> List<Route> {
   proved require is_along(pass, shape) and shape.crossing is none
   claim every route in result {
     is_along(pass, route) and route.posture == shape.posture and route.crossing is none
   }
 
-  claim every turns: [Int], aims: [Position] {
-    if is_turned(shape, turns, aims, widest) and has_enough_travel(mount, pass, aims) {
-      any route in result { stands_for(mount, pass, from, route, aims, widest) }
-    }
-  }
+  claim stands_for_turns_of(mount, pass, from, shape, widest, result)
 
-  to_face = pass.path.map(target => stops_to_face(mount, target))
-  to_have_signal =
-    List.filled_by(to_face.size, at => stops_to_have_signal(mount, shape.aims[at], pass.path[at]))
-  to_lean = List.filled_by(to_face.size, at => stops_to_lean(mount, shape.aims[at], pass.path[at]))
-  with_signal = exact_fits(mount.azimuth, to_have_signal, from, shape, widest)
-  prove every turns: [Int], aims: [Position] {
-    if is_turned(shape, turns, aims, widest) and has_enough_travel(mount, pass, aims) {
-      any route in with_signal { stands_for(mount, pass, from, route, aims, widest) }
-    }
-  } by {
-    prove every at, aim in aims {
-      keeps_within(mount.azimuth, to_have_signal[at], aim.azimuth)
-    } by {
-      stops_decide_travel(mount, shape.aims[at], pass.path[at], to_have_signal[at], aim, aim)
-    }
+  (axis, aims, path) = (mount.azimuth, shape.aims, pass.path)
+  to_face = path.map(target => stops_to_face(mount, target))
+  to_have_signal = List.filled_by(path.size, at => stops_to_have_signal(mount, aims[at], path[at]))
+  to_lean = List.filled_by(path.size, at => stops_to_lean(mount, aims[at], path[at]))
 
-    prove every at, aim in aims {
-      if is_within_travel(mount, aim) { sky.can_face(mount, pass.path[at]) }
-    } by {
-      prove faces(aim, pass.path[at], shape.posture is :tipped)
-    }
-
-    prove every route in with_signal {
-      if does_as_well(from.azimuth, route, aims, widest)
-          and has_cable(mount.azimuth, to_have_signal, route.aims) {
-        stands_for(mount, pass, from, route, aims, widest)
-      }
-    } by {
-      prove every at, aim in route.aims { has_travel_for(mount, aim, pass.path[at]) } by {
-        stops_decide_travel(mount, shape.aims[at], pass.path[at], to_have_signal[at], aims[at], aim)
-      }
-    }
-  }
-
-  facing = nearest_fits(mount.azimuth, to_face, from, shape, widest)
-  facing + with_signal + exact_fits(mount.azimuth, to_lean, from, shape, widest)
+  // If no turn has enough cable, an attempt that fails may still lose the least, since no other
+  // route chooses which way to take each about-face. But each route costs time and memory, so only
+  // the attempts to face the satellite are kept when they fail.
+  facing = attempts(axis, to_face, from, shape, widest)
+  with_signal = successes(axis, to_have_signal, from, shape, widest)
+  leaning = successes(axis, to_lean, from, shape, widest)
+  proof signal_fits_stand_for_turns(mount, pass, from, shape, widest, to_have_signal, with_signal)
+  facing + with_signal + leaning
 }
 
 // The routes that keep one posture, and have cable for the whole pass if any such route does.
@@ -324,8 +292,8 @@ pub fn clear_routes(
   claim every route in result { is_along(pass, route) and route.crossing is none }
   claim offers_every_turn(mount, pass, from, result, widest)
 
-  var found = fitted(mount, pass, from, plain[0], widest)
-  if plain.get(1) is some(tipped) { found += fitted(mount, pass, from, tipped, widest) }
+  var found = in_one_posture(mount, pass, from, plain[0], widest)
+  if plain.get(1) is some(tipped) { found += in_one_posture(mount, pass, from, tipped, widest) }
 
   prove every turn: Turn, aims: [Position] {
     if is_clear(mount, pass, turn, aims) and swings_at_most(aims, widest) {
