@@ -1,8 +1,9 @@
 // Chooses a track for each pass, each of which starts where the one before left the dish.
+import ./choice { follows_whole_pass, rules_out_unwinding }
 import ./mount { Mount, Position, is_within_limits, is_within_travel }
 import ./pass { Pass }
 import ./reach { is_in_reach }
-import ./route { Maneuver, is_as_named, is_unbroken }
+import ./route { is_as_named, is_unbroken }
 import ./routing/candidates
 import ./routing/fitting { stands_for, swing_within_speed }
 import ./sky
@@ -11,37 +12,6 @@ import ./track {
   Rest, Track, can_play_all, has_time, is_blocked, is_sound, keeps_to_goals, never_parks,
 }
 import ./turn { Turn, has_travel_for, is_clear, swings_at_most }
-
-// It never unwinds, and loses no second through its choice of route.
-pub spec fn follows_whole_pass(option: Track) -> Bool {
-  not option.unwinds and every miss in option.misses { miss.cause is :out_of_reach | :too_fast }
-}
-
-pub fn rules_out_unwinding(option: Track) -> Bool {
-  claim result == follows_whole_pass(option)
-
-  not option.unwinds and option.misses.all(miss => not miss.cause.is_routes_fault)
-}
-
-// In a tie, the lowest wins.
-table maneuver_cost(maneuver: Maneuver?) -> Int {
-  none                             => 0
-  :tip_at_peak                     => 1
-  :round_zenith or :unwind_at_peak => 2
-  :tip_at_stop                     => 3
-}
-
-// Fewest lost seconds comes first, and the rest only breaks ties.
-pub fn score(option: Track, lost: Int) -> (Int, Bool, Int, Bool, Bool, Int) {
-  (
-    lost,
-    option.unwinds,
-    maneuver_cost(option.maneuver),
-    option.posture is :tipped,
-    option.meets_stop,
-    option.lead_in,
-  )
-}
 
 spec fn is_best(chosen: Track, options: [Track]) -> Bool {
   if any option in options { follows_whole_pass(option) } {
@@ -63,9 +33,7 @@ fn choose(options: [Track]) -> Track {
     }
   }
 
-  can_follow = options.any(rules_out_unwinding)
-  options.min_by(option => (can_follow and option.unwinds, score(option, option.misses.size)))
-    else panic("every pass has a route")
+  options[choice.winner(options, options.map(option => option.misses.size))]
 }
 
 // The turn has enough travel for the whole pass, and the dish has time to get to its start.

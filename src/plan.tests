@@ -10,7 +10,7 @@ fn plan_from(mount: Mount, pass: Pass, azimuth: Int) -> Track {
 // The commands for the first and last seconds of the pass.
 fn Track.ends(self) -> (Position, Position) { (@commands[@lead_in], @rest().position) }
 
-fn Track.manner(self) -> (route.Posture, Maneuver?) { (@posture, @maneuver) }
+fn Track.manner(self) -> (route.Posture, route.Maneuver?) { (@posture, @maneuver) }
 
 test "the far turn is chosen when the near one would run out of cable" {
   chosen = plan_from(mount_with(-270, 270), sweep(200, 320), 200)

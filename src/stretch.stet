@@ -1,7 +1,8 @@
 // Chooses a route for one stretch of a pass, given the higher passes on either side of it.
+import ./choice { follows_whole_pass }
 import ./mount { Mount, Position, is_within_limits, is_within_travel }
 import ./pass { Pass }
-import ./plan { follows_whole_pass, rules_out_unwinding }
+import ./plan
 import ./slot { Slot, can_visit, is_on_mount }
 import ./track { Rest, Track, is_sound }
 import ./turn { Turn, is_clear }
@@ -46,9 +47,9 @@ fn seconds_lost(mount: Mount, slot: Slot, option: Track) -> Int {
 }
 
 spec fn is_best(mount: Mount, slot: Slot, chosen: Track, options: [Track]) -> Bool {
-  can_follow = any option in options { follows_whole_pass(option) }
-  not (can_follow and chosen.unwinds) and every option in options {
-    can_follow and option.unwinds or loss(mount, slot, chosen) <= loss(mount, slot, option)
+  is_followed = any option in options { follows_whole_pass(option) }
+  not (is_followed and chosen.unwinds) and every option in options {
+    is_followed and option.unwinds or loss(mount, slot, chosen) <= loss(mount, slot, option)
   }
 }
 
@@ -90,8 +91,5 @@ pub fn plan_stretch(mount: Mount, start: Position, slot: Slot, stretch: Pass) ->
   // With no `since`, the dish has all the time that it needs, so no option is late.
   rest = Rest { position: slot.before?.position else start }
   options = plan.options_for(mount, stretch, rest, other_origins(mount, start, slot, stretch))
-  can_follow = options.any(rules_out_unwinding)
-  options.min_by(option => {
-    (can_follow and option.unwinds, plan.score(option, seconds_lost(mount, slot, option)))
-  }) else panic("every pass has a route")
+  options[choice.winner(options, options.map(option => seconds_lost(mount, slot, option)))]
 }

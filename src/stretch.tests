@@ -66,7 +66,8 @@ test "a stretch that's too short for its pass's way round the zenith may unwind"
   (mount.azimuth.speed, mount.elevation.speed) = (200, 600)
   pass = arch(304, 89.35)
   whole = plan_in(Slot {}, mount, pass, 180)
-  expect (whole.posture, whole.maneuver) is (:upright, :round_zenith) and rules_out_unwinding(whole)
+  expect (whole.posture, whole.maneuver) is (:upright, :round_zenith)
+    and choice.rules_out_unwinding(whole)
 
   slot = Slot { before: waypoint(1150, 169), after: waypoint(1252, 141) }
   stretch = slot.stretch_of(pass) else panic("the slot is in the pass")
