@@ -1,9 +1,9 @@
 // Gives a track that's already planned a new lead-in, and leaves the seconds of its pass alone.
 import ./mount { Mount, Position, can_move, is_within_limits, is_within_travel }
-import ./track { Rest, Track }
+import ./track { Rest, Track, lead_in_rows }
 
 // The track begins where the dish is, once it's free, and as late as it can.
-pub spec fn leads_in(mount: Mount, track: Track) -> Bool {
+pub spec fn has_shortest_lead_in(mount: Mount, track: Track) -> Bool {
   1 <= track.lead_in < track.commands.size
     and is_within_limits(mount, track.commands)
     and track.commands[0] == track.waited.position
@@ -29,11 +29,6 @@ pub spec fn plays_all(tracks: [Track], planned: [Track]) -> Bool {
   tracks.size == planned.size and every at, track in tracks { plays(track, planned[at]) }
 }
 
-// A lead-in has at least one row.
-pub fn rows_needed(mount: Mount, from: Position, opening: Position) -> Int {
-  max(mount.seconds_to_move(from, opening), 1)
-}
-
 // Any lead-in that `planned` has is replaced.
 pub fn with_lead_in(mount: Mount, rest: Rest, planned: Track) -> Track {
   proved require 0 <= planned.lead_in < planned.commands.size
@@ -44,11 +39,11 @@ pub fn with_lead_in(mount: Mount, rest: Rest, planned: Track) -> Track {
     seconds > 0 and can_move(mount, rest.position, planned.commands[planned.lead_in], seconds)
   }
 
-  claim result.waited == rest and leads_in(mount, result) and plays(result, planned)
+  claim result.waited == rest and has_shortest_lead_in(mount, result) and plays(result, planned)
   claim result.park == planned.park
 
   opening = planned.commands[planned.lead_in]
-  rows = rows_needed(mount, rest.position, opening)
+  rows = lead_in_rows(mount, rest.position, opening)
   arrival = mount.drive(rest.position, List.filled(rows, opening))
   Track {
     ..planned,

@@ -1,8 +1,10 @@
 // Sends the dish back to `start` after each track. The tracks are planned first, with no regard to
 // parking, so that it can't change a route.
-import ./lead_in { leads_in, plays, plays_all, rows_needed, with_lead_in }
+import ./lead_in { has_shortest_lead_in, plays, plays_all, with_lead_in }
 import ./mount { Mount, Position, can_move, has_moved, is_within_limits, is_within_travel }
-import ./track { Rest, Track, can_play, can_play_all, carries_on, leaves_dish_at, never_parks }
+import ./track {
+  Rest, Track, can_play, can_play_all, carries_on, lead_in_rows, leaves_dish_at, never_parks,
+}
 
 // Each axis heads for `start` at full speed, and the last row is the first in which both are there.
 spec fn goes_back(mount: Mount, from: Position, start: Position, rows: [Position]) -> Bool {
@@ -37,7 +39,7 @@ fn has_time_to_park(mount: Mount, start: Position, track: Track, next: Track) ->
   claim result == can_park(mount, start, track, next)
 
   arrival = track.end() + mount.seconds_to_move(track.rest().position, start)
-  arrival <= next.rise() - rows_needed(mount, start, next.commands[next.lead_in])
+  arrival <= next.rise() - lead_in_rows(mount, start, next.commands[next.lead_in])
 }
 
 spec fn parks(mount: Mount, start: Position, track: Track) -> Bool {
@@ -53,7 +55,7 @@ spec fn parks_if_it_can(
   planned_next: Track,
 ) -> Bool {
   if can_park(mount, start, track, next) {
-    parks(mount, start, track) and leads_in(mount, next)
+    parks(mount, start, track) and has_shortest_lead_in(mount, next)
   } else {
     track.park.is_empty() and next.commands == planned_next.commands
   }

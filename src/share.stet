@@ -1,6 +1,6 @@
 // Shares the dish between passes: joins their parts by lead-ins, and lists the seconds that gave
 // way.
-import ./lead_in { leads_in, plays_all, with_lead_in }
+import ./lead_in { has_shortest_lead_in, plays_all, with_lead_in }
 import ./mount { Mount, Position, is_within_travel }
 import ./part { is_part_of, is_playable }
 import ./pass { Pass }
@@ -16,7 +16,7 @@ pub data Schedule { tracks: List<Track>, gave_way: List<GaveWay> = [] }
 // The dish neither jumps nor goes back in time between the tracks.
 spec fn is_joined(mount: Mount, start: Position, tracks: [Track]) -> Bool {
   every at, track in tracks {
-    leads_in(mount, track)
+    has_shortest_lead_in(mount, track)
       and track.park.is_empty()
       and if at == 0 {
         track.waited == Rest { position: start }

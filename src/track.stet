@@ -104,7 +104,7 @@ spec fn begins_at(track: Track, rest: Rest) -> Bool {
 }
 
 // If there's time, the lead-in arrives just as the pass begins. If not, it takes all that there is.
-spec fn leads_in(mount: Mount, pass: Pass, rest: Rest, track: Track) -> Bool {
+spec fn arrives_if_it_can(mount: Mount, pass: Pass, rest: Rest, track: Track) -> Bool {
   in_time = has_time(mount, pass, rest, track.opening)
   (track.commands.get(track.lead_in) == track.opening) == in_time
     and (in_time or rest.since == track.start)
@@ -233,7 +233,7 @@ spec fn describes_route(mount: Mount, pass: Pass, track: Track) -> Bool {
 pub spec fn is_sound(mount: Mount, pass: Pass, rest: Rest, track: Track) -> Bool {
   covers(track, pass)
     and begins_at(track, rest)
-    and leads_in(mount, pass, rest, track)
+    and arrives_if_it_can(mount, pass, rest, track)
     and is_within_limits(mount, track.commands)
     and describes_route(mount, pass, track)
     and lists_misses(mount, pass, track.commands[track.lead_in..], pass.path.size, track.misses)
@@ -329,6 +329,11 @@ pub spec fn keeps_to_goals(mount: Mount, goals: [Position], track: Track) -> Boo
   }
 }
 
+// How many rows it takes to get to `opening` at full speed. A lead-in has at least one.
+pub fn lead_in_rows(mount: Mount, from: Position, opening: Position) -> Int {
+  max(mount.seconds_to_move(from, opening), 1)
+}
+
 // `goals` are the route's aims, or a refinement of them.
 pub fn follow(mount: Mount, pass: Pass, route: Route, goals: [Position], rest: Rest) -> Track {
   require goals.size == pass.path.size
@@ -342,7 +347,7 @@ pub fn follow(mount: Mount, pass: Pass, route: Route, goals: [Position], rest: R
   // The lead-in begins as late as it can. If the pass before leaves too little time, it's cut
   // short.
   opening = mount.nearest(goals[0])
-  needed = max(mount.seconds_to_move(rest.position, opening), 1)
+  needed = lead_in_rows(mount, rest.position, opening)
   lead_in = if rest.since is some(since) { min(needed, pass.start - since) } else { needed }
   commands = mount.drive(rest.position, List.filled(lead_in - 1, goals[0]) + goals)
   misses =
@@ -364,7 +369,7 @@ pub fn follow(mount: Mount, pass: Pass, route: Route, goals: [Position], rest: R
 
   // Taking the parts one at a time keeps the proof quick.
   prove has_moved(mount, rest.position, goals[0], lead_in, track.commands[lead_in])
-  prove leads_in(mount, pass, rest, track)
+  prove arrives_if_it_can(mount, pass, rest, track)
   prove describes_route(mount, pass, track)
   track
 }
