@@ -86,11 +86,7 @@ pub fn options_for(mount: Mount, pass: Pass, rest: Rest, others: [Position] = []
 
     // A track costs time and memory, so none is made for a route that's already ruled out.
     if way.unwinds() and options.any(rules_out_unwinding) { continue }
-
-    direct = track.follow(mount, pass, way, way.aims, rest)
-    has_gaps = not direct.misses.is_empty()
-    options.push(direct)
-    if has_gaps { options += refined_tracks(mount, pass, way, rest) }
+    options += tracks_along(mount, pass, way, rest)
   }
 
   proof every_turn_is_served(mount, pass, rest, ways, options)
@@ -98,13 +94,24 @@ pub fn options_for(mount: Mount, pass: Pass, rest: Rest, others: [Position] = []
   options
 }
 
-fn refined_tracks(mount: Mount, pass: Pass, way: Route, rest: Rest) -> List<Track> {
+// The track that goes straight along the route, and if that has gaps, those that are steered.
+fn tracks_along(mount: Mount, pass: Pass, way: Route, rest: Rest) -> List<Track> {
   proved require is_as_named(mount, pass, way)
   proved require is_within_travel(mount, rest.position)
   proved require if rest.since is some(since) { since < pass.start }
   claim every option in result { is_sound(mount, pass, rest, option) }
+  claim result.size > 0 and is_direct(mount, way, result[0])
 
-  steering.refinements(mount, pass, way).map(goals => track.follow(mount, pass, way, goals, rest))
+  var tracks: List<Track> = [track.follow(mount, pass, way, way.aims, rest)]
+  if tracks[0].misses.is_empty() { return tracks }
+  for goals in steering.refinements(mount, pass, way) {
+    invariant tracks.size > 0 and is_direct(mount, way, tracks[0])
+    invariant every option in tracks { is_sound(mount, pass, rest, option) }
+
+    tracks.push(track.follow(mount, pass, way, goals, rest))
+  }
+
+  tracks
 }
 
 fn choose(options: [Track]) -> Track {

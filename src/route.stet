@@ -152,6 +152,7 @@ spec fn crosses_as_named(mount: Mount, pass: Pass, route: Route) -> Bool {
 
 // The aims do what the summary's words for the route say.
 pub spec fn is_as_named(mount: Mount, pass: Pass, route: Route) -> Bool {
+  opaque
   is_along(pass, route) and crosses_as_named(mount, pass, route)
 }
 

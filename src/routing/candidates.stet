@@ -63,15 +63,24 @@ fn turned_shapes(mount: Mount, pass: Pass, plain: [Route], from: Position) -> Li
   found
 }
 
+// The shape is as it's named on any turn, and however it's unwound. A tip at a stop wouldn't be.
+spec fn can_be_rewound(mount: Mount, pass: Pass, shape: Route) -> Bool {
+  is_as_named(mount, pass, shape) and shape.crossing?.maneuver is not :tip_at_stop
+}
+
 // The routes that differ in more than their starting turn.
 fn shapes(mount: Mount, pass: Pass, plain: [Route]) -> List<Route> {
   proved require are_plain_shapes(mount, pass, plain)
-  claim every shape in result { is_as_named(mount, pass, shape) }
+  claim every shape in result { can_be_rewound(mount, pass, shape) }
 
   var found = plain + plain.filter_map(shape => with_about_face_reversed(shape))
   peak = pass.peak()
   for before in plain {
+    invariant every shape in found { can_be_rewound(mount, pass, shape) }
+
     for after in plain {
+      invariant every shape in found { can_be_rewound(mount, pass, shape) }
+
       found.push(
         if before.posture == after.posture {
           go_round_peak(mount, pass, peak, before)
@@ -87,7 +96,9 @@ fn shapes(mount: Mount, pass: Pass, plain: [Route]) -> List<Route> {
 
 // The shape on each turn that's worth trying, with and without unwinding.
 fn on_each_turn(mount: Mount, pass: Pass, shape: Route, rise: Int, from: Position) -> List<Route> {
+  proved require can_be_rewound(mount, pass, shape)
   claim every route in result { is_rewound(shape, route) }
+  claim every route in result { is_as_named(mount, pass, route) }
 
   var found = List<Route>()
   for turns in starting_turns(mount.azimuth, shape.aims, rise, from.azimuth) {

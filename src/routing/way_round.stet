@@ -13,7 +13,8 @@ fn other_way(swing: Int) -> Int {
 // Keeps the shape's posture, and turns against the satellite's bearing at the peak.
 pub fn go_round_peak(mount: Mount, pass: Pass, peak: Int, shape: Route) -> Route {
   proved require peak == pass.peak() and is_along(pass, shape) and shape.crossing is none
-  claim is_as_named(mount, pass, result)
+  claim is_as_named(mount, pass, result) and result.posture == shape.posture
+  claim result.crossing?.maneuver is :round_zenith | :unwind_at_peak
 
   var swing = swing_at_peak(mount.azimuth, pass, peak, shape, shape, other_way)
   axis = mount.elevation

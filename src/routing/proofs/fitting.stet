@@ -29,7 +29,8 @@ proof fn signal_fits_stand_for_turns(
 ) {
   require is_along(pass, shape) and shape.crossing is none and stops.size == pass.path.size
   require every at in 0..stops.size {
-    stops_to_have_signal(mount, shape.aims[at], pass.path[at]) == stops[at]
+    stops_to_have_signal(mount, shape.aims[at], pass.path[at]) returns _
+      and stops_to_have_signal(mount, shape.aims[at], pass.path[at]) == stops[at]
   }
 
   require offers_fit(mount.azimuth, stops, from, shape, widest, found)
