@@ -1,11 +1,7 @@
-import ./fixtures { mount_with, position, sweep }
-import ./plan
-import ./track { Rest }
+import ./fixtures { mount_with, plan_from, sweep }
 
 // A track that's at a stop for 10 s, and so doesn't rule out unwinding.
-fn blocked_track() -> Track {
-  plan.plan_pass(mount_with(0, 360), sweep(350, 371), Rest { position: position(350, 10) })
-}
+fn blocked_track() -> Track { plan_from(mount_with(0, 360), sweep(350, 371), 350) }
 
 test "ties go to no unwinding, the simpler maneuver, upright, clear cable and a short lead-in" {
   best = Track { ..blocked_track(), meets_stop: false, lead_in: 1 }

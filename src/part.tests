@@ -1,5 +1,4 @@
 import ./fixtures { Crowd, crowd, mount_with, position, still, sweep }
-import ./mount { Axis }
 
 // Each part's rank, and its first and last seconds.
 fn outline(passes: [Pass]) -> List<(Int, Int, Int)> {
@@ -28,7 +27,7 @@ test "a lower pass can have the seconds that a higher one gave up" {
 
 test "no unwinding is chosen for seconds that give way anyway, and their gap isn't the part's" {
   // The cable runs out at 1100, and the dish has to leave for the higher pass well before.
-  slow = Mount { ..mount_with(0, 360), elevation: Axis { low: 0, high: 9000, speed: 10 } }
+  slow = mount_with(0, 360, speeds: (6, 0.1))
   var high = still(300, 1301, 1310)
   for edit point in high.path { point.height = 35.0 }
   part = parts_of(slow, position(180, 10), [high, sweep(260, 560)])[0]

@@ -1,38 +1,32 @@
-import ./fixtures { arch, mount_with, position, sweep }
+import ./fixtures {
+  Azimuth, Bearing, Cable, Degrees, Height, Percent, ShortCable, Speed, Sweep, WideTolerance, arch,
+  ends, manner, mount_with, pass_through, plan_from, position, sweep, tour,
+}
 import ./mount { Axis }
 import ./sky { Direction }
 import ./track { Cause }
 
-fn plan_from(mount: Mount, pass: Pass, azimuth: Int) -> Track {
-  plan_pass(mount, pass, Rest { position: position(azimuth, 0) })
-}
-
-// The commands for the first and last seconds of the pass.
-fn Track.ends(self) -> (Position, Position) { (@commands[@lead_in], @rest().position) }
-
-fn Track.manner(self) -> (route.Posture, route.Maneuver?) { (@posture, @maneuver) }
-
 test "the far turn is chosen when the near one would run out of cable" {
   chosen = plan_from(mount_with(-270, 270), sweep(200, 320), 200)
-  expect chosen.ends() == (position(-160, 10), position(-40, 10))
+  expect ends(chosen) == (position(-160, 10), position(-40, 10))
   expect chosen.lead_in == 60 and chosen.misses.is_empty()
 }
 
 test "the nearer turn is chosen when both have enough cable" {
   (mount, pass) = (mount_with(-270, 270), sweep(200, 260))
-  expect plan_from(mount, pass, 30).ends().0 == position(200, 10)
-  expect plan_from(mount, pass, 10).ends().0 == position(-160, 10)
+  expect ends(plan_from(mount, pass, 30)).0 == position(200, 10)
+  expect ends(plan_from(mount, pass, 10)).0 == position(-160, 10)
 }
 
 test "a turn that's clear of the stop beats a nearer one that grazes it" {
-  expect plan_from(mount_with(-270, 270), sweep(200, 271), 200).ends().0 == position(-160, 10)
+  expect ends(plan_from(mount_with(-270, 270), sweep(200, 271), 200)).0 == position(-160, 10)
 }
 
 test "if no turn has enough cable, the dish unwinds only where that saves signal" {
   mount = mount_with(0, 360)
   expect plan_from(mount, sweep(270, 450), 180).unwinds
-  expect plan_from(mount, sweep(270, 370), 180).ends() == (position(270, 10), position(360, 10))
-  expect plan_from(mount, sweep(350, 450), 180).ends() == (position(0, 10), position(90, 10))
+  expect ends(plan_from(mount, sweep(270, 370), 180)) == (position(270, 10), position(360, 10))
+  expect ends(plan_from(mount, sweep(350, 450), 180)) == (position(0, 10), position(90, 10))
 }
 
 test "through the zenith, the dish swings the way that has cable" {
@@ -43,35 +37,34 @@ test "through the zenith, the dish swings the way that has cable" {
 test "an overhead pass is kept by tipping over, where the mount allows it" {
   pass = arch(60, each(89.2, 90.0))
   chosen = plan_from(mount_with(0, 360, top: 180), pass, 0)
-  expect chosen.manner() is (:upright, :tip_at_peak) and chosen.misses.is_empty()
-  expect chosen.ends() == (position(60, 0), position(60, 180))
+  expect manner(chosen) is (:upright, :tip_at_peak) and chosen.misses.is_empty()
+  expect ends(chosen) == (position(60, 0), position(60, 180))
 
   limited = plan_from(mount_with(0, 360, top: each(90, 100)), pass, 0)
-  expect limited.manner() is (:upright, none) and not limited.misses.is_empty()
+  expect manner(limited) is (:upright, none) and not limited.misses.is_empty()
 }
 
 test "a dish that can't face the rise starts on its back" {
   chosen = plan_from(mount_with(180, 300, top: 180), arch(60, 90.0), 200)
-  expect chosen.manner() is (:tipped, :tip_at_peak) and chosen.misses.is_empty()
-  expect chosen.ends() == (position(240, 180), position(240, 0))
+  expect manner(chosen) is (:tipped, :tip_at_peak) and chosen.misses.is_empty()
+  expect ends(chosen) == (position(240, 180), position(240, 0))
 }
 
 test "tipping over for a whole pass avoids the stop" {
   chosen = plan_from(mount_with(0, 360, top: 180), sweep(270, 450), 270)
-  expect chosen.manner() is (:tipped, none) and chosen.misses.is_empty()
-  expect chosen.ends() == (position(90, 170), position(270, 170))
+  expect manner(chosen) is (:tipped, none) and chosen.misses.is_empty()
+  expect ends(chosen) == (position(90, 170), position(270, 170))
 }
 
 test "the dish stays upright when tipping gains nothing" {
-  expect plan_from(mount_with(0, 360, top: 180), sweep(10, 100), 190).manner() is (:upright, none)
+  expect manner(plan_from(mount_with(0, 360, top: 180), sweep(10, 100), 190)) is (:upright, none)
 }
 
 test "a head start keeps a satellite that's a little faster than the motor" {
-  var mount = mount_with(0, 360)
-  mount.azimuth.speed = 90  // Over 20 s, it falls 2° behind.
+  mount = mount_with(0, 360, speeds: (0.9, 3))  // Over 20 s, it falls 2° behind.
   chosen = plan_from(mount, sweep(100, 120), 100)
   expect chosen.misses.is_empty()
-  expect chosen.ends().0.azimuth == 10_099
+  expect Degrees.units(ends(chosen).0.azimuth) == 100.99
 }
 
 test "a lead-in starts where the pass before ended" {
@@ -87,50 +80,36 @@ test "passes may touch, but not share a second" {
   expect plan_passes(mount, start, [sweep(10, 70), sweep(71, 80, start: 1060)]) fails Overlap { .. }
 }
 
-type Degrees = Int where -400 <= it <= 400
-type Spare = Int where 0 <= it <= 800
-
 // The stops are put around the pass, so this knows that a turn fits without asking the code.
 test "a pass that has enough cable on some turn is followed without a break" (
-  first: Degrees,
-  last: Degrees,
-  spare: (Spare, Spare),
+  first: Azimuth,
+  last: Azimuth,
+  spare: (Cable, Cable),
   parked: u16,
 ) {
   (low, high) = (min(first, last) - spare.0, max(first, last) + spare.1)
   chosen = plan_from(mount_with(low, high), sweep(first, last), low + parked % (high - low + 1))
-  (begin, end) = chosen.ends()
+  (begin, end) = ends(chosen)
   expect not chosen.unwinds and chosen.misses.is_empty()
   expect end.azimuth - begin.azimuth == (last - first) * 100
 }
 
-type Bearing = Int where 0 <= it <= 360
-type Height = Int where -90 <= it <= 90
 type Tilt = Int where 0 <= it <= 180
-type Hundredths = Int where 1 <= it <= 9000
-
-fn axis(low: Int, travel: Int, speed: Int) -> Axis {
-  Axis { low: low * 100, high: (low + travel) * 100, speed }
-}
+type AnySpeed = Degrees where 0.01 <= it <= 90
+type AnyTolerance = Degrees where 0.01 <= it <= 90
 
 test "any mount can be given a track for a satellite that jumps about" (
   points: [(Bearing, Height); 5],
-  azimuth: (Degrees, Spare, Hundredths),
-  elevation: (Height, Tilt, Hundredths),
-  tolerance: Hundredths,
+  low: Azimuth,
+  cable: Cable,
+  bottom: Height,
+  tilt: Tilt,
+  speeds: (AnySpeed, AnySpeed),
+  tolerance: AnyTolerance,
 ) {
-  mount = Mount {
-    azimuth: axis(azimuth.0, azimuth.1, azimuth.2),
-    elevation: axis(elevation.0, elevation.1, elevation.2),
-    tolerance,
-  }
-
+  mount = mount_with(low, low + cable, bottom + tilt, bottom, speeds, tolerance)
   path = points.map(((bearing, height)) => Direction { bearing: F64(bearing), height: F64(height) })
-  chosen = plan_pass(
-    mount,
-    Pass { name: "wild", start: 0, path },
-    Rest { position: position(azimuth.0, elevation.0) },
-  )
+  chosen = plan_from(mount, Pass { name: "wild", start: 0, path }, low, bottom)
   expect chosen.end() == 4 and chosen.commands.all(command => mount.has(command))
 }
 
@@ -141,7 +120,7 @@ test "swinging the other way through the zenith never counts as unwinding" {
   }))
 
   chosen = plan_from(mount_with(0, 360), Pass { name: "shuttle", start: 0, path }, 90)
-  expect chosen.ends() == (position(90, 80), position(270, 80))
+  expect ends(chosen) == (position(90, 80), position(270, 80))
   expect not chosen.unwinds and chosen.misses.all(miss => miss.cause is :too_fast)
 }
 
@@ -149,16 +128,16 @@ test "a satellite that circles below the horizon is met on the turn that it rise
   var pass = sweep(10, 900)
   for edit point in pass.path[..790] { point.height = -10.0 }
   chosen = plan_from(mount_with(0, 360), pass, 10)
-  expect not chosen.unwinds and chosen.ends().1 == position(180, 10)
+  expect not chosen.unwinds and ends(chosen).1 == position(180, 10)
   expect chosen.misses.size == 790 and chosen.misses.all(miss => miss.cause is :out_of_reach)
 }
 
 test "a pass that comes within the tolerance of the zenith is kept by going the other way round" {
   // The bearing runs from 230° through west to 410°, but the dish can go through east to 50°.
-  mount = Mount { ..mount_with(0, 360), tolerance: 1000 }
+  mount = mount_with(0, 360, tolerance: 10)
   chosen = plan_from(mount, arch(230, each(84.0, 89.5)), 230)
   expect not chosen.unwinds and chosen.misses.size == 0
-  expect chosen.ends() == (position(230, 0), position(50, 0))
+  expect ends(chosen) == (position(230, 0), position(50, 0))
 }
 
 // Whether any motion in whole degrees of azimuth has the signal in every second, with a fifth of
@@ -181,19 +160,17 @@ fn can_keep_signal(mount: Mount, pass: Pass) -> Bool {
   reached.has(true)
 }
 
-type Beam = Int where 3 <= it <= 15
-type Percent = Int where 0 <= it <= 100
-type Travel = Int where 300 <= it <= 400
+type AboutOneTurn = Int where 300 <= it <= 400
 
 test "a high pass has no gap and no unwinding if any motion could keep its signal" (
   rise: Bearing,
-  travel: Travel,
-  beam: Beam,
+  cable: AboutOneTurn,
+  tolerance: WideTolerance,
   aside: Percent,
   is_clockwise: Bool,
 ) {
-  mount = Mount { ..mount_with(0, travel), tolerance: beam * 100 }
-  var pass = arch(rise, 90.0 - F64(beam * aside) / 100.0)
+  mount = mount_with(0, cable, tolerance: Degrees(tolerance))
+  var pass = arch(rise, 90.0 - F64(tolerance * aside) / 100.0)
   if not is_clockwise { pass.path.reverse() }
   chosen = plan_from(mount, pass, 180)
   if chosen.unwinds or chosen.misses.size > 0 { expect not can_keep_signal(mount, pass) }
@@ -203,7 +180,7 @@ test "a later swing through the zenith goes the long way if the cable will be ne
   // Both swings are 175° the short way round, which would take the dish from 10° to 560°.
   path = sweep(10, 80).path + sweep(255, 155).path + sweep(155, 255).path + sweep(70, 200).path
   chosen = plan_from(mount_with(0, 450), Pass { name: "twice", start: 0, path }, 10)
-  expect not chosen.unwinds and chosen.ends() == (position(10, 10), position(200, 10))
+  expect not chosen.unwinds and ends(chosen) == (position(10, 10), position(200, 10))
 }
 
 test "if no turn has enough cable, an attempt to face the satellite may still lose the least" {
@@ -214,28 +191,14 @@ test "if no turn has enough cable, an attempt to face the satellite may still lo
 }
 
 test "a late dish that has cable for a high pass isn't said to unwind" {
-  var mount = Mount { ..mount_with(each(150, 170, 190), 460), tolerance: 300 }
-  mount.elevation.speed = each(40, 300)
-  mount.azimuth.speed = each(200, 600)
-  chosen =
-    plan_pass(mount, arch(200, each(88.0, 89.5)), Rest { position: position(250, 0), since: 999 })
-  expect not chosen.unwinds and chosen.ends().1.azimuth == 38_000
-}
-
-// Both motors move 2° a second, and the tolerance is 2°.
-fn slow_mount(low: Int) -> Mount {
-  Mount { azimuth: axis(low, 360 - low, 200), elevation: axis(0, 90, 200), tolerance: 200 }
-}
-
-// Each row begins with its minutes and seconds after 10:00.
-fn pass_through(rows: [Str]) -> Pass {
-  lines = rows.map(row => "2027-01-06T10:{row}\n").join("")
-  Pass.parse("test", "time,azimuth,elevation\n{lines}")
+  mount = mount_with(each(150, 170, 190), 460, speeds: (each(2, 6), each(0.4, 3)), tolerance: 3)
+  chosen = plan_from(mount, arch(200, each(88.0, 89.5)), 250, since: 999)
+  expect not chosen.unwinds and Degrees.units(ends(chosen).1.azimuth) == 380
 }
 
 test "a high pass that has to unwind does so at the peak" {
   pass = pass_through(["00:00Z,160,0", "05:00Z,150,45", "07:00Z,350,45", "12:00Z,340,0"])
-  chosen = plan_from(slow_mount(0), pass, 180)
+  chosen = plan_from(mount_with(0, 360, speeds: (2, 2), tolerance: 2), pass, 180)
   expect chosen.misses.size <= 110
   expect chosen.unwinds and chosen.misses.all(miss => miss.cause is :unwinding)
 }
@@ -245,8 +208,8 @@ test "a turn that follows the whole pass rules out an unwinding at the peak that
   pass = pass_through([
     "00:00Z,160,30", "01:40Z,160,85", "01:42Z,50,85", "01:44Z,300,85", "03:24Z,300,30",
   ])
-  chosen = plan_from(slow_mount(-90), pass, 180)
-  expect not chosen.unwinds and chosen.ends() == (position(160, 30), position(-60, 30))
+  chosen = plan_from(mount_with(-90, 360, speeds: (2, 2), tolerance: 2), pass, 180)
+  expect not chosen.unwinds and ends(chosen) == (position(160, 30), position(-60, 30))
   expect chosen.misses.size == 96 and chosen.misses.all(miss => miss.cause is :too_fast)
 }
 
@@ -273,7 +236,6 @@ fn keeps_up(speed: Int, azimuths: [Int]) -> Bool {
 
 type Westerly = Int where 190 <= it <= 350
 type Peak = Int where 60 <= it <= 88  // These all miss the zenith by more than the tolerance.
-type Speed = Int where 50 <= it <= 900
 
 test "a high pass across the stop loses no more than it would by going round at the peak" (
   rise: Westerly,
@@ -282,43 +244,36 @@ test "a high pass across the stop loses no more than it would by going round at 
   is_clockwise: Bool,
   is_tipped: Bool,
 ) {
-  // A mount that can only be tipped over has its stop at the same bearing.
-  mount = Mount {
-    azimuth: axis(if is_tipped { 180 } else { 0 }, 360, speeds.0),
-    elevation: axis(if is_tipped { 90 } else { 0 }, 90, speeds.1),
-    tolerance: 100,
-  }
-
+  mount = mount_with(0, 360, speeds: speeds, is_tipped: is_tipped)
   var pass = arch(rise, F64(peak))
   if not is_clockwise { pass.path.reverse() }
-  chosen = plan_pass(mount, pass, Rest { position: position(180, 90) })
-  expect chosen.misses.size <= loss_by_skipping_peak(speeds.0, pass)
+  chosen = plan_from(mount, pass, 180, 90)
+  expect chosen.misses.size <= loss_by_skipping_peak(mount.azimuth.speed, pass)
 }
 
 test "going the other way round is an unwinding only beyond the tolerance of the zenith" {
   (peak, cause) = each((89.0, Cause.crossing), (88.99, Cause.unwinding))
   chosen = plan_from(mount_with(0, 360), arch(230, peak), 230)
-  expect chosen.manner() is (:upright, :round_zenith | :unwind_at_peak)
+  expect manner(chosen) is (:upright, :round_zenith | :unwind_at_peak)
   expect chosen.unwinds == (cause is :unwinding)
   expect 0 < chosen.misses.size <= 33 and chosen.misses[0].cause == cause
 }
 
 test "a slow elevation motor doesn't lengthen an unwinding at the peak" {
-  var mount = mount_with(0, 360)
-  mount.elevation.speed = 50
+  mount = mount_with(0, 360, speeds: (6, 0.5))
   pass = arch(200, 80.0)
-  expect plan_from(mount, pass, 180).misses.size <= loss_by_skipping_peak(600, pass)
+  expect plan_from(mount, pass, 180).misses.size <= loss_by_skipping_peak(mount.azimuth.speed, pass)
 }
 
 test "only beyond the tolerance of the zenith does the way round allow for a slow elevation motor" {
-  mount = Mount { azimuth: axis(0, 360, 102), elevation: axis(0, 90, 51), tolerance: 100 }
+  mount = mount_with(0, 360, speeds: (1.02, 0.51))
   (peak, lost) = each((89.0, 180), (88.99, 177))
   expect plan_from(mount, arch(190, peak), 180).misses.size == lost
 }
 
 test "seconds lost on the way round are unwinding, even if the peak is out of reach" {
   chosen = plan_from(mount_with(0, 360, top: 85), arch(195, 87.0), 180)
-  expect chosen.manner() is (:upright, :unwind_at_peak)
+  expect manner(chosen) is (:upright, :unwind_at_peak)
   expect chosen.misses.all(miss => miss.cause is :unwinding)
 }
 
@@ -343,23 +298,21 @@ fn least_error(mount: Mount, target: Direction) -> Int {
 type Elevation = Int where -90 <= it <= 270
 
 test "a second is out of reach just when no position has the signal" (
-  azimuth: (Degrees, Bearing),
+  low: Azimuth,
+  cable: ShortCable,
   elevations: (Elevation, Elevation),
   point: (Bearing, Height),
 ) {
-  lowest = min(elevations.0, elevations.1)
-  var mount = Mount {
-    azimuth: axis(azimuth.0, azimuth.1, 600),
-    elevation: axis(lowest, (elevations.0 - elevations.1).abs(), 300),
-    tolerance: 1,
-  }
-
+  (bottom, top) = (min(elevations.0, elevations.1), max(elevations.0, elevations.1))
+  var mount = mount_with(low, low + cable, top, bottom)
   target = Direction { bearing: F64(point.0) * 0.999, height: F64(point.1) * 0.999 }
   least = least_error(mount, target)
   pass = Pass { name: "point", start: 0, path: [target] }
+
+  // These tolerances are in hundredths, on either side of the true least error.
   for tolerance in [least + 1, least - 73].filter(angle => 1 <= angle <= 9000) {
     mount.tolerance = tolerance
-    for option in options_for(mount, pass, Rest { position: position(azimuth.0, lowest) }) {
+    for option in options_for(mount, pass, Rest { position: position(low, bottom) }) {
       expect option.misses.any(miss => miss.cause is :out_of_reach) == (tolerance < least)
     }
   }
@@ -368,12 +321,7 @@ test "a second is out of reach just when no position has the signal" (
 // A sweep that's `offset` degrees outside the elevation's travel, but within the tolerance. The
 // satellite gets there after `laps` turns far below the horizon.
 fn near_miss(low: Int, high: Int, first: Int, last: Int, offset: Int, laps: Int) -> (Mount, Pass) {
-  mount = Mount {
-    azimuth: axis(low, high - low, 600),
-    elevation: axis(10 + offset, 0, 300),
-    tolerance: offset.abs() * 100 + 100,
-  }
-
+  mount = mount_with(low, high, 10 + offset, 10 + offset, tolerance: Degrees(offset.abs() + 1))
   var pass = sweep(first + laps * 360 * if first < last { -1 } else { 1 }, last)
   for edit point in pass.path[..laps * 360] { point.height = -60.0 }
   (mount, pass)
@@ -383,74 +331,48 @@ type Offset = Int where -10 <= it <= 10
 type Laps = Int where 0 <= it <= 3
 
 test "a satellite that's only within the tolerance is followed on a turn that has the cable" (
-  first: Degrees,
-  last: Degrees,
-  spare: (Spare, Spare),
+  first: Azimuth,
+  last: Azimuth,
+  spare: (Cable, Cable),
   offset: Offset,
   laps: Laps,
 ) {
   (low, high) = (min(first, last) - spare.0, max(first, last) + spare.1)
   (mount, pass) = near_miss(low, high, first, last, offset, laps)
-  chosen = plan_pass(mount, pass, Rest { position: position(low, 10 + offset) })
+  chosen = plan_from(mount, pass, low, 10 + offset)
   expect not chosen.unwinds and chosen.misses.size == laps * 360
 }
 
-test "one that crosses the stop costs no more than the time for a turn" (
-  before: Tilt,
-  after: Tilt,
+test "a near miss that crosses the stop costs no more than the time for a turn" (
+  before: Sweep,
+  after: Sweep,
   offset: Offset,
   is_clockwise: Bool,
 ) {
   (first, last) = if is_clockwise { (-before, after) } else { (before, -after) }
   (mount, pass) = near_miss(0, 360, first, last, offset, 0)
-  expect plan_pass(mount, pass, Rest { position: position(180, 10 + offset) }).misses.size <= 60
-}
-
-// A mount that only has one posture, with its stops at the same bearings in either.
-fn one_posture(travel: Int, is_tipped: Bool, elevation_speed: Int, tolerance: Int) -> Mount {
-  Mount {
-    azimuth: axis(if is_tipped { 180 } else { 0 }, travel, 600),
-    elevation: axis(if is_tipped { 90 } else { 0 }, 90, elevation_speed),
-    tolerance,
-  }
-}
-
-// Goes through these bearings and heights, by at most 2° of the one and 0.2° of the other a second.
-fn tour(corners: [(Int, F64)]) -> Pass {
-  var path = List<Direction>()
-  for at in 1..corners.size {
-    (from, to) = (corners[at - 1], corners[at])
-    seconds = max((to.0 - from.0).abs() / 2, sky.hundredths(to.1 - from.1).abs() / 20) + 1
-    for second in 0..seconds {
-      share = F64(second) / F64(seconds)
-      path.push(Direction {
-        bearing: F64(from.0) + F64(to.0 - from.0) * share,
-        height: from.1 + (to.1 - from.1) * share,
-      })
-    }
-  }
-
-  Pass { name: "tour", start: 0, path }
+  expect plan_from(mount, pass, 180, 10 + offset).misses.size <= 60
 }
 
 type Loop = Int where -1500 <= it <= 1500
-type Tilting = Int where 25 <= it <= 300
+type ElevationSpeed = Degrees where 0.25 <= it <= 3
 
 test "loops within the tolerance of the zenith lose nothing, whenever they come" (
   bearing: Bearing,
   loops: [Loop; 3],
-  beam: Beam,
+  tolerance: WideTolerance,
   inside: Percent,
-  speed: Tilting,
+  speed: ElevationSpeed,
   is_tipped: Bool,
 ) {
   // The satellite comes down twice, on the same turn.
-  top = 90.0 - F64(beam) * (0.5 + F64(inside) * 0.0049)
+  top = 90.0 - F64(tolerance) * (0.5 + F64(inside) * 0.0049)
   dip: List<(Int, F64)> = [(bearing, top), (bearing, 60.0), (bearing, top)]
   far: List<(Int, F64)> = loops.map(swing => (bearing + swing, top))
-  mount = one_posture(360, is_tipped, speed, beam * 100)
+  mount =
+    mount_with(0, 360, speeds: (6, speed), tolerance: Degrees(tolerance), is_tipped: is_tipped)
   pass = tour(far[0..1] + dip + far[1..2] + dip + far[2..3])
-  chosen = plan_pass(mount, pass, Rest { position: position(180, 90) })
+  chosen = plan_from(mount, pass, 180, 90)
   expect not chosen.unwinds and chosen.misses.size == 0
 }
 
@@ -460,22 +382,23 @@ test "a dish that has to unwind later doesn't also unwind for a loop" (
 ) {
   pass =
     tour([(300, 20.0), (300, 87.5), (300 + swing, 87.5), (300, 87.5), (300, 20.0), (540, 20.0)])
-  mount = one_posture(360, is_tipped, 300, 300)
-  chosen = plan_pass(mount, pass, Rest { position: position(180, 90) })
+  mount = mount_with(0, 360, tolerance: 3, is_tipped: is_tipped)
+  chosen = plan_from(mount, pass, 180, 90)
   expect chosen.unwinds and chosen.misses.all(miss => miss.second > pass.end() - 120)
 }
 
-type High = Int where 30 <= it <= 89
+type HighUp = Int where 30 <= it <= 89
 
 test "no second is lost at a cable stop if another elevation has the signal there" (
-  corners: [(Degrees, High); 3],
-  travel: Bearing,
-  beam: Beam,
+  corners: [(Azimuth, HighUp); 3],
+  cable: ShortCable,
+  tolerance: WideTolerance,
   is_tipped: Bool,
 ) {
-  mount = one_posture(travel, is_tipped, 9000, beam * 200)
+  mount =
+    mount_with(0, cable, speeds: (6, 90), tolerance: Degrees(2 * tolerance), is_tipped: is_tipped)
   pass = tour(corners.map(((bearing, height)) => (bearing, F64(height))))
-  chosen = plan_pass(mount, pass, Rest { position: position(mount.azimuth.low / 100, 90) })
+  chosen = plan_from(mount, pass, mount.azimuth.low / 100, 90)
   for miss in chosen.misses.filter(found => found.cause is :at_stop) {
     stop = chosen.commands[miss.second - chosen.start].azimuth
     if stop != mount.azimuth.low and stop != mount.azimuth.high { continue }
@@ -484,26 +407,23 @@ test "no second is lost at a cable stop if another elevation has the signal ther
   }
 }
 
-type Narrow = Int where 180 <= it < 360
+type UnderOneTurn = Int where 180 <= it < 360
 type Graze = Int where -10 <= it <= 5
-type Low = Int where 0 <= it <= 60
+type LowDown = Int where 0 <= it <= 60
 
 test "a pass that needs both postures costs no more than the time to go over the top" (
-  cable: (Degrees, Narrow),
-  sweeps: (Tilt, Graze, Tilt),
-  heights: [Low; 3],
+  low: Azimuth,
+  cable: UnderOneTurn,
+  sweeps: (Sweep, Graze, Sweep),
+  heights: [LowDown; 3],
   speeds: (Speed, Speed),
   is_clockwise: Bool,
   starts_tipped: Bool,
 ) {
-  mount = Mount {
-    azimuth: axis(cable.0, cable.1, 300 + speeds.0),
-    elevation: axis(0, 180, 300 + speeds.1),
-    tolerance: 100,
-  }
+  mount = mount_with(low, low + cable, top: 180, speeds: (speeds.0 + 3, speeds.1 + 3))
 
   // The satellite comes up to the stop, and may be past it for a moment before it goes for good.
-  (stop, way) = if is_clockwise { (cable.0 + cable.1, 1) } else { (cable.0, -1) }
+  (stop, way) = if is_clockwise { (low + cable, 1) } else { (low, -1) }
   edge = stop + if starts_tipped { 180 } else { 0 }
   corner = (edge - way * 20, F64(heights[1]))
   approach =
@@ -513,27 +433,27 @@ test "a pass that needs both postures costs no more than the time to go over the
 
   grazing = approach.path.count(point => (point.bearing - F64(edge)) * F64(way) > 0.0)
   over_the_top = 18_000.ceil_div(min(mount.azimuth.speed, mount.elevation.speed))
-  chosen = plan_pass(mount, pass, Rest { position: position(cable.0, 90) })
+  chosen = plan_from(mount, pass, low, 90)
   expect chosen.misses.size <= grazing + over_the_top
 }
 
 test "a turn that leans at the stop follows the pass, so it rules out an unwinding that loses less" {
-  mount = Mount { azimuth: axis(0, 360, 50), elevation: axis(10, 80, 50), tolerance: 1000 }
+  mount = mount_with(0, 360, bottom: 10, speeds: (0.5, 0.5), tolerance: 10)
   pass = pass_through([
     "00:00Z,306.64,77.75", "02:00Z,69.79,64.28", "02:30Z,178.88,4.53", "03:00Z,268.29,47.97",
     "05:00Z,282.3,52.51",
   ])
-  chosen = plan_pass(mount, pass, Rest { position: position(327, 36) })
-  expect not chosen.unwinds and chosen.ends().0.azimuth == 0
+  chosen = plan_from(mount, pass, 327, 36)
+  expect not chosen.unwinds and ends(chosen).0.azimuth == 0
   expect chosen.misses.size == 180 and chosen.misses.all(miss => miss.cause is :too_fast)
 }
 
 test "a satellite that grazes the stop and turns back doesn't keep the dish from tipping" {
-  mount = Mount { azimuth: axis(0, 192, 720), elevation: axis(0, 180, 720), tolerance: 100 }
+  mount = mount_with(0, 192, top: 180, speeds: (7.2, 7.2))
   approach = tour([(25, 18.0), (-3, 0.0), (20, 0.0)])
   pass = Pass { ..approach, path: approach.path + tour([(20, 0.0), (-58, 0.0)]).path }
-  chosen = plan_pass(mount, pass, Rest { position: position(0, 90) })
-  expect chosen.manner() is (:upright, :tip_at_stop)
+  chosen = plan_from(mount, pass, 0, 90)
+  expect manner(chosen) is (:upright, :tip_at_stop)
     and not chosen.unwinds
     and chosen.misses.size <= 30
 }

@@ -1,6 +1,6 @@
-type Bearing = Int where 0 <= it <= 360
-type Height = Int where 1 <= it <= 90
-type Percent = Int where 0 <= it <= 100
+import ./fixtures { Bearing, Percent }
+
+type AboveHorizon = Int where 1 <= it <= 90
 
 fn toward(bearing: F64, height: F64) -> Direction { Direction { bearing, height } }
 
@@ -32,8 +32,8 @@ test "a path crosses north and the zenith directly" {
 }
 
 test "a path keeps to the shortest arc, at a steady rate" (
-  from: (Bearing, Height),
-  to: (Bearing, Height),
+  from: (Bearing, AboveHorizon),
+  to: (Bearing, AboveHorizon),
   percent: Percent,
 ) {
   (a, b) = (toward(F64(from.0), F64(from.1)), toward(F64(to.0), F64(to.1)))
@@ -45,7 +45,7 @@ test "a path keeps to the shortest arc, at a steady rate" (
 
 test "the azimuths on target end where the error passes the tolerance" (
   bearing: Bearing,
-  height: Height,
+  height: AboveHorizon,
   is_tipped: Bool,
 ) {
   target = toward(F64(bearing) + 0.123, F64(height) - 0.9)
@@ -58,7 +58,7 @@ test "the azimuths on target end where the error passes the tolerance" (
 
 test "the elevations on target end where the error passes the tolerance" (
   bearing: Bearing,
-  height: Height,
+  height: AboveHorizon,
 ) {
   target = toward(F64(bearing) + 0.123, 70.0 + F64(height) / 5.0)
   near = Position { azimuth: 50_000, elevation: 9000 }

@@ -1,4 +1,4 @@
-import ./fixtures { arch, mount_with, position, sweep, waypoint }
+import ./fixtures { arch, manner, mount_with, position, sweep, waypoint }
 
 fn plan_in(slot: Slot, mount: Mount, stretch: Pass, start: Int) -> Track {
   plan_stretch(mount, position(start, 10), slot, stretch)
@@ -54,20 +54,17 @@ test "a turn midway between two distant higher passes is tried" {
 }
 
 test "the fastest mount can wait thousands of years for a higher pass" {
-  var mount = mount_with(-10_000_000, 10_000_000)
-  mount.azimuth.speed = 1_000_000_000
+  mount = mount_with(-10_000_000, 10_000_000, speeds: (10_000_000, 3))
   slot = Slot { before: waypoint(-60_000_000_000, 0), after: waypoint(250_000_000_000, 1440) }
   alone = plan.plan_pass(mount, sweep(10, 20), Rest { position: position(0, 10) })
   expect plan_in(slot, mount, sweep(10, 20), 0).commands == alone.commands
 }
 
 test "a stretch that's too short for its pass's way round the zenith may unwind" {
-  var mount = Mount { ..mount_with(0, 450), tolerance: 1000 }
-  (mount.azimuth.speed, mount.elevation.speed) = (200, 600)
+  mount = mount_with(0, 450, speeds: (2, 6), tolerance: 10)
   pass = arch(304, 89.35)
   whole = plan_in(Slot {}, mount, pass, 180)
-  expect (whole.posture, whole.maneuver) is (:upright, :round_zenith)
-    and choice.rules_out_unwinding(whole)
+  expect manner(whole) is (:upright, :round_zenith) and choice.rules_out_unwinding(whole)
 
   slot = Slot { before: waypoint(1150, 169), after: waypoint(1252, 141) }
   stretch = slot.stretch_of(pass) else panic("the slot is in the pass")

@@ -58,7 +58,7 @@ test "a high pass outruns the azimuth motor" {
 
 test "a satellite that's within the tolerance of a stop isn't lost because of that stop" {
   var mount = mount_with(0, 360)
-  mount.elevation.low = 1050
+  mount.elevation.low = 1050  // That's half a degree above the sweep.
   expect follow_from(mount, sweep(240, 300), 240, since: 995).losses() == lost(1000, 1005, :late)
 }
 
