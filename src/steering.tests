@@ -1,6 +1,13 @@
-import ./fixtures { mount_with, position }
+import ./fixtures { Degrees, ends, mount_with, plan_from, position, sweep }
 import ./routing/candidates
 import ./sky { Direction }
+
+test "a head start keeps a satellite that's a little faster than the motor" {
+  mount = mount_with(0, 360, speeds: (0.9, 3))  // Over 20 s, it falls 2° behind.
+  chosen = plan_from(mount, sweep(100, 120), 100)
+  expect chosen.misses.is_empty()
+  expect Degrees.units(ends(chosen).0.azimuth) == 100.99
+}
 
 test "a head start stops at half a turn" {
   // The satellite waits below the horizon, and then rises 300° further round within three seconds.
