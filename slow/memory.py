@@ -1,7 +1,6 @@
 #!/usr/bin/env python3
 """Runs the built program, $PROGRAM, on week-long passes, and checks its peak memory against the
 figures in README.md. Run it by hand, in an empty folder. It takes a few minutes."""
-import json
 import os
 import random
 import subprocess
@@ -11,7 +10,7 @@ from pathlib import Path
 
 sys.dont_write_bytecode = True
 sys.path.insert(0, str(Path(__file__).resolve().parent.parent / "test"))
-from share import write_pass
+from helpers.runs import write_mount, write_pass
 
 WEEK = 604_800
 ARCH = [(0, (200, 0)), (WEEK // 2, (290, 60)), (WEEK, (20, 0))]
@@ -46,7 +45,7 @@ def check(name, samples, stop, tolerance, gigabytes):
         "elevation": {"min": 0, "max": 180, "speed": 3, "start": 90},
         "tolerance": tolerance,
     }
-    Path("mount.json").write_text(json.dumps(mount))
+    write_mount(Path(), mount)
     write_pass(Path(name), [(1_800_000_000 + time, point) for time, point in samples])
     command = [os.environ["PROGRAM"], "-m", "mount.json", "-o", f"{name}-{stop}", name]
     _, status, usage = os.wait4(subprocess.Popen(command, stdout=subprocess.DEVNULL).pid, 0)

@@ -1,14 +1,11 @@
 #!/usr/bin/env python3
 """Runs the built program on passes that keep meeting the stops, drawn from a fixed seed, and checks
 that none loses more seconds than it once did."""
-import json
-import random
 import sys
-from pathlib import Path
 
 sys.dont_write_bytecode = True
-import orbits
-import share
+from helpers.draws import NARROW_CABLES, WIDE_CABLES, draw_mount
+from helpers.runs import new_case, run, write_pass
 
 # The seconds that each seed's pass lost at commit 1a3eb6d.
 LOST_BEFORE = [
@@ -29,8 +26,8 @@ LOST_BEFORE = [
 ]
 
 
-def draw_mount(rng):
-    mount = orbits.draw_mount(rng, orbits.WIDE_CABLES + orbits.NARROW_CABLES)
+def draw_any_mount(rng):
+    mount = draw_mount(rng, WIDE_CABLES + NARROW_CABLES)
     if rng.random() < 0.3:
         low, high = rng.choice([(10, 90), (20, 20), (90, 180), (-20, 200)])
         mount["elevation"] = {"min": low, "max": high, "speed": rng.choice([0.1, 3]), "start": low}
@@ -52,12 +49,9 @@ def draw_wanderer(rng, mount):
 
 
 def seconds_lost(seed):
-    rng, folder = random.Random(seed), Path(str(seed))
-    folder.mkdir()
-    mount = draw_mount(rng)
-    (folder / "mount.json").write_text(json.dumps(mount))
-    share.write_pass(folder / "a", draw_wanderer(rng, mount))
-    return len(share.run(folder, "out", ["a"]).listed)
+    rng, folder, mount = new_case(seed, draw_any_mount)
+    write_pass(folder / "a", draw_wanderer(rng, mount))
+    return len(run(folder, "out", ["a"]).listed)
 
 
 def main():

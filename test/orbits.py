@@ -1,22 +1,15 @@
 #!/usr/bin/env python3
 """Runs the built program on orbits and mounts drawn from a fixed seed, and checks its files against
-the rules in NOTES.md. The geometry here is written separately from the program's."""
-import csv
-import json
-import os
-import random
-import re
-import subprocess
+the rules in README.md and NOTES.md."""
+import sys
 from collections import Counter
-from datetime import datetime, timezone
 from itertools import groupby, takewhile
-from math import acos, atan2, cos, degrees, hypot, radians, sin, sqrt
-from pathlib import Path
 
-EARTH_KM = 6371
-MARGIN = 1e-5  # Nearer than this to the tolerance, floats may fairly disagree.
-WIDE_CABLES = [(0, 360), (0, 450), (-180, 180), (-270, 270), (-360, 360), (10, 350)]
-NARROW_CABLES = [(0, 180), (-90, 90), (10, 170), (0, 200), (45, 315)]
+sys.dont_write_bytecode = True
+from helpers.checks import MARGIN, check_limits, check_misses, expected_summary
+from helpers.draws import NARROW_CABLES, WIDE_CABLES, draw_mount, draw_pass
+from helpers.geometry import has_enough_travel, interpolate, least_error, unbroken_bearings
+from helpers.runs import hundredths, new_case, run, second_of, stamp, write_pass
 
 # Whether the dish is tipped over before it goes over the top, and after.
 POSTURES = {
@@ -29,117 +22,6 @@ POSTURES = {
     "tips over backward at a stop": (False, True),
     "tipped over backward until a stop": (True, False),
 }
-
-
-def stamp(second):
-    return datetime.fromtimestamp(second, timezone.utc).strftime("%Y-%m-%dT%H:%M:%SZ")
-
-
-def second_of(text):
-    return int(datetime.fromisoformat(text.replace("Z", "+00:00")).timestamp())
-
-
-def hundredths(text):
-    whole, fraction = text.split(".")
-    assert len(fraction) == 2, text
-    return int(whole + fraction)
-
-
-def course(a, b):
-    """The distance and first heading from a to b, in radians, by the navigators' formulas."""
-    turn, low, high = radians(b[0] - a[0]), radians(a[1]), radians(b[1])
-    across = cos(high) * sin(turn)
-    along = cos(low) * sin(high) - sin(low) * cos(high) * cos(turn)
-    ahead = sin(low) * sin(high) + cos(low) * cos(high) * cos(turn)
-    return atan2(hypot(across, along), ahead), atan2(across, along)
-
-
-def interpolate(samples):
-    path = {}
-    for (start, a), (end, b) in zip(samples, samples[1:]):
-        distance, heading = course(a, b)
-        for second in range(start, end + 1):
-            gone, low = distance * (second - start) / (end - start), radians(a[1])
-            up = sin(low) * cos(gone) + cos(low) * sin(gone) * cos(heading)
-            out = cos(low) * cos(gone) - sin(low) * sin(gone) * cos(heading)
-            side = sin(gone) * sin(heading)
-            path[second] = (a[0] + degrees(atan2(side, out)), degrees(atan2(up, hypot(side, out))))
-    return path
-
-
-def draw_pass(rng, start):
-    """Samples a circular orbit from horizon to horizon."""
-    radius = EARTH_KM + rng.uniform(350, 900)
-    rate = sqrt(398_600 / radius**3)
-    peak = radians(rng.choice([rng.uniform(5, 80), rng.uniform(80, 89), rng.uniform(89, 90)]))
-    offset = (acos(EARTH_KM / radius * cos(peak)) - peak) * rng.choice([-1, 1])
-    half = int(acos(EARTH_KM / radius / cos(offset)) / rate)
-    heading = rng.uniform(0, 360)
-    samples = []
-    for time in [*range(-half, half, rng.choice([1, 10, 60])), half]:
-        along, middle = radius * sin(rate * time), radius * cos(rate * time)
-        side, up = middle * sin(offset), middle * cos(offset) - EARTH_KM
-        bearing = (heading + degrees(atan2(side, along))) % 360
-        height = degrees(atan2(up, hypot(along, side)))
-        samples.append((start + half + time, (round(bearing, 3), round(height, 3))))
-    return samples
-
-
-def draw_mount(rng, cables=WIDE_CABLES):
-    def axis(travels):
-        low, high = rng.choice(travels)
-        speed = rng.choice([0.5, 2, 3.25, 6, 15])
-        return {"min": low, "max": high, "speed": speed, "start": rng.randint(low, high)}
-
-    return {
-        "azimuth": axis(cables),
-        "elevation": axis([(0, 90), (0, 90), (5, 85), (0, 180), (5, 175), (0, 120)]),
-        "tolerance": rng.choice([0.1, 1, 3, 10]),
-    }
-
-
-def check_limits(mount, rows):
-    """Takes the rows of all the files in turn, so it also checks the joins between files."""
-    for name in ["azimuth", "elevation"]:
-        axis = {key: round(value * 100) for key, value in mount[name].items()}
-        moves = [(second_of(row["time"]), hundredths(row[name])) for row in rows]
-        assert moves[0][1] == axis["start"]
-        assert all(axis["min"] <= angle <= axis["max"] for _, angle in moves)
-        for (then, old), (now, new) in zip(moves, moves[1:]):
-            assert now >= then and abs(new - old) <= (axis["speed"] if now == then + 1 else 0)
-
-
-def check_misses(mount, path, pointing, listed):
-    for second, target in path.items():
-        error = degrees(course(pointing[second], target)[0])
-        if abs(error - mount["tolerance"]) > MARGIN:
-            assert (second in listed) == (error > mount["tolerance"]), stamp(second)
-        if second in listed:
-            assert -MARGIN <= float(listed[second]["error"]) - error <= 0.01 + MARGIN
-
-
-def unbroken_bearings(path):
-    """Each second's bearing, with no jump at north."""
-    bearings = []
-    for bearing, _ in path.values():
-        last = bearings[-1] if bearings else bearing
-        bearings.append(last + (bearing - last + 180) % 360 - 180)
-    return bearings
-
-
-def has_enough_travel(mount, path):
-    """Whether some turn, upright or tipped, can face every point of the path without unwinding."""
-    bearings = unbroken_bearings(path)
-    heights = [height for _, height in path.values()]
-
-    def fits(name, angles):
-        return mount[name]["min"] <= min(angles) and max(angles) <= mount[name]["max"]
-
-    return any(
-        fits("azimuth", [bearing + 180 * halves for bearing in bearings])
-        and fits("elevation", [180 - height if halves % 2 else height for height in heights])
-        for halves in range(-5, 6)
-    )
 
 
 def end_of_lead_in(mount, rows):
@@ -195,23 +77,6 @@ def check_route(mount, path, pointing, listed, posture, cable, late_until):
         assert cable == "unwinds midway" and (goes_back or late_until is not None)
 
 
-def least_error(mount, target):
-    """The least angle between the target and any position within the mount's travel."""
-
-    def choices(name, ideals):
-        low, high = mount[name]["min"], mount[name]["max"]
-        turned = [low + (angle - low) % 360 for angle in ideals]
-        return [low, high] + [angle for angle in turned if angle <= high]
-
-    bearing, height = target
-    errors = []
-    for azimuth in choices("azimuth", [bearing, bearing + 180]):
-        ahead = cos(radians(height)) * cos(radians(bearing - azimuth))
-        for elevation in choices("elevation", [degrees(atan2(sin(radians(height)), ahead))]):
-            errors.append(degrees(course((azimuth, elevation), target)[0]))
-    return min(errors)
-
-
 def check_causes(mount, path, pointing, listed, posture, may_be_late):
     def is_at_full_speed(second):
         if second - 1 not in path or second not in path:
@@ -238,67 +103,27 @@ def check_causes(mount, path, pointing, listed, posture, may_be_late):
         assert listed[min(path)]["cause"] in ["out of reach", "at a stop"]
 
 
-def period(seconds):
-    return f"{stamp(seconds[0])} to {stamp(seconds[-1])} ({len(seconds)} s)"
-
-
-def expected_summary(name, rows, listed, route):
-    """One pass's part of the summary, from its pointing file and off-target.csv."""
-    lead_in = [second_of(row["time"]) for row in rows if row["phase"] == "lead-in"]
-    during = [row for row in rows if row["phase"] == "pass"]
-    seconds = [second_of(row["time"]) for row in during]
-    assert [second_of(row["time"]) for row in rows] == list(range(lead_in[0], seconds[-1] + 1))
-    lines = [
-        f"lead-in  {period(lead_in)}",
-        f"pass     {period(seconds)}",
-        "begins   azimuth {azimuth}, elevation {elevation}".format(**during[0]),
-        "ends     azimuth {azimuth}, elevation {elevation}".format(**during[-1]),
-        f"route    {route}",
-    ]
-    for cause, run in groupby(seconds, lambda second: listed.get(second, {}).get("cause")):
-        if cause:
-            gap = list(run)
-            assert all(listed[second]["file"] == name for second in gap)
-            worst = max((listed[second]["error"] for second in gap), key=hundredths)
-            lines.append(f"gap      {period(gap)}: {cause}, up to {worst}° off")
-    if not any(second in listed for second in seconds):
-        lines.append("no gaps")
-    return name + "\n" + "".join(f"  {line}\n" for line in lines) + "\n"
-
-
-def read_rows(file):
-    return list(csv.DictReader(file.read_text().splitlines()))
-
-
 def check_run(seed, cables):
     """Counts the kinds of route that were seen, and the passes that had to be followed whole."""
-    rng, folder = random.Random(seed), Path(str(seed))
-    folder.mkdir()
-    mount = draw_mount(rng, cables)
-    (folder / "mount.json").write_text(json.dumps(mount))
+    rng, folder, mount = new_case(seed, lambda rng: draw_mount(rng, cables))
     now, passes = 1_800_000_000, []
     for name in "abc":
         pause = rng.choice([1, 20, 5000, 5000])
         samples = draw_pass(rng, now + pause)
         now = samples[-1][0]
-        lines = [f"{stamp(time)},{bearing},{height}\n" for time, (bearing, height) in samples]
-        (folder / name).write_text("time,azimuth,elevation\n" + "".join(lines))
+        write_pass(folder / name, samples)
         passes.append((interpolate(samples), pause == 5000 or name == "a"))
 
-    command = [os.environ["PROGRAM"], "-m", "mount.json", "-o", "out", "c", "a", "b"]
-    printed = subprocess.run(command, cwd=folder, check=True, stdout=subprocess.PIPE).stdout
-    files = {file.name: read_rows(file) for file in sorted(folder.glob("out/*Z-*.csv"))}
-    misses = read_rows(folder / "out/off-target.csv")
+    parts, misses, summary = run(folder, "out", ["c", "a", "b"])
     listed = {second_of(row["time"]): row for row in misses}
-    summary = (folder / "out/summary.txt").read_text(encoding="utf-8")
-    routes = re.findall(r"^  route    (.*), (.*)$", summary, re.MULTILINE)
-    assert len(files) == len(routes) == len(passes)
+    assert len(parts) == len(passes)
     assert [second_of(row["time"]) for row in misses] == sorted(listed)
     assert all(any(second in path for path, _ in passes) for second in listed)
-    check_limits(mount, sum(files.values(), []))
+    check_limits(mount, [row for part in parts for row in part.rows])
 
     seen, expected, free = Counter(), "", None
-    for (name, rows), (posture, cable), (path, has_time) in zip(files.items(), routes, passes):
+    for part, (path, has_time) in zip(parts, passes):
+        rows, (posture, cable) = part.rows, part.route.rsplit(", ", 1)
         during = [row for row in rows if row["phase"] == "pass"]
         assert [second_of(row["time"]) for row in during] == list(path)
         positions = [(float(row["azimuth"]), float(row["elevation"])) for row in during]
@@ -308,7 +133,7 @@ def check_run(seed, cables):
         check_route(mount, path, pointing, listed, posture, cable, late_until)
         check_causes(mount, path, pointing, listed, posture, late_until is not None)
         free = max(path)
-        expected += expected_summary(name, rows, listed, f"{posture}, {cable}")
+        expected += expected_summary(part.file, rows, listed, part.route)
         seen.update([posture, cable, (posture, cable)])
         if has_time and has_enough_travel(mount, path):
             seen["followed"] += 1
@@ -317,7 +142,7 @@ def check_run(seed, cables):
             assert cable == "no unwinding"
 
     expected += f"Off target for {len(listed)} of {sum(len(path) for path, _ in passes)} s.\n"
-    assert summary == expected == printed.decode(), summary
+    assert summary == expected, summary
     return seen
 
 

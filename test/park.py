@@ -1,17 +1,13 @@
 #!/usr/bin/env python3
 """Runs the built program with and without --park, on orbits drawn from a fixed seed. The parked
-run's files are rebuilt from the other's, by the rules in NOTES.md."""
-import json
-import random
+run's files are rebuilt from the other's, by the rules for parking."""
 import sys
 from collections import Counter
-from pathlib import Path
 
 sys.dont_write_bytecode = True
-import orbits
-import share
-from orbits import hundredths, period, second_of
-from share import AXES
+from helpers.checks import check_limits, period
+from helpers.draws import draw_mount, draw_pass
+from helpers.runs import AXES, hundredths, new_case, run, second_of, write_pass
 
 
 def commands_of(part):
@@ -69,24 +65,21 @@ def summary_with(files, plain):
 
 
 def check_run(seed, is_shared):
-    rng, folder = random.Random(seed), Path(str(seed))
-    folder.mkdir()
-    mount = orbits.draw_mount(rng)
-    (folder / "mount.json").write_text(json.dumps(mount))
+    rng, folder, mount = new_case(seed, draw_mount)
     start, now = tuple(mount[name]["start"] * 100 for name in AXES), 1_800_000_000
     for name in "abcd":
         pause = rng.randrange(-600, 200) if is_shared else rng.choice([1, 20, 60, 150, 5000])
-        samples = orbits.draw_pass(rng, now + pause)
+        samples = draw_pass(rng, now + pause)
         now = samples[-1][0]
-        share.write_pass(folder / name, samples)
+        write_pass(folder / name, samples)
 
     arguments = ["--share"] * is_shared + rng.sample("abcd", 4)
-    plain = share.run(folder, "plain", arguments)
-    parked = share.run(folder, "parked", ["--park", *arguments])
+    plain = run(folder, "plain", arguments)
+    parked = run(folder, "parked", ["--park", *arguments])
     files = [commands_of(part) for part in parked.parts]
 
     # These must hold, whatever the rule for when to park.
-    orbits.check_limits(mount, [row for part in parked.parts for row in part.rows])
+    check_limits(mount, [row for part in parked.parts for row in part.rows])
     assert files[-1][-1][1] == start
     assert [(part.file, part.kept) for part in parked.parts] == [
         (part.file, part.kept) for part in plain.parts

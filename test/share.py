@@ -1,51 +1,15 @@
 #!/usr/bin/env python3
 """Runs the built program with --share on crowded orbits drawn from a fixed seed, and checks its
-files against the rules in NOTES.md. A stretch is compared with a run of that stretch alone."""
-import json
-import os
-import random
-import re
-import subprocess
+files against the rules for sharing. A stretch is compared with a run of that stretch alone."""
 import sys
-from collections import Counter, namedtuple
+from collections import Counter
 from itertools import groupby
-from pathlib import Path
 
 sys.dont_write_bytecode = True
-import orbits
-from orbits import hundredths, period, second_of, stamp
-
-AXES = ["azimuth", "elevation"]
-
-# `kept` has the position in each second after the lead-in.
-Part = namedtuple("Part", "file source rows kept route")
-Output = namedtuple("Output", "parts listed summary")
-
-
-def write_pass(file, samples):
-    lines = [f"{stamp(time)},{bearing},{height}\n" for time, (bearing, height) in samples]
-    file.write_text("time,azimuth,elevation\n" + "".join(lines))
-
-
-def run(folder, out, arguments):
-    command = [os.environ["PROGRAM"], "-m", "mount.json", "-o", out, *arguments]
-    printed = subprocess.check_output(command, cwd=folder).decode()
-    assert printed == (folder / out / "summary.txt").read_text(encoding="utf-8")
-    files = sorted(folder.glob(f"{out}/*Z-*.csv"))
-    routes = re.findall(r"^  route    (.*)$", printed, re.MULTILINE)
-    assert len(files) == len(routes)
-    parts = []
-    for file, route in zip(files, routes):
-        rows = orbits.read_rows(file)
-        kept = {
-            second_of(row["time"]): tuple(hundredths(row[name]) for name in AXES)
-            for row in rows
-            if row["phase"] == "pass"
-        }
-        when, source = file.stem.split("-")
-        assert when == re.sub("[-:]", "", stamp(min(kept)))
-        parts.append(Part(file.name, source, rows, kept, route))
-    return Output(parts, orbits.read_rows(folder / out / "off-target.csv"), printed)
+from helpers.checks import check_limits, check_misses, expected_summary, period
+from helpers.draws import draw_mount, draw_pass
+from helpers.geometry import has_enough_travel, interpolate
+from helpers.runs import AXES, hundredths, new_case, run, second_of, stamp, write_pass
 
 
 def runs_of(seconds):
@@ -68,7 +32,7 @@ def seconds_to_move(mount, old, new):
 
 def check_output(mount, paths, output):
     """Checks the commands, and rebuilds the list and the summary from the pointing files."""
-    orbits.check_limits(mount, [row for part in output.parts for row in part.rows])
+    check_limits(mount, [row for part in output.parts for row in part.rows])
     ranks, rows, runs, summary = list(paths), [], [], ""
     for part in output.parts:
         misses = misses_of(output, part)
@@ -76,12 +40,12 @@ def check_output(mount, paths, output):
         assert all(row["cause"] != "arrived late" for row in misses.values())
         pointing = {at: [angle / 100 for angle in angles] for at, angles in part.kept.items()}
         targets = {at: paths[part.source][at] for at in part.kept}
-        orbits.check_misses(mount, targets, pointing, misses)
+        check_misses(mount, targets, pointing, misses)
         waiting = [hundredths(part.rows[0][name]) for name in AXES]
         needed = seconds_to_move(mount, waiting, part.kept[min(part.kept)])
         assert len(part.rows) - len(part.kept) == max(needed, 1)
         rows += [(second, ranks.index(part.source), row) for second, row in misses.items()]
-        summary += orbits.expected_summary(part.file, part.rows, misses, part.route)
+        summary += expected_summary(part.file, part.rows, misses, part.route)
 
     assert len(kept_by(output.parts)) == sum(len(part.kept) for part in output.parts)
     for rank, (name, path) in enumerate(paths.items()):
@@ -110,7 +74,7 @@ def check_stretch(folder, mount, higher, stretch, output, name):
 
     parts = [part for part in output.parts if part.source == name and min(part.kept) in stretch]
     assert len(parts) <= 1 and all(fits(*pair) for pair in kept_by(parts).items())
-    if orbits.has_enough_travel(mount, stretch):
+    if has_enough_travel(mount, stretch):
         assert all(part.route.endswith("no unwinding") for part in parts)
     if len(stretch) == 1:
         return "too short for a file of its own"
@@ -129,14 +93,11 @@ def check_stretch(folder, mount, higher, stretch, output, name):
 
 
 def check_run(seed):
-    rng, folder = random.Random(seed), Path(str(seed))
-    folder.mkdir()
-    mount = orbits.draw_mount(rng)
-    (folder / "mount.json").write_text(json.dumps(mount))
+    rng, folder, mount = new_case(seed, draw_mount)
     seen, paths, higher_parts = Counter(), {}, []
     for name in "abcd":
         # A row for each second, so that a stretch can be written out with just the same directions.
-        orbit = orbits.interpolate(orbits.draw_pass(rng, 1_800_000_000 + rng.randrange(900)))
+        orbit = interpolate(draw_pass(rng, 1_800_000_000 + rng.randrange(900)))
         seconds = list(orbit)[: rng.choice([30, 200, 2000, 2000])]
         path = {at: (round(orbit[at][0] % 360, 3), round(orbit[at][1], 3)) for at in seconds}
         write_pass(folder / name, path.items())
