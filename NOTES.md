@@ -7,7 +7,8 @@
 3. If one starting turn follows the whole pass, the dish never unwinds, at the peak or anywhere
    else, even where that would lose fewer seconds. A turn *follows* a pass if the dish can get to it
    in time, it never unwinds, and it loses only seconds that are "too fast" or "out of reach". With
-   `--share`, this holds of each stretch, and of a turn that would follow it given time to get there.
+   `--share`, this holds of each stretch, and of a turn that would follow it given time to get
+   there.
 4. Every second of a pass that's spent off target is listed, and no other is, unless it gave way.
 5. Every second of a pass has exactly one position, in whole hundredths of a degree. With
    `--share`, it may instead be listed once as "gave way", but never both.
@@ -25,30 +26,33 @@
 ### Choosing a route
 - Each pass is planned without regard to later ones, or with `--share`, to lower ones.
 - Of routes that lose as many seconds, one that doesn't unwind wins, even if it changes posture at a
-  stop. Ties then go to not changing posture at a stop, to not going the other way round at the peak,
-  to keeping one posture, to starting upright, to keeping clear of the cable's stops, and last to
-  the shorter lead-in.
+  stop. Ties then go to not changing posture at a stop, to not going the other way round at the
+  peak, to keeping one posture, to starting upright, to keeping clear of the cable's stops, and last
+  to the shorter lead-in.
 - The dish may lead or trail the satellite, within the tolerance, where that saves signal. Unless
   it's unwinding, a head start is at most half a turn.
 - The summary describes a late dish's route, and not its motion. Getting to the starting turn isn't
-  unwinding, even if the dish has the signal for a moment on another turn. The dish may never get to
-  the turn that it would unwind from, and its seconds can be "at a stop" before it gets to that stop.
+  unwinding, even if the dish has the signal for a moment on another turn. So a dish that's late or
+  outrun can travel a whole turn under "no unwinding". A late one may never get to the turn that it
+  would unwind from, and its seconds can be "at a stop" before it gets to that stop.
 
 ### Stops and unwinding
 - At a cable stop, the dish *leans*: it moves its elevation wherever that keeps the signal, but not
   past the zenith. A turn that keeps the signal that way follows the pass. The dish doesn't lean if
-  the signal is lost either way, or if a slow motor would lose more coming back. A stop is only given
-  as a second's cause if the dish would be off target even at that stop, without leaning. So a second
-  is "at a stop" if leaning is too slow to keep it.
+  the signal is lost either way, or if a slow motor would lose more coming back. A stop is only
+  given as a second's cause if the dish would be off target even at that stop, without leaning. So a
+  second is "at a stop" if leaning is too slow to keep it.
 - If no turn has enough cable, the dish waits at a stop, at either end of the pass, unless unwinding
   or tipping over loses less. It unwinds once the bearing is past the stop by the tolerance, and no
-  earlier, even if the satellite is down. It only waits longer, leaning, if that spares an unwinding.
+  earlier, even if the satellite is down. It only waits longer, leaning, if that spares an
+  unwinding.
 - A route that changes posture at a stop does so once, at the time that's likely to save the most.
   Its lost seconds on the way are "going over the top", even if the satellite is out of reach.
 
 ### The peak
 - Tipping over is tried for every pass, since it can also keep a low one clear of a stop. Only the
-  highest peak is tried, for tipping over or going the other way round, even if the pass has another.
+  highest peak is tried, for tipping over or going the other way round, even if the pass has
+  another.
 - If the bearing changes by 170° or more in a second, as it does through the zenith, the dish may
   swing either way, and neither counts as unwinding.
 - A route that goes the other way round at the peak doesn't unwind anywhere else. If that counts as
@@ -69,8 +73,8 @@
   whose parking would end after them.
 - A control character in a pass's name is written as U+FFFD, which counts as 3 bytes of the name.
   So is one in the name of a file that gave way.
-- A mount's elevation stays within -90° to 270°, its tolerance is 0.01° to 90°, and its other numbers
-  are within ten million. A third decimal or an unknown field is refused.
+- A mount's elevation stays within -90° to 270°, its tolerance is 0.01° to 90°, and its other
+  numbers are within ten million. A third decimal or an unknown field is refused.
 
 ### Sharing
 - A stretch has its own peak, and may be on another turn than the stretch before. It tries the turns
@@ -79,9 +83,9 @@
   pass, as when the cut leaves too little to go the other way round at the peak.
 - A second that's kept may still be off target. A higher pass keeps even the seconds in which it's
   out of reach, and a lower one gives way to them.
-- The tie on the lead-in is judged from the last position that a higher pass kept before the stretch,
-  or else from `start`. It ends at the route's position in the stretch's first second, even if that
-  second gives way.
+- The tie on the lead-in is judged from the last position that a higher pass kept before the
+  stretch, or else from `start`. It ends at the route's position in the stretch's first second, even
+  if that second gives way.
 - A part's `route` line describes the whole stretch, so it may name an unwinding or a tip that falls
   in seconds that gave way.
 - A file that's named twice is two passes, and the second gives way to the first.
