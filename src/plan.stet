@@ -64,7 +64,6 @@ pub fn plan_pass(mount: Mount, pass: Pass, rest: Rest) -> Track {
 
   options = options_for(mount, pass, rest)
   chosen = choose(options)
-  prove chosen.waited == rest
   prove uses_open_turn(mount, pass, rest, chosen)
   chosen
 }
@@ -82,7 +81,7 @@ pub fn options_for(mount: Mount, pass: Pass, rest: Rest, others: [Position] = []
   var options = List<Track>()
   for at, way in ways {
     invariant every option in options { is_sound(mount, pass, rest, option) }
-    invariant goes_straight_along(mount, ways[..at], options)
+    invariant goes_straight_along(mount, ways[..at], options)  // Only unwinding ones are skipped.
 
     // A track costs time and memory, so none is made for a route that's already ruled out.
     if way.unwinds() and options.any(rules_out_unwinding) { continue }

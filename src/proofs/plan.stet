@@ -43,8 +43,6 @@ proof fn every_turn_is_served(
     prove any way in ways { serves(mount, pass, rest, way, aims) }
     prove every way in ways {
       if serves(mount, pass, rest, way, aims) { is_unbroken(way) }
-    } by {
-      serving_route_is_unbroken(mount, pass, rest, way, aims)
     }
 
     prove every way in ways {
@@ -107,7 +105,6 @@ proof fn every_open_turn_is_followed(mount: Mount, pass: Pass, rest: Rest, optio
           and if is_flawless(mount, pass, aims) { option.misses.is_empty() }
       }
     } by {
-      prove is_sound(mount, pass, rest, option)
       open_turn_is_followed(mount, pass, rest, turn, aims, option)
     }
   }

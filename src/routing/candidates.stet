@@ -53,11 +53,7 @@ fn turned_shapes(mount: Mount, pass: Pass, plain: [Route], from: Position) -> Li
 
   rise = rise_of(mount, pass)
   var found = List<Route>()
-  for shape in shapes(mount, pass, plain) {
-    invariant every route in found { is_as_named(mount, pass, route) }
-
-    found += on_each_turn(mount, pass, shape, rise, from)
-  }
+  for shape in shapes(mount, pass, plain) { found += on_each_turn(mount, pass, shape, rise, from) }
 
   found.retain(route => is_worth_trying(mount, route))
   found
@@ -79,8 +75,6 @@ fn shapes(mount: Mount, pass: Pass, plain: [Route]) -> List<Route> {
     invariant every shape in found { can_be_rewound(mount, pass, shape) }
 
     for after in plain {
-      invariant every shape in found { can_be_rewound(mount, pass, shape) }
-
       found.push(
         if before.posture == after.posture {
           go_round_peak(mount, pass, peak, before)

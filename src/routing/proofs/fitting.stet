@@ -47,8 +47,6 @@ proof fn signal_fits_stand_for_turns(
 
     prove every at, aim in aims {
       if is_within_travel(mount, aim) { sky.can_face(mount, pass.path[at]) }
-    } by {
-      prove faces(aim, pass.path[at], shape.posture is :tipped)
     }
 
     prove every route in found {
