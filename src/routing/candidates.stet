@@ -4,7 +4,7 @@ import ../pass { Pass }
 import ../route { Route, is_as_named, is_rewound, widest_swing }
 import ./fitting { clear_routes, more_routes_offer_as_much, offers_every_turn, swing_within_speed }
 import ./shape { are_plain_shapes, plain_shapes, rise_of, starting_turns, with_about_face_reversed }
-import ./tipping { tip_at_peak, tips_at_stops }
+import ./tipping { tip_at_peak, routes_for_short_cable }
 import ./unwinding { unwindings }
 import ./way_round { go_round_peak, goes_back_one_way, is_worth_trying }
 
@@ -39,7 +39,8 @@ fn routes_near(mount: Mount, pass: Pass, plain: [Route], from: Position) -> List
   // can keep up with any clear route, that has to be offered too.
   clear = clear_routes(mount, pass, plain, from, widest_swing)
   within_speed = clear_routes(mount, pass, plain, from, min(mount.azimuth.speed, widest_swing))
-  shaped = turned_shapes(mount, pass, plain, from) + tips_at_stops(mount, pass, plain, from)
+  shaped =
+    turned_shapes(mount, pass, plain, from) + routes_for_short_cable(mount, pass, plain, from)
   found = union(union(shaped, clear), within_speed)
   proof more_routes_offer_as_much(mount, pass, from, clear, found, 19_000)
   proof more_routes_offer_as_much(mount, pass, from, within_speed, found, swing_within_speed(mount))

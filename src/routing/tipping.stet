@@ -100,7 +100,13 @@ fn tip_at_stop(mount: Mount, pass: Pass, from: Int, before: Route, after: Route)
 }
 
 // The routes that follow `shape` until the cable runs out, and then `other`, half a turn back.
-fn tips_from(mount: Mount, pass: Pass, from: Position, shape: Route, other: Route) -> List<Route> {
+fn best_tip_on_each_turn(
+  mount: Mount,
+  pass: Pass,
+  from: Position,
+  shape: Route,
+  other: Route,
+) -> List<Route> {
   proved require are_opposite_postures(pass, shape, other)
   claim every route in result {
     is_along(pass, route)
@@ -125,12 +131,17 @@ fn tips_from(mount: Mount, pass: Pass, from: Position, shape: Route, other: Rout
 }
 
 // With less than a turn of cable, unwinding can't get back to a bearing, but the other posture may.
-pub fn tips_at_stops(mount: Mount, pass: Pass, plain: [Route], from: Position) -> List<Route> {
+pub fn routes_for_short_cable(
+  mount: Mount,
+  pass: Pass,
+  plain: [Route],
+  from: Position,
+) -> List<Route> {
   proved require are_plain_shapes(mount, pass, plain)
   claim every route in result { is_as_named(mount, pass, route) and has_no_jump(route) }
 
   [upright_shape, tipped_shape] = plain else return []
   if mount.azimuth.high - mount.azimuth.low >= full_turn { return [] }
-  tips_from(mount, pass, from, upright_shape, tipped_shape)
-    + tips_from(mount, pass, from, tipped_shape, upright_shape)
+  best_tip_on_each_turn(mount, pass, from, upright_shape, tipped_shape)
+    + best_tip_on_each_turn(mount, pass, from, tipped_shape, upright_shape)
 }
